@@ -1,0 +1,114 @@
+// What the owner of a hung test supplies. The order of these lists never matters.
+
+// Something that a task can wait for. Each case holds the name of a lock, a channel and so on.
+pub type Condition =
+  | lock(Text)     // Every task that holds it lets go, as for a mutex or a wait group.
+  | permit(Text)   // Any one task that holds it lets go, or a task signals it, as for a semaphore.
+  | message(Text)  // A task sends on the channel, or closes it.
+  | room(Text)     // A task receives from the channel.
+  | wake_up(Text)  // A task signals the condition variable or the event.
+  | end_of(Text)   // The task with this name finishes.
+
+// Conditions are listed by kind, and then by name. Different conditions have different keys.
+internal fn Condition.sort_key(self) -> (Int, Str) {
+  match self {
+    :lock(name) => (0, name)
+    :permit(name) => (1, name)
+    :message(name) => (2, name)
+    :room(name) => (3, name)
+    :wake_up(name) => (4, name)
+    :end_of(name) => (5, name)
+  }
+}
+
+Condition is Shown {
+  fn text(self) -> Text {
+    match self {
+      :lock(name) => "the lock {name}"
+      :permit(name) => "a permit from {name}"
+      :message(name) => "a message on {name}"
+      :room(name) => "room on {name}"
+      :wake_up(name) => "the wake-up {name}"
+      :end_of(name) => "the end of {name}"
+    }
+  }
+}
+
+// What a task is doing. A condition that's listed twice counts twice. A finished task signals
+// nothing more, and never lets go of what it holds.
+pub type State =
+  | running
+  | finished
+  | all_of(List<Condition>)
+  | any_of(List<Condition>)
+  | at_least(Size, List<Condition>)
+
+internal fn State.awaited(self) -> [Condition] {
+  match self {
+    :running | :finished => []
+    :all_of(conditions) | :any_of(conditions) | :at_least(_, conditions) => conditions
+  }
+}
+
+// How many of the awaited conditions have to be met.
+internal fn State.needed(self) -> Size {
+  match self {
+    :running | :finished => 0
+    :all_of(conditions) => conditions.size
+    :any_of(_) => 1
+    :at_least(count, _) => count
+  }
+}
+
+pub data Task {
+  name: Text,
+  state: State,
+  // The names of the locks and permits that it has.
+  holds: List<Text> = [],
+  // All that it might signal if it got to run. If in doubt, list it, since a signal that's left out
+  // can make another task look stuck.
+  could_signal: List<Condition> = [],
+}
+
+pub data Snapshot {
+  tasks: List<Task>,
+  // The conditions that are met already, or that a timer, a socket or anything else outside these
+  // tasks could meet.
+  ready: List<Condition> = [],
+}
+
+// Why a snapshot was refused. Any diagnosis of it would have been a guess.
+pub type BadSnapshot =
+  | duplicate_task(Text)
+  | unknown_task(Text)  // A task awaits the end of this one, which may or may not have finished.
+  | cannot_be_signaled(Condition)  // It's a lock or a task's end, and is in a `could_signal`.
+
+BadSnapshot is Shown {
+  fn text(self) -> Text {
+    match self {
+      :duplicate_task(name) => "more than one task is named {name}"
+      :unknown_task(name) => "a task awaits the end of {name}, which isn't in the snapshot"
+      :cannot_be_signaled(condition) => "{condition} can't be listed in could_signal"
+    }
+  }
+}
+
+// If there are several faults, the one that's reported doesn't depend on the snapshot's order.
+internal fn Snapshot.validate(self) fails BadSnapshot {
+  var names = Set<Text>(), duplicates = List<Text>()
+  for task in @tasks {
+    if not names.add(task.name) { duplicates.push(task.name) }
+  }
+
+  var unknown = List<Text>(), misplaced = List<Condition>()
+  for task in @tasks {
+    misplaced.append(task.could_signal.filter(condition => condition is :lock(_) | :end_of(_)))
+    for condition in task.state.awaited() {
+      if condition is :end_of(name) and not names.has(name) { unknown.push(name) }
+    }
+  }
+
+  if duplicates.min() is some(name) { fail :duplicate_task(name) }
+  if unknown.min() is some(name) { fail :unknown_task(name) }
+  if misplaced.min_by(each => each.sort_key()) is some(first) { fail :cannot_be_signaled(first) }
+}

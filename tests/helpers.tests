@@ -1,0 +1,14 @@
+import hungtest { Condition, Diagnosis, Snapshot, State, Task, explain }
+
+pub fn task(
+  name: Str,
+  take state: State,
+  take holds: List<Text> = [],
+  take could_signal: List<Condition> = [],
+) -> Task {
+  Task { name, state, holds, could_signal }
+}
+
+pub fn awaits(take condition: Condition) -> State { :all_of([condition]) }
+
+pub fn diagnose(take tasks: List<Task>) -> Diagnosis { explain(Snapshot { tasks }) }

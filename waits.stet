@@ -1,0 +1,80 @@
+// Turns a snapshot into gates, and finds which of its tasks are stuck.
+
+import ./gates { Gate, release }
+import ./snapshot { Condition, Snapshot, Task }
+
+// There's a gate for each task, and after those, one for each condition that a task awaits. Both
+// are sorted, so nothing that's worked out from here can depend on the snapshot's order.
+pub type Waits {
+  pub readonly tasks: List<Task>,
+  pub readonly conditions: List<Condition>,
+  pub readonly gates: List<Gate>,
+  pub readonly is_open: List<Bool>,
+}
+
+// The snapshot has to be valid.
+pub fn Waits.new(snapshot: Snapshot) -> Waits {
+  tasks = snapshot.tasks.sorted_by(task => task.name[..])
+  var conditions = tasks.flat_map(task => copy task.state.awaited())
+  conditions.sort_by(condition => condition.sort_key())
+  conditions.dedup()
+
+  var numbers = Map<Condition, Size>()
+  for at, condition in conditions { numbers[condition] = tasks.size + at }
+
+  var gates = tasks.map(task => task_gate(task, numbers))
+  providers = find_providers(tasks)
+  ready = Set.of(snapshot.ready)
+  for condition in conditions {
+    gates.push(
+      if ready.has(condition) {
+        Gate { needed: 0, inputs: [] }
+      } else {
+        condition_gate(condition, providers.get(condition) else [], tasks)
+      }
+    )
+  }
+
+  Waits { tasks, conditions, is_open: release(gates), gates }
+}
+
+fn task_gate(task: Task, numbers: Map<Condition, Size>) -> Gate {
+  inputs = task.state.awaited().map(condition => {
+    numbers.get(condition) else panic("each awaited condition has a number")
+  })
+
+  Gate { needed: task.state.needed(), inputs: inputs.sorted() }
+}
+
+// For each condition, the tasks that have a part in meeting it, in order and once each.
+fn find_providers(tasks: [Task]) -> Map<Condition, List<Size>> {
+  var providers = Map<Condition, List<Size>>()
+  for number, task in tasks {
+    for condition in provided_by(task) {
+      edit numbers = providers.get_or_insert(condition, [])
+      if numbers.last() != number { numbers.push(number) }
+    }
+  }
+
+  providers
+}
+
+fn provided_by(task: Task) -> List<Condition> {
+  var provided = copy task.could_signal
+  provided.push(:end_of(task.name))
+  for name in task.holds { provided.extend([:lock(name), :permit(name)]) }
+  provided
+}
+
+// A finished task isn't an input, since it will do nothing more. So a lock that it holds is
+// hopeless.
+fn condition_gate(condition: Condition, providers: [Size], tasks: [Task]) -> Gate {
+  inputs = providers.filter(number => tasks[number].state is not :finished)
+  needed = match condition {
+    :lock(_) => providers.size
+    :end_of(_) => inputs.size
+    :permit(_) | :message(_) | :room(_) | :wake_up(_) => 1
+  }
+
+  Gate { needed, inputs }
+}
