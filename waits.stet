@@ -24,7 +24,7 @@ pub fn Waits.new(snapshot: Snapshot) -> Waits {
 
   var gates = tasks.map(task => task_gate(task, numbers))
   providers = find_providers(tasks)
-  ready = Set.of(snapshot.ready)
+  ready = Set.of(snapshot.ready + handovers(tasks))
   for condition in conditions {
     gates.push(
       if ready.has(condition) {
@@ -44,6 +44,28 @@ fn task_gate(task: Task, numbers: Map<Condition, Size>) -> Gate {
   })
 
   Gate { needed: task.state.needed(), inputs: inputs.sorted() }
+}
+
+// If one task is waiting to send on a channel and another to receive from it, they can meet without
+// anyone's help. This returns both conditions of each such channel.
+fn handovers(tasks: [Task]) -> List<Condition> {
+  var senders = Map<Text, Set<Size>>()
+  for number, task in tasks {
+    for condition in task.state.awaited() {
+      if condition is :room(channel) { senders.get_or_insert(channel, Set()).add(number) }
+    }
+  }
+
+  var met = List<Condition>()
+  for number, task in tasks {
+    for condition in task.state.awaited() {
+      :message(channel) = condition else continue
+      sending = senders.get(channel) else continue
+      if sending.any(sender => sender != number) { met.extend([:message(channel), :room(channel)]) }
+    }
+  }
+
+  met
 }
 
 // For each condition, the tasks that have a part in meeting it, in order and once each.

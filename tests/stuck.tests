@@ -62,6 +62,12 @@ test "a timer keeps a task from being stuck" {
   expect explain(Snapshot { tasks, ready: [:wake_up("timeout")] }).stuck.is_empty()
 }
 
+test "a waiting sender and a waiting receiver can meet, unless they're the same task" {
+  pair = [task("a", awaits(:room("jobs"))), task("b", awaits(:message("jobs")))]
+  expect diagnose(pair).stuck.is_empty()
+  expect diagnose([task("a", :any_of([:room("jobs"), :message("jobs")]))]).stuck == ["a"]
+}
+
 test "a snapshot that would need a guess is refused" {
   expect diagnose([task("a", :running), task("a", :finished)]) fails :duplicate_task("a")
   expect diagnose([task("a", :any_of([:end_of("z"), :end_of("y")]))]) fails :unknown_task("y")
