@@ -10,6 +10,12 @@ pub data Gate { needed: Size, inputs: List<Size> }
 // Whether the gate would stay shut even if all its inputs opened.
 pub fn Gate.is_hopeless(self) -> Bool { @needed > @inputs.size }
 
+// What's left of the gate once some of its inputs have opened, and only these remain.
+pub fn Gate.with_remaining(self, take inputs: List<Size>) -> Gate {
+  opened = @inputs.size - inputs.size
+  Gate { needed: max(@needed - opened, 0), inputs }
+}
+
 // For each gate, the gates that have it as an input, once for each time that they list it.
 pub fn dependents_of(gates: [Gate]) -> List<List<Size>> {
   var dependents = List.filled(gates.size, List<Size>())
