@@ -10,6 +10,7 @@ pub type Waits {
   pub readonly conditions: List<Condition>,
   pub readonly gates: List<Gate>,
   pub readonly is_open: List<Bool>,
+  providers: Map<Condition, List<Size>>,
 }
 
 // The snapshot has to be valid.
@@ -35,7 +36,44 @@ pub fn Waits.new(snapshot: Snapshot) -> Waits {
     )
   }
 
-  Waits { tasks, conditions, is_open: release(gates), gates }
+  Waits { tasks, conditions, is_open: release(gates), gates, providers }
+}
+
+pub fn Waits.condition(self, gate: Size) -> read Condition { @conditions[gate - @tasks.size] }
+
+pub fn Waits.names(self, tasks: [Size]) -> List<Text> { tasks.map(task => @tasks[task].name) }
+
+pub fn Waits.stuck_tasks(self) -> List<Size> { @tasks_where(task => not @is_open[task]) }
+
+pub fn Waits.progressing_tasks(self) -> List<Size> {
+  @tasks_where(task => @is_open[task] and @tasks[task].state is not :finished)
+}
+
+fn Waits.tasks_where(self, is_wanted: fn(Size) -> Bool) -> List<Size> {
+  List.filled_by(@tasks.size, task => Size(task)).filter(is_wanted)
+}
+
+// The conditions that the task awaits and that will never be met, in order and once each.
+pub fn Waits.unmet_conditions(self, task: Size) -> List<Size> {
+  var unmet = @gates[task].inputs.filter(condition => not @is_open[condition])
+  unmet.dedup()
+  unmet
+}
+
+// The conditions that the task awaits and that would be met if every task could run.
+pub fn Waits.live_conditions(self, task: Size) -> List<Size> {
+  @gates[task].inputs.filter(condition => not @gates[condition].is_hopeless())
+}
+
+// The stuck tasks that have a part in meeting the condition.
+pub fn Waits.blockers(self, condition: Size) -> List<Size> {
+  @gates[condition].inputs.filter(task => not @is_open[task])
+}
+
+// The finished tasks that had a part in meeting the condition.
+pub fn Waits.finished_providers(self, condition: Size) -> List<Size> {
+  providers = @providers.get(@condition(condition)) else return []
+  providers.filter(task => @tasks[task].state is :finished)
 }
 
 fn task_gate(task: Task, numbers: Map<Condition, Size>) -> Gate {

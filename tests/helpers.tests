@@ -1,4 +1,4 @@
-import hungtest { Condition, Diagnosis, Snapshot, State, Task, explain }
+import hungtest { Cause, Condition, Diagnosis, Snapshot, State, Task, explain }
 
 pub fn task(
   name: Str,
@@ -12,3 +12,7 @@ pub fn task(
 pub fn awaits(take condition: Condition) -> State { :all_of([condition]) }
 
 pub fn diagnose(take tasks: List<Task>) -> Diagnosis { explain(Snapshot { tasks }) }
+
+pub fn groups(found: Diagnosis) -> List<(Cause, List<Text>)> {
+  found.roots.map(root => (root.cause, root.tasks))
+}

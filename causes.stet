@@ -1,0 +1,69 @@
+// Decides which stuck tasks are the roots of a hang, and why.
+
+import ./diagnosis { Cause }
+import ./snapshot { Condition }
+import ./waits { Waits }
+
+// A root group, by gate numbers. `waiters` has the members that await each condition at fault.
+pub data Group { cause: Cause, members: List<Size>, waiters: Map<Size, List<Size>> }
+
+// A task's wait for a condition, by gate numbers, and what's wrong with it.
+data Fault { cause: Cause, condition: Size, task: Size }
+
+pub fn find_groups(waits: Waits) -> List<Group> {
+  var groups = List<Group>(), faults = List<Fault>()
+  for task in waits.stuck_tasks() {
+    if waits.gates[task].is_hopeless() {
+      groups.push(group_with_all_waits(waits, :impossible_wait, [task]))
+    } else {
+      faults.append(dead_ends(waits, task))
+    }
+  }
+
+  groups.append(group_faults(faults))
+  groups.sort_by(group => (Int(group.cause), group.members[..]))
+  groups
+}
+
+// The task's waits that nobody is left to answer. They're only at fault if it can't do without
+// them, since tasks often listen for something that needn't come, such as a cancellation.
+fn dead_ends(waits: Waits, task: Size) -> List<Fault> {
+  if waits.live_conditions(task).size >= waits.gates[task].needed { return [] }
+  waits.unmet_conditions(task)
+    .filter(condition => waits.gates[condition].is_hopeless())
+    .map(condition => Fault { cause: abandonment(waits.condition(condition)), condition, task })
+}
+
+fn abandonment(condition: Condition) -> Cause {
+  match condition {
+    :lock(_) | :permit(_) => :abandoned_lock
+    :message(_) | :room(_) => :abandoned_channel
+    :wake_up(_) => :abandoned_wake_up
+    :end_of(_) => panic("a task has either ended, or is an input of its end's gate")
+  }
+}
+
+// Conditions that stop the same tasks in the same way share a group, so a task that awaits a
+// thousand replies makes one root and not a thousand.
+fn group_faults(faults: [Fault]) -> List<Group> {
+  var groups = Map<(Cause, List<Size>), Group>()
+  for (cause, condition), alike in faults.group_by(fault => (fault.cause, fault.condition)) {
+    var members: List<Size> = alike.map(fault => fault.task).sorted()
+    members.dedup()
+    edit group = groups.get_or_insert((cause, members), Group { cause, members, waiters: Map() })
+    group.waiters[condition] = members
+  }
+
+  groups.values()
+}
+
+fn group_with_all_waits(waits: Waits, cause: Cause, take members: List<Size>) -> Group {
+  var waiters = Map<Size, List<Size>>()
+  for task in members {
+    for condition in waits.unmet_conditions(task) {
+      waiters.get_or_insert(condition, []).push(task)
+    }
+  }
+
+  Group { cause, members, waiters }
+}
