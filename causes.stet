@@ -1,6 +1,8 @@
 // Decides which stuck tasks are the roots of a hang, and why.
 
 import ./diagnosis { Cause }
+import ./gates { Gate }
+import ./knots { find_knots }
 import ./snapshot { Condition }
 import ./waits { Waits }
 
@@ -18,6 +20,10 @@ pub fn find_groups(waits: Waits) -> List<Group> {
     } else {
       faults.append(dead_ends(waits, task))
     }
+  }
+
+  for knot in find_knots(without_dead_ends(waits)) {
+    groups.push(group_with_all_waits(waits, :deadlock, knot.filter(gate => waits.is_task(gate))))
   }
 
   groups.append(group_faults(faults))
@@ -41,6 +47,18 @@ fn abandonment(condition: Condition) -> Cause {
     :wake_up(_) => :abandoned_wake_up
     :end_of(_) => panic("a task has either ended, or is an input of its end's gate")
   }
+}
+
+// The gates as they'd be if each task were spared just the waits that it needs and nobody can
+// answer. Those have groups of their own, and mustn't make a harmless cycle look like a deadlock.
+fn without_dead_ends(waits: Waits) -> List<Gate> {
+  var gates = copy waits.gates
+  for task in waits.stuck_tasks() {
+    inputs = waits.live_conditions(task)
+    gates[task] = Gate { needed: min(gates[task].needed, inputs.size), inputs }
+  }
+
+  gates
 }
 
 // Conditions that stop the same tasks in the same way share a group, so a task that awaits a

@@ -3,6 +3,8 @@
 import ./snapshot { Condition }
 
 pub table Cause     | title: Str {
+  // The tasks wait for each other, and would stay stuck even if every other task could run.
+  deadlock          | "Deadlock"
   // Nobody is left to send on a channel, or to receive from it.
   abandoned_channel | "Abandoned channel"
   // A task finished with a lock, or nobody is left to give back a permit.

@@ -39,6 +39,8 @@ pub fn Waits.new(snapshot: Snapshot) -> Waits {
   Waits { tasks, conditions, is_open: release(gates), gates, providers }
 }
 
+pub fn Waits.is_task(self, gate: Size) -> Bool { gate < @tasks.size }
+
 pub fn Waits.condition(self, gate: Size) -> read Condition { @conditions[gate - @tasks.size] }
 
 pub fn Waits.names(self, tasks: [Size]) -> List<Text> { tasks.map(task => @tasks[task].name) }

@@ -53,3 +53,69 @@ pub fn stuck_despite(snapshot: Snapshot, helped: [Text]) -> List<Text> {
 
   unfinished(snapshot).filter(name => not going.has(name))
 }
+
+pub fn named(snapshot: Snapshot, name: Str) -> Task {
+  snapshot.tasks.first_where(task => task.name == name) else panic("no task is named {name}")
+}
+
+// Whether the condition would go unmet even if every unfinished task could run.
+pub fn is_abandoned(snapshot: Snapshot, condition: Condition) -> Bool {
+  not can_be_met(snapshot, condition, unfinished(snapshot))
+}
+
+pub fn has_part_in(task: Task, condition: Condition) -> Bool {
+  task.could_signal.has(condition) or match condition {
+    :lock(name) | :permit(name) => task.holds.has(name)
+    :end_of(name) => task.name == name
+    :message(_) | :room(_) | :wake_up(_) => false
+  }
+}
+
+// Whether the waiter awaits something that needs the blocker's help, when just `going` can run.
+pub fn waits_on(snapshot: Snapshot, waiter: Str, blocker: Str, going: [Text]) -> Bool {
+  conditions_of(named(snapshot, waiter)).any(condition => {
+    has_part_in(named(snapshot, blocker), condition)
+      and not can_be_met(snapshot, condition, going)
+      and not is_abandoned(snapshot, condition)
+  })
+}
+
+fn live_count(snapshot: Snapshot, task: Task) -> Int {
+  conditions_of(task).count(condition => not is_abandoned(snapshot, condition))
+}
+
+// Whether the task would be stuck even if every task could run.
+pub fn is_stranded(snapshot: Snapshot, task: Task) -> Bool {
+  live_count(snapshot, task) < needed_by(task)
+}
+
+pub fn is_impossible(task: Task) -> Bool { conditions_of(task).size < needed_by(task) }
+
+// Whether these tasks all wait on each other, and would do so even if all the others could run.
+fn is_deadlocked(snapshot: Snapshot, members: [Text]) -> Bool {
+  others = unfinished(snapshot).filter(name => not members.has(name))
+  are_held_up = members.all(name => {
+    task = named(snapshot, name)
+    met = conditions_of(task).count(condition => can_be_met(snapshot, condition, others))
+    met < needed_by(task) and met < live_count(snapshot, task)
+  })
+
+  are_held_up and members.all(start => {
+    var reached = members.filter(name => waits_on(snapshot, start, name, others))
+    for _ in members {
+      reached = members.filter(name => {
+        reached.has(name) or reached.any(waiter => waits_on(snapshot, waiter, name, others))
+      })
+    }
+
+    reached == members
+  })
+}
+
+// The largest sets of deadlocked tasks, found by trying every set of stuck tasks.
+pub fn cycles(snapshot: Snapshot) -> List<List<Text>> {
+  var sets: List<List<Text>> = [[]]
+  for name in stuck_despite(snapshot, []) { sets.append(sets.map(set => set + [name])) }
+  found = sets.filter(set => not set.is_empty() and is_deadlocked(snapshot, set))
+  found.filter(set => not found.any(other => other != set and set.all(n => other.has(n)))).sorted()
+}

@@ -57,3 +57,52 @@ test "a task that needs more conditions than it lists is to blame itself" {
   found = diagnose([task("a", :any_of([])), task("b", :at_least(2, [:message("jobs")]))])
   expect groups(found) == [(:impossible_wait, ["a"]), (:impossible_wait, ["b"])]
 }
+
+test "two locks taken in opposite orders are a deadlock" {
+  found = diagnose([
+    task("a", awaits(:lock("y")), holds: ["x"]),
+    task("b", awaits(:lock("x")), holds: ["y"]),
+    task("bystander", awaits(:lock("x"))),
+  ])
+
+  obstacles = [
+    Obstacle { condition: :lock("x"), waiters: ["b"], blockers: ["a"], abandoned_by: [] },
+    Obstacle { condition: :lock("y"), waiters: ["a"], blockers: ["b"], abandoned_by: [] },
+  ]
+
+  expect found.roots == [Root { cause: :deadlock, tasks: ["a", "b"], obstacles }]
+}
+
+test "a task that waits for itself is a deadlock" {
+  expect groups(diagnose([task("a", awaits(:lock("x")), holds: ["x"])])) == [(:deadlock, ["a"])]
+}
+
+test "a cycle with a way out through a deadlock is only behind it" {
+  found = diagnose([
+    task("a", awaits(:lock("y")), holds: ["x"], could_signal: [:message("jobs")]),
+    task("b", awaits(:lock("x")), holds: ["y"]),
+    task("worker", :any_of([:message("jobs"), :wake_up("cancel")])),
+    task("main", awaits(:end_of("worker")), could_signal: [:wake_up("cancel")]),
+  ])
+
+  expect groups(found) == [(:deadlock, ["a", "b"])]
+}
+
+test "an abandoned channel doesn't hide a deadlock that would outlast it" {
+  found = diagnose([
+    task("a", :all_of([:lock("y"), :message("jobs")]), holds: ["x"]),
+    task("b", awaits(:lock("x")), holds: ["y"]),
+  ])
+
+  expect groups(found) == [(:deadlock, ["a", "b"]), (:abandoned_channel, ["a"])]
+}
+
+test "a deadlock lists its alternatives that nobody can signal" {
+  found = diagnose([
+    task("a", :any_of([:lock("y"), :wake_up("cancel")]), holds: ["x"]),
+    task("b", awaits(:lock("x")), holds: ["y"]),
+  ])
+
+  expect groups(found) == [(:deadlock, ["a", "b"])]
+  expect found.roots[0].obstacles.any(obstacle => obstacle.condition == :wake_up("cancel"))
+}

@@ -12,6 +12,61 @@ test "the stuck tasks are those that no order of releases reaches" (seed: u64) {
   }
 }
 
+test "setting the root groups going leaves nothing stuck" (seed: u64) {
+  for snapshot in samples(seed) {
+    found = explain(snapshot)
+    blamed = found.roots.flat_map(root => copy root.tasks)
+    expect blamed.all(name => found.stuck.has(name))
+    expect model.stuck_despite(snapshot, blamed).is_empty()
+  }
+}
+
+test "the deadlocks are the largest sets of tasks that hold each other up" (seed: u64) {
+  for snapshot in samples(seed) {
+    deadlocks = explain(snapshot).roots.filter(root => root.cause == :deadlock)
+    expect deadlocks.map(root => root.tasks) == model.cycles(snapshot)
+  }
+}
+
+test "a task is blamed for an abandoned condition just when it can't do without one" (seed: u64) {
+  for snapshot in samples(seed) {
+    roots = explain(snapshot).roots
+    for task in snapshot.tasks {
+      own = roots.filter(root => root.tasks.has(task.name))
+      expect own.any(root => root.cause == :impossible_wait) == model.is_impossible(task)
+
+      is_to_blame = model.is_stranded(snapshot, task) and not model.is_impossible(task)
+      expected = model.conditions_of(task)
+        .filter(condition => is_to_blame and model.is_abandoned(snapshot, condition))
+      blamed = own
+        .filter(root => root.cause is not :deadlock | :impossible_wait)
+        .flat_map(root => root.obstacles.map(obstacle => obstacle.condition))
+      expect Set.of(blamed) == Set.of(expected)
+    }
+  }
+}
+
+test "an obstacle is never met, and names the tasks on each side of it" (seed: u64) {
+  for snapshot in samples(seed) {
+    found = explain(snapshot)
+    for root in found.roots {
+      for obstacle in root.obstacles {
+        condition = obstacle.condition
+        expect not model.can_be_met(snapshot, condition, found.could_progress)
+        expect obstacle.waiters == root.tasks.filter(
+          name => model.conditions_of(model.named(snapshot, name)).has(condition)
+        )
+
+        involved = snapshot.tasks.filter(task => model.has_part_in(task, condition))
+        finished = involved.filter(task => task.state == :finished)
+        expect obstacle.abandoned_by == finished.map(task => task.name).sorted()
+        expect obstacle.blockers
+          == found.stuck.filter(name => involved.any(task => task.name == name))
+      }
+    }
+  }
+}
+
 test "the order of the snapshot never changes the diagnosis" (seed: u64, order: u64) {
   for snapshot in samples(seed) {
     expect explain(shuffled(snapshot, order)) == explain(snapshot)
