@@ -1,10 +1,22 @@
 // Decides which stuck tasks are the roots of a hang, and why.
 
-import ./diagnosis { Cause }
 import ./gates { Gate }
 import ./knots { find_knots }
 import ./snapshot { Condition }
 import ./waits { Waits }
+
+pub table Cause     | title: Str {
+  // The tasks wait for each other, and would stay stuck even if every other task could run.
+  deadlock          | "Deadlock"
+  // Nobody is left to send on a channel, or to receive from it.
+  abandoned_channel | "Abandoned channel"
+  // A task finished with a lock, or nobody is left to give back a permit.
+  abandoned_lock    | "Abandoned lock"
+  // Nobody is left to signal a wake-up.
+  abandoned_wake_up | "Abandoned wake-up"
+  // A task needs more conditions than it lists, as when it awaits any of none.
+  impossible_wait   | "Impossible wait"
+}
 
 // A root group, by gate numbers. `waiters` has the members that await each condition at fault.
 pub data Group { cause: Cause, members: List<Size>, waiters: Map<Size, List<Size>> }
@@ -76,12 +88,5 @@ fn group_faults(faults: [Fault]) -> List<Group> {
 }
 
 fn group_with_all_waits(waits: Waits, cause: Cause, take members: List<Size>) -> Group {
-  var waiters = Map<Size, List<Size>>()
-  for task in members {
-    for condition in waits.unmet_conditions(task) {
-      waiters.get_or_insert(condition, []).push(task)
-    }
-  }
-
-  Group { cause, members, waiters }
+  Group { cause, waiters: waits.waiters_among(members), members }
 }

@@ -1,19 +1,9 @@
 // What the owner of a hung test gets back. Lists of names are sorted.
 
+import ./backlog { Backlog, Link }
+import ./causes { Cause, Group, find_groups }
 import ./snapshot { Condition }
-
-pub table Cause     | title: Str {
-  // The tasks wait for each other, and would stay stuck even if every other task could run.
-  deadlock          | "Deadlock"
-  // Nobody is left to send on a channel, or to receive from it.
-  abandoned_channel | "Abandoned channel"
-  // A task finished with a lock, or nobody is left to give back a permit.
-  abandoned_lock    | "Abandoned lock"
-  // Nobody is left to signal a wake-up.
-  abandoned_wake_up | "Abandoned wake-up"
-  // A task needs more conditions than it lists, as when it awaits any of none.
-  impossible_wait   | "Impossible wait"
-}
+import ./waits { Waits }
 
 // A condition that will never be met, and the tasks on each side of it.
 pub data Obstacle {
@@ -30,11 +20,53 @@ pub data Obstacle {
 // groups.
 pub data Root { cause: Cause, tasks: List<Text>, obstacles: List<Obstacle> }
 
-pub data Diagnosis {
+pub type Diagnosis {
   // These are in order of their causes, and then of their tasks.
-  roots: List<Root>,
+  pub readonly roots: List<Root>,
   // These can never go on, whatever the other tasks do.
-  stuck: List<Text>,
+  pub readonly stuck: List<Text>,
   // These are the other unfinished tasks. The snapshot doesn't rule out their going on.
-  could_progress: List<Text>,
+  pub readonly could_progress: List<Text>,
+  backlog: Backlog,
+}
+
+Diagnosis is Equal
+
+// The tasks that are in no root group, and whose waits lead to this one without passing through
+// another. They come nearest first, and each one's blocker is in the root or earlier in the list.
+pub fn Diagnosis.behind(self, root: Root) -> List<Link> { @backlog.behind(root.tasks) }
+
+internal fn Diagnosis.of(waits: Waits) -> Diagnosis {
+  groups = find_groups(waits)
+  Diagnosis {
+    roots: groups.map(group => describe_root(waits, group)),
+    stuck: waits.names(waits.stuck_tasks()),
+    could_progress: waits.names(waits.progressing_tasks()),
+    backlog: backlog_of(waits, groups),
+  }
+}
+
+fn describe_root(waits: Waits, group: Group) -> Root {
+  obstacles = group.waiters.entry_list().sorted_by(entry => entry.key).map(entry => Obstacle {
+    condition: waits.condition(entry.key),
+    waiters: waits.names(entry.value),
+    blockers: waits.names(waits.blockers(entry.key)),
+    abandoned_by: waits.names(waits.finished_providers(entry.key)),
+  })
+
+  Root { cause: group.cause, tasks: waits.names(group.members), obstacles }
+}
+
+fn backlog_of(waits: Waits, groups: [Group]) -> Backlog {
+  blamed = Set.of(groups.flat_map(group => copy group.members))
+  bystanders = waits.stuck_tasks().filter(task => not blamed.has(task))
+  var backlog = Backlog()
+  for condition, waiters in waits.waiters_among(bystanders) {
+    // Nobody's progress would meet a hopeless condition, so it leads to no root.
+    if waits.gates[condition].is_hopeless() { continue }
+    blockers = waits.names(waits.blockers(condition))
+    backlog.add(waits.condition(condition), waits.names(waiters), blockers)
+  }
+
+  backlog
 }

@@ -62,6 +62,16 @@ pub fn Waits.unmet_conditions(self, task: Size) -> List<Size> {
   unmet
 }
 
+// For each unmet condition that some of these tasks await, those that do.
+pub fn Waits.waiters_among(self, tasks: [Size]) -> Map<Size, List<Size>> {
+  var waiters = Map<Size, List<Size>>()
+  for task in tasks {
+    for condition in @unmet_conditions(task) { waiters.get_or_insert(condition, []).push(task) }
+  }
+
+  waiters
+}
+
 // The conditions that the task awaits and that would be met if every task could run.
 pub fn Waits.live_conditions(self, task: Size) -> List<Size> {
   @gates[task].inputs.filter(condition => not @gates[condition].is_hopeless())

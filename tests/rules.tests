@@ -67,6 +67,39 @@ test "an obstacle is never met, and names the tasks on each side of it" (seed: u
   }
 }
 
+test "every stuck task is in a root group or behind one, and not both" (seed: u64) {
+  for snapshot in samples(seed) {
+    found = explain(snapshot)
+    blamed = found.roots.flat_map(root => copy root.tasks)
+    behind = found.roots.flat_map(root => found.behind(root).map(link => link.task))
+    for name in found.stuck { expect blamed.has(name) != behind.has(name) }
+  }
+}
+
+test "the chains behind a root are real waits, and leave nobody out" (seed: u64) {
+  for snapshot in samples(seed) {
+    found = explain(snapshot)
+    bystanders = found.stuck.filter(name => not found.roots.any(root => root.tasks.has(name)))
+    for root in found.roots {
+      var reached = copy root.tasks
+      for link in found.behind(root) {
+        expect bystanders.has(link.task)
+          and not reached.has(link.task)
+          and reached.has(link.blocker)
+        expect model.conditions_of(model.named(snapshot, link.task)).has(link.condition)
+        expect model.has_part_in(model.named(snapshot, link.blocker), link.condition)
+        expect not model.can_be_met(snapshot, link.condition, found.could_progress)
+        expect not model.is_abandoned(snapshot, link.condition)
+        reached.push(link.task)
+      }
+
+      for name in bystanders.filter(name => not reached.has(name)) {
+        expect not reached.any(other => model.waits_on(snapshot, name, other, found.could_progress))
+      }
+    }
+  }
+}
+
 test "the order of the snapshot never changes the diagnosis" (seed: u64, order: u64) {
   for snapshot in samples(seed) {
     expect explain(shuffled(snapshot, order)) == explain(snapshot)
