@@ -2,7 +2,8 @@
 
 import ./backlog { Backlog, Link }
 import ./causes { Cause, Group, find_groups }
-import ./snapshot { Condition }
+import ./history { History }
+import ./snapshot { Condition, Event }
 import ./waits { Waits }
 
 // A condition that will never be met, and the tasks on each side of it.
@@ -18,7 +19,13 @@ pub data Obstacle {
 
 // One thing to fix, and the tasks that it stops directly. A task with two problems is in two
 // groups.
-pub data Root { cause: Cause, tasks: List<Text>, obstacles: List<Obstacle> }
+pub data Root {
+  cause: Cause,
+  tasks: List<Text>,
+  obstacles: List<Obstacle>,
+  // The history's signals and broadcasts of the obstacles' conditions, oldest first.
+  signals: List<Event>,
+}
 
 pub type Diagnosis {
   // These are in order of their causes, and then of their tasks.
@@ -36,17 +43,17 @@ Diagnosis is Equal
 // another. They come nearest first, and each one's blocker is in the root or earlier in the list.
 pub fn Diagnosis.behind(self, root: Root) -> List<Link> { @backlog.behind(root.tasks) }
 
-internal fn Diagnosis.of(waits: Waits) -> Diagnosis {
+internal fn Diagnosis.of(waits: Waits, history: History) -> Diagnosis {
   groups = find_groups(waits)
   Diagnosis {
-    roots: groups.map(group => describe_root(waits, group)),
+    roots: groups.map(group => describe_root(waits, history, group)),
     stuck: waits.names(waits.stuck_tasks()),
     could_progress: waits.names(waits.progressing_tasks()),
     backlog: backlog_of(waits, groups),
   }
 }
 
-fn describe_root(waits: Waits, group: Group) -> Root {
+fn describe_root(waits: Waits, history: History, group: Group) -> Root {
   obstacles = group.waiters.entry_list().sorted_by(entry => entry.key).map(entry => Obstacle {
     condition: waits.condition(entry.key),
     waiters: waits.names(entry.value),
@@ -54,7 +61,8 @@ fn describe_root(waits: Waits, group: Group) -> Root {
     abandoned_by: waits.names(waits.finished_providers(entry.key)),
   })
 
-  Root { cause: group.cause, tasks: waits.names(group.members), obstacles }
+  signals = history.signals_of(obstacles.map(obstacle => obstacle.condition))
+  Root { cause: group.cause, tasks: waits.names(group.members), obstacles, signals }
 }
 
 fn backlog_of(waits: Waits, groups: [Group]) -> Backlog {

@@ -5,6 +5,7 @@ pub module
 import ./backlog
 import ./causes
 import ./diagnosis
+import ./history { History }
 import ./snapshot
 import ./waits { Waits }
 
@@ -12,6 +13,8 @@ pub type Snapshot = snapshot.Snapshot
 pub type Task = snapshot.Task
 pub type State = snapshot.State
 pub type Condition = snapshot.Condition
+pub type Event = snapshot.Event
+pub type Action = snapshot.Action
 pub type BadSnapshot = snapshot.BadSnapshot
 pub type Diagnosis = diagnosis.Diagnosis
 pub type Root = diagnosis.Root
@@ -22,5 +25,5 @@ pub type Link = backlog.Link
 // Finds the tasks that can never go on, and groups them by cause.
 pub fn explain(hung: Snapshot) -> Diagnosis fails BadSnapshot {
   hung.validate()
-  Diagnosis.of(Waits(hung))
+  Diagnosis.of(Waits(hung), History(hung.history))
 }

@@ -70,11 +70,22 @@ pub data Task {
   could_signal: List<Condition> = [],
 }
 
+pub type Action =
+  | signaled   // The task signaled the condition for any one waiter, as by a send or a notify_one.
+  | broadcast  // The task signaled it for every waiter, as by a close or a notify_all.
+  | received   // The task's own wait for the condition was answered.
+
+// Something that happened before the snapshot. `at` is a time or a sequence number, in any unit.
+// The task needn't be in the snapshot.
+pub data Event { at: Int, task: Text, action: Action, condition: Condition }
+
 pub data Snapshot {
   tasks: List<Task>,
   // The conditions that are met already, or that a timer, a socket or anything else outside these
   // tasks could meet.
   ready: List<Condition> = [],
+  // This helps to explain why tasks are stuck, and never changes which ones are.
+  history: List<Event> = [],
 }
 
 // Why a snapshot was refused. Any diagnosis of it would have been a guess.

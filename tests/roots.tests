@@ -18,7 +18,8 @@ test "the tasks on an abandoned channel are one group, which names who left it" 
     abandoned_by: ["producer"],
   }
 
-  expect found.roots == [Root { cause: :abandoned_channel, tasks: ["a", "b"], obstacles: [jobs] }]
+  expect found.roots
+    == [Root { cause: :abandoned_channel, tasks: ["a", "b"], obstacles: [jobs], signals: [] }]
 }
 
 test "each kind of condition that nobody can meet has its own cause" {
@@ -70,7 +71,7 @@ test "two locks taken in opposite orders are a deadlock" {
     Obstacle { condition: :lock("y"), waiters: ["a"], blockers: ["b"], abandoned_by: [] },
   ]
 
-  expect found.roots == [Root { cause: :deadlock, tasks: ["a", "b"], obstacles }]
+  expect found.roots == [Root { cause: :deadlock, tasks: ["a", "b"], obstacles, signals: [] }]
 }
 
 test "a task that waits for itself is a deadlock" {

@@ -100,6 +100,19 @@ test "the chains behind a root are real waits, and leave nobody out" (seed: u64)
   }
 }
 
+test "a root has just the signals of its obstacles, oldest first" (seed: u64) {
+  for snapshot in samples(seed) {
+    for root in explain(snapshot).roots {
+      relevant = snapshot.history.filter(event => {
+        event.action != :received and root.obstacles.any(each => each.condition == event.condition)
+      })
+
+      expect root.signals.size == relevant.size and Set.of(root.signals) == Set.of(relevant)
+      expect root.signals.map(signal => signal.at).is_sorted()
+    }
+  }
+}
+
 test "the order of the snapshot never changes the diagnosis" (seed: u64, order: u64) {
   for snapshot in samples(seed) {
     expect explain(shuffled(snapshot, order)) == explain(snapshot)

@@ -1,6 +1,6 @@
 // Random snapshots. They use few names, so that their tasks get in each other's way.
 
-import hungtest { Condition, Snapshot, State, Task }
+import hungtest { Action, Condition, Event, Snapshot, State, Task }
 import random { Rng }
 
 const task_names: List<Text> = ["a", "b", "c", "d", "e", "f"]
@@ -21,7 +21,14 @@ fn sample(edit rng: Rng) -> Snapshot {
   })
 
   ready = List.filled_by(rng.below(5) / 4, _ => some_condition(edit rng, present))
-  Snapshot { tasks, ready }
+  history = List.filled_by(rng.below(3) * rng.below(8), _ => Event {
+    at: rng.below(4),
+    task: pick(edit rng, task_names),
+    action: Action.all[rng.below(Action.all.size)],
+    condition: some_signal(edit rng),
+  })
+
+  Snapshot { tasks, ready, history }
 }
 
 fn some_state(edit rng: Rng, present: [Text]) -> State {
@@ -61,6 +68,7 @@ pub fn shuffled(take snapshot: Snapshot, seed: u64) -> Snapshot {
   var rng = random.new(seed)
   rng.shuffle(edit snapshot.tasks)
   rng.shuffle(edit snapshot.ready)
+  rng.shuffle(edit snapshot.history)
   for edit task in snapshot.tasks {
     rng.shuffle(edit task.holds)
     rng.shuffle(edit task.could_signal)
