@@ -1,6 +1,7 @@
 // Decides which stuck tasks are the roots of a hang, and why.
 
 import ./gates { Gate }
+import ./history { History }
 import ./knots { find_knots }
 import ./snapshot { Condition }
 import ./waits { Waits }
@@ -8,11 +9,13 @@ import ./waits { Waits }
 pub table Cause     | title: Str {
   // The tasks wait for each other, and would stay stuck even if every other task could run.
   deadlock          | "Deadlock"
+  // The history has a wake-up that these tasks didn't get, and it will never come again.
+  missed_wake_up    | "Missed wake-up"
   // Nobody is left to send on a channel, or to receive from it.
   abandoned_channel | "Abandoned channel"
   // A task finished with a lock, or nobody is left to give back a permit.
   abandoned_lock    | "Abandoned lock"
-  // Nobody is left to signal a wake-up.
+  // Nobody is left to signal a wake-up, and the history doesn't show that one was missed.
   abandoned_wake_up | "Abandoned wake-up"
   // A task needs more conditions than it lists, as when it awaits any of none.
   impossible_wait   | "Impossible wait"
@@ -24,13 +27,13 @@ pub data Group { cause: Cause, members: List<Size>, waiters: Map<Size, List<Size
 // A task's wait for a condition, by gate numbers, and what's wrong with it.
 data Fault { cause: Cause, condition: Size, task: Size }
 
-pub fn find_groups(waits: Waits) -> List<Group> {
+pub fn find_groups(waits: Waits, history: History) -> List<Group> {
   var groups = List<Group>(), faults = List<Fault>()
   for task in waits.stuck_tasks() {
     if waits.gates[task].is_hopeless() {
       groups.push(group_with_all_waits(waits, :impossible_wait, [task]))
     } else {
-      faults.append(dead_ends(waits, task))
+      faults.append(dead_ends(waits, history, task))
     }
   }
 
@@ -45,11 +48,15 @@ pub fn find_groups(waits: Waits) -> List<Group> {
 
 // The task's waits that nobody is left to answer. They're only at fault if it can't do without
 // them, since tasks often listen for something that needn't come, such as a cancellation.
-fn dead_ends(waits: Waits, task: Size) -> List<Fault> {
+fn dead_ends(waits: Waits, history: History, task: Size) -> List<Fault> {
   if waits.live_conditions(task).size >= waits.gates[task].needed { return [] }
   waits.unmet_conditions(task)
     .filter(condition => waits.gates[condition].is_hopeless())
-    .map(condition => Fault { cause: abandonment(waits.condition(condition)), condition, task })
+    .map(condition => {
+      is_missed = history.was_missed(waits.condition(condition), waits.tasks[task].name)
+      cause = if is_missed { Cause.missed_wake_up } else { abandonment(waits.condition(condition)) }
+      Fault { cause, condition, task }
+    })
 }
 
 fn abandonment(condition: Condition) -> Cause {

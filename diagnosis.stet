@@ -44,7 +44,7 @@ Diagnosis is Equal
 pub fn Diagnosis.behind(self, root: Root) -> List<Link> { @backlog.behind(root.tasks) }
 
 internal fn Diagnosis.of(waits: Waits, history: History) -> Diagnosis {
-  groups = find_groups(waits)
+  groups = find_groups(waits, history)
   Diagnosis {
     roots: groups.map(group => describe_root(waits, history, group)),
     stuck: waits.names(waits.stuck_tasks()),

@@ -1,7 +1,7 @@
 // What a history adds to a diagnosis.
 
-import hungtest { Action, Condition, Event, Snapshot, explain }
-import ./helpers { awaits, task }
+import hungtest { Action, Cause, Condition, Event, Snapshot, Task, explain }
+import ./helpers { awaits, groups, task }
 
 fn event(at: Int, name: Str, action: Action, take condition: Condition) -> Event {
   Event { at, task: name, action, condition }
@@ -19,4 +19,43 @@ test "a root comes with the earlier signals of what it awaits, and no others" {
 
   found = explain(Snapshot { tasks: [task("worker", awaits(:message("jobs")))], history })
   expect found.roots.map(root => root.signals) == [[first, second]]
+}
+
+const go: Condition = :wake_up("go")
+
+fn groups_after(take history: List<Event>, take tasks: List<Task>) -> List<(Cause, List<Text>)> {
+  groups(explain(Snapshot { tasks, history }))
+}
+
+fn cause_after(take history: List<Event>) -> Cause {
+  groups_after(history, [task("worker", awaits(go))])[0].0
+}
+
+test "a signal that nobody received was missed" {
+  expect cause_after([event(1, "main", :signaled, go)]) == :missed_wake_up
+  expect cause_after([event(1, "worker", :received, go), event(2, "main", :signaled, go)])
+    == :missed_wake_up
+}
+
+test "a wake-up isn't missed without evidence" {
+  expect cause_after([]) == :abandoned_wake_up
+  expect cause_after([event(1, "worker", :signaled, go)]) == :abandoned_wake_up
+  expect cause_after([event(1, "main", :signaled, :wake_up("other"))]) == :abandoned_wake_up
+}
+
+test "a signal that any task received wasn't missed, even at the same time" {
+  time = each(Int.min_value(), 0, Int.max_value())
+  receipt = event(time, each("worker", "other"), :received, go)
+  expect cause_after([receipt, event(time, "main", :signaled, go)]) == :abandoned_wake_up
+}
+
+test "a broadcast was missed by each task that didn't receive it" {
+  history = [event(1, "main", :broadcast, go), event(2, "early", :received, go)]
+  expect groups_after(history, [task("early", awaits(go)), task("late", awaits(go))])
+    == [(:missed_wake_up, ["late"]), (:abandoned_wake_up, ["early"])]
+}
+
+test "a missed wake-up doesn't matter if it could come again" {
+  tasks = [task("worker", awaits(go)), task("main", :running, could_signal: [go])]
+  expect groups_after([event(1, "main", :signaled, go)], tasks).is_empty()
 }

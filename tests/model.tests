@@ -119,3 +119,15 @@ pub fn cycles(snapshot: Snapshot) -> List<List<Text>> {
   found = sets.filter(set => not set.is_empty() and is_deadlocked(snapshot, set))
   found.filter(set => not found.any(other => other != set and set.all(n => other.has(n)))).sorted()
 }
+
+pub fn has_missed(snapshot: Snapshot, name: Str, condition: Condition) -> Bool {
+  events = snapshot.history.filter(event => event.condition == condition)
+  condition is :wake_up(_) and events.any(sent => {
+    receipts = events.filter(event => event.action == :received and event.at >= sent.at)
+    sent.task != name and match sent.action {
+      :signaled => receipts.is_empty()
+      :broadcast => not receipts.any(receipt => receipt.task == name)
+      :received => false
+    }
+  })
+}

@@ -113,6 +113,20 @@ test "a root has just the signals of its obstacles, oldest first" (seed: u64) {
   }
 }
 
+test "a wake-up is called missed just when the history shows that it was" (seed: u64) {
+  for snapshot in samples(seed) {
+    for root in explain(snapshot).roots {
+      if root.cause is not :missed_wake_up | :abandoned_wake_up { continue }
+      for obstacle in root.obstacles {
+        for name in obstacle.waiters {
+          expect model.has_missed(snapshot, name, obstacle.condition)
+            == (root.cause == :missed_wake_up)
+        }
+      }
+    }
+  }
+}
+
 test "the order of the snapshot never changes the diagnosis" (seed: u64, order: u64) {
   for snapshot in samples(seed) {
     expect explain(shuffled(snapshot, order)) == explain(snapshot)
