@@ -70,8 +70,8 @@ fn backlog_of(waits: Waits, groups: [Group]) -> Backlog {
   bystanders = waits.stuck_tasks().filter(task => not blamed.has(task))
   var backlog = Backlog()
   for condition, waiters in waits.waiters_among(bystanders) {
-    // Nobody's progress would meet a hopeless condition, so it leads to no root.
-    if waits.gates[condition].is_hopeless() { continue }
+    // A condition that nobody's progress would meet leads to no root.
+    if not waits.is_live(condition) { continue }
     blockers = waits.names(waits.blockers(condition))
     backlog.add(waits.condition(condition), waits.names(waiters), blockers)
   }

@@ -72,10 +72,8 @@ pub fn Waits.waiters_among(self, tasks: [Size]) -> Map<Size, List<Size>> {
   waiters
 }
 
-// The conditions that the task awaits and that would be met if every task could run.
-pub fn Waits.live_conditions(self, task: Size) -> List<Size> {
-  @gates[task].inputs.filter(condition => not @gates[condition].is_hopeless())
-}
+// Whether the condition would be met if every unfinished task could run.
+pub fn Waits.is_live(self, condition: Size) -> Bool { not @gates[condition].is_hopeless() }
 
 // The stuck tasks that have a part in meeting the condition.
 pub fn Waits.blockers(self, condition: Size) -> List<Size> {

@@ -59,3 +59,33 @@ test "a missed wake-up doesn't matter if it could come again" {
   tasks = [task("worker", awaits(go)), task("main", :running, could_signal: [go])]
   expect groups_after([event(1, "main", :signaled, go)], tasks).is_empty()
 }
+
+test "a cycle that a missed wake-up would have broken is put down to that" {
+  tasks = [
+    task("worker", awaits(go), could_signal: [:message("done")]),
+    task("main", awaits(:message("done")), could_signal: [go]),
+  ]
+
+  expect groups_after([], tasks) == [(:deadlock, ["main", "worker"])]
+  found = explain(Snapshot { tasks, history: [event(1, "main", :signaled, go)] })
+  expect groups(found) == [(:missed_wake_up, ["worker"])]
+  expect found.behind(found.roots[0]).map(link => link.task) == ["main"]
+}
+
+test "a missed wake-up doesn't hide a deadlock that would outlast it" {
+  tasks = [
+    task("a", :all_of([go, :lock("y")]), holds: ["x"]),
+    task("b", awaits(:lock("x")), holds: ["y"], could_signal: [go]),
+  ]
+
+  expect groups_after([event(1, "b", :signaled, go)], tasks) == [(:deadlock, ["a", "b"])]
+}
+
+test "a task is only behind a deadlock that could repeat its missed wake-up" {
+  tasks = [
+    task("a", awaits(:lock("x")), holds: ["x"], could_signal: [go]),
+    task("worker", awaits(go)),
+  ]
+
+  expect groups_after([event(1, "a", :signaled, go)], tasks) == [(:deadlock, ["a"])]
+}

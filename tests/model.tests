@@ -131,3 +131,30 @@ pub fn has_missed(snapshot: Snapshot, name: Str, condition: Condition) -> Bool {
     }
   })
 }
+
+// Whether all of a cycle's tasks would go on, given the other tasks' help and what they missed.
+pub fn is_broken_by_missed(snapshot: Snapshot, cycle: [Text]) -> Bool {
+  var going = unfinished(snapshot).filter(name => not cycle.has(name))
+  for _ in cycle {
+    for name in cycle {
+      task = named(snapshot, name)
+      open = conditions_of(task).filter(condition => {
+        not has_missed(snapshot, name, condition) and not can_be_met(snapshot, condition, going)
+      })
+
+      has_enough = conditions_of(task).size - open.size >= needed_by(task)
+      if has_enough or open.all(condition => is_abandoned(snapshot, condition)) { going.push(name) }
+    }
+  }
+
+  cycle.all(name => going.has(name))
+}
+
+pub fn is_missed_in_cycle(snapshot: Snapshot, name: Str, condition: Condition) -> Bool {
+  has_missed(snapshot, name, condition) and cycles(snapshot).any(cycle => {
+    others = unfinished(snapshot).filter(other => not cycle.has(other))
+    cycle.has(name)
+      and is_broken_by_missed(snapshot, cycle)
+      and not can_be_met(snapshot, condition, others)
+  })
+}

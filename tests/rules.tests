@@ -24,11 +24,13 @@ test "setting the root groups going leaves nothing stuck" (seed: u64) {
 test "the deadlocks are the largest sets of tasks that hold each other up" (seed: u64) {
   for snapshot in samples(seed) {
     deadlocks = explain(snapshot).roots.filter(root => root.cause == :deadlock)
-    expect deadlocks.map(root => root.tasks) == model.cycles(snapshot)
+    expected =
+      model.cycles(snapshot).filter(cycle => not model.is_broken_by_missed(snapshot, cycle))
+    expect deadlocks.map(root => root.tasks) == expected
   }
 }
 
-test "a task is blamed for an abandoned condition just when it can't do without one" (seed: u64) {
+test "a task is blamed just for what it can't do without, or missed in a cycle" (seed: u64) {
   for snapshot in samples(seed) {
     roots = explain(snapshot).roots
     for task in snapshot.tasks {
@@ -36,8 +38,11 @@ test "a task is blamed for an abandoned condition just when it can't do without 
       expect own.any(root => root.cause == :impossible_wait) == model.is_impossible(task)
 
       is_to_blame = model.is_stranded(snapshot, task) and not model.is_impossible(task)
-      expected = model.conditions_of(task)
-        .filter(condition => is_to_blame and model.is_abandoned(snapshot, condition))
+      expected = model.conditions_of(task).filter(condition => {
+        (is_to_blame and model.is_abandoned(snapshot, condition))
+          or model.is_missed_in_cycle(snapshot, task.name, condition)
+      })
+
       blamed = own
         .filter(root => root.cause is not :deadlock | :impossible_wait)
         .flat_map(root => root.obstacles.map(obstacle => obstacle.condition))
