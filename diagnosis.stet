@@ -3,6 +3,7 @@
 import ./backlog { Backlog, Link }
 import ./causes { Cause, Group, find_groups }
 import ./history { History }
+import ./report { Limit }
 import ./snapshot { Condition, Event }
 import ./waits { Waits }
 
@@ -42,6 +43,9 @@ Diagnosis is Equal
 // The tasks that are in no root group, and whose waits lead to this one without passing through
 // another. They come nearest first, and each one's blocker is in the root or earlier in the list.
 pub fn Diagnosis.behind(self, root: Root) -> List<Link> { @backlog.behind(root.tasks) }
+
+// The diagnosis in words, with up to `limit` items of each list.
+pub fn Diagnosis.report(self, limit: Limit = 10) -> Text { report.write(self, limit) }
 
 internal fn Diagnosis.of(waits: Waits, history: History) -> Diagnosis {
   groups = find_groups(waits, history)

@@ -8,6 +8,9 @@ import ./diagnosis
 import ./history { History }
 import ./snapshot
 import ./waits { Waits }
+import ./report
+
+pub type Limit = report.Limit
 
 pub type Snapshot = snapshot.Snapshot
 pub type Task = snapshot.Task
