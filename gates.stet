@@ -39,7 +39,6 @@ fn dependents_of(gates: [Gate]) -> List<List<Size>> {
 
   var dependents = List.filled(gates.size, List<Size>())
   for number, gate in gates {
-    invariant dependents.size == gates.size
     invariant every input in 0..gates.size {
       every other in 0..gates.size {
         dependents[input].count_of(other)
@@ -48,7 +47,6 @@ fn dependents_of(gates: [Gate]) -> List<List<Size>> {
     }
 
     for at, input in gate.inputs {
-      invariant dependents.size == gates.size
       invariant every source in 0..gates.size {
         every other in 0..gates.size {
           dependents[source].count_of(other)
