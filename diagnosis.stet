@@ -5,7 +5,7 @@ import ./causes { Cause, Group, find_groups }
 import ./history { History }
 import ./report { Limit }
 import ./snapshot { Condition, Event }
-import ./waits { Waits }
+import ./waits { Waits, are_shut }
 
 // A condition that will never be met, and the tasks on each side of it.
 pub data Obstacle {
@@ -48,6 +48,8 @@ pub fn Diagnosis.behind(self, root: Root) -> List<Link> { @backlog.behind(root.t
 pub fn Diagnosis.report(self, limit: Limit = 10) -> Text { report.write(self, limit) }
 
 internal fn Diagnosis.of(waits: Waits, history: History) -> Diagnosis {
+  claim are_shut(result.stuck, waits.tasks, waits.is_open)
+
   groups = find_groups(waits, history)
   Diagnosis {
     roots: groups.map(group => describe_root(waits, history, group)),

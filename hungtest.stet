@@ -7,7 +7,8 @@ import ./causes
 import ./diagnosis
 import ./history { History }
 import ./snapshot
-import ./waits { Waits }
+import ./waits { Waits, holds_in_any_order }
+import ./promise { lacks_conditions }
 import ./report
 
 pub type Limit = report.Limit
@@ -27,6 +28,18 @@ pub type Link = backlog.Link
 
 // Finds the tasks that can never go on, and groups them by cause.
 pub fn explain(hung: Snapshot) -> Diagnosis fails BadSnapshot {
+  // A task is never called stuck while enough of its conditions could still be met.
+  claim if succeeds {
+    every task in hung.tasks {
+      if result.stuck.has(task.name) {
+        lacks_conditions(task, hung.tasks, hung.ready, result.stuck)
+      }
+    }
+  }
+
   hung.validate()
-  Diagnosis.of(Waits(hung), History(hung.history))
+  waits = Waits(hung)
+  found = Diagnosis.of(waits, History(hung.history))
+  proof holds_in_any_order(hung.tasks, waits.tasks, hung.ready, waits.is_open, found.stuck)
+  found
 }

@@ -1,5 +1,7 @@
 // What the owner of a hung test supplies. The order of these lists never matters.
 
+import ./promise { has_only_signals }
+
 // Something that a task can wait for. Each case holds the name of a lock, a channel and so on.
 pub type Condition =
   | lock(Text)     // Every task that holds it lets go, as for a mutex or a wait group.
@@ -106,6 +108,9 @@ BadSnapshot is Shown {
 
 // If there are several faults, the one that's reported doesn't depend on the snapshot's order.
 internal fn Snapshot.validate(self) fails BadSnapshot {
+  claim if succeeds { has_only_signals(@tasks) }
+  claim if succeeds { @tasks.all_distinct(task => task.name) }
+
   var names = Set<Text>(), duplicates = List<Text>()
   for task in @tasks {
     if not names.add(task.name) { duplicates.push(task.name) }

@@ -1,6 +1,12 @@
 // Turns a snapshot into gates, and finds which of its tasks are stuck.
 
-import ./gates { Gate, release }
+part proofs/waits
+
+import ./gates { Gate, is_settled, open_count, release }
+import ./promise {
+  can_be_handed_over, conditions_of, has_only_signals, has_part_in, lacks_conditions, might_be_met,
+  needed_by,
+}
 import ./snapshot { Condition, Snapshot, Task }
 
 // There's a gate for each task, and after those, one for each condition that a task awaits. Both
@@ -13,20 +19,45 @@ pub type Waits {
   providers: Map<Condition, List<Size>>,
 }
 
-// The snapshot has to be valid.
+// Whether `names` has the names of the tasks whose gates are shut, and no others.
+pub spec fn are_shut(names: [Text], tasks: [Task], is_open: [Bool]) -> Bool {
+  tasks.size <= is_open.size
+    and (every number, task in tasks { is_open[number] or names.has(task.name) })
+    and every name in names {
+      any number, task in tasks { task.name == name and not is_open[number] }
+    }
+}
+
 pub fn Waits.new(snapshot: Snapshot) -> Waits {
+  proved require has_only_signals(snapshot.tasks)
+  claim is_permutation(result.tasks, snapshot.tasks)
+  claim result.is_open.size >= result.tasks.size
+  claim every stuck: List<Text> {
+    if are_shut(stuck, result.tasks, result.is_open) {
+      every number, task in result.tasks {
+        result.is_open[number] or lacks_conditions(task, result.tasks, snapshot.ready, stuck)
+      }
+    }
+  }
+
   tasks = snapshot.tasks.sorted_by(task => task.name[..])
   var conditions = tasks.flat_map(task => copy task.state.awaited())
   conditions.sort_by(condition => condition.sort_key())
   conditions.dedup()
 
   var numbers = Map<Condition, Size>()
-  for at, condition in conditions { numbers[condition] = tasks.size + at }
+  for at, condition in conditions {
+    invariant are_numbered(numbers, conditions, tasks.size)
+
+    numbers[condition] = tasks.size + at
+  }
 
   var gates = tasks.map(task => task_gate(task, numbers))
   providers = find_providers(tasks)
   ready = Set.of(snapshot.ready + handovers(tasks))
-  for condition in conditions {
+  for at, condition in conditions {
+    invariant are_wired(gates, tasks, conditions[..at], numbers, snapshot.ready)
+
     gates.push(
       if ready.has(condition) {
         Gate { needed: 0, inputs: [] }
@@ -36,7 +67,18 @@ pub fn Waits.new(snapshot: Snapshot) -> Waits {
     )
   }
 
-  Waits { tasks, conditions, is_open: release(gates), gates, providers }
+  is_open = release(gates)
+  prove every stuck: List<Text> {
+    if are_shut(stuck, tasks, is_open) {
+      every number, task in tasks {
+        is_open[number] or lacks_conditions(task, tasks, snapshot.ready, stuck)
+      }
+    }
+  } by {
+    shut_tasks_lack(gates, tasks, conditions, numbers, snapshot.ready, is_open, stuck)
+  }
+
+  Waits { tasks, conditions, gates, is_open, providers }
 }
 
 pub fn Waits.is_task(self, gate: Size) -> Bool { gate < @tasks.size }
@@ -45,7 +87,17 @@ pub fn Waits.condition(self, gate: Size) -> read Condition { @conditions[gate - 
 
 pub fn Waits.names(self, tasks: [Size]) -> List<Text> { tasks.map(task => @tasks[task].name) }
 
-pub fn Waits.stuck_tasks(self) -> List<Size> { @tasks_where(task => not @is_open[task]) }
+pub fn Waits.stuck_tasks(self) -> List<Size> {
+  claim every task in result {
+    task < @tasks.size and task < @is_open.size and not @is_open[task]
+  }
+
+  claim every task in 0..@tasks.size {
+    task < @is_open.size and (@is_open[task] or result.has(task))
+  }
+
+  @tasks_where(task => not @is_open[task])
+}
 
 pub fn Waits.progressing_tasks(self) -> List<Size> {
   @tasks_where(task => @is_open[task] and @tasks[task].state is not :finished)
@@ -87,6 +139,8 @@ pub fn Waits.finished_providers(self, condition: Size) -> List<Size> {
 }
 
 fn task_gate(task: Task, numbers: Map<Condition, Size>) -> Gate {
+  claim is_gate_of(result, task, numbers)
+
   inputs = task.state.awaited().map(condition => {
     numbers.get(condition) else panic("each awaited condition has a number")
   })
@@ -97,16 +151,37 @@ fn task_gate(task: Task, numbers: Map<Condition, Size>) -> Gate {
 // If one task is waiting to send on a channel and another to receive from it, they can meet without
 // anyone's help. This returns both conditions of each such channel.
 fn handovers(tasks: [Task]) -> List<Condition> {
+  claim every condition: Condition {
+    if can_be_handed_over(condition, tasks) { result.has(condition) }
+  }
+
   var senders = Map<Text, Set<Size>>()
   for number, task in tasks {
-    for condition in task.state.awaited() {
+    invariant has_senders(senders, tasks, number)
+
+    for at, condition in task.state.awaited() {
+      invariant has_senders(senders, tasks, number)
+      invariant every each in conditions_of(task)[..at] {
+        if each is :room(channel) { senders.get(channel) is some(set) and set.has(number) }
+      }
+
       if condition is :room(channel) { senders.get_or_insert(channel, Set()).add(number) }
     }
   }
 
   var met = List<Condition>()
   for number, task in tasks {
-    for condition in task.state.awaited() {
+    invariant every receiver in 0..number {
+      has_handovers(met, conditions_of(tasks[receiver]), receiver, tasks)
+    }
+
+    for at, condition in task.state.awaited() {
+      invariant every receiver in 0..number {
+        has_handovers(met, conditions_of(tasks[receiver]), receiver, tasks)
+      }
+
+      invariant has_handovers(met, conditions_of(task)[..at], number, tasks)
+
       :message(channel) = condition else continue
       sending = senders.get(channel) else continue
       if sending.any(sender => sender != number) { met.extend([:message(channel), :room(channel)]) }
@@ -118,9 +193,22 @@ fn handovers(tasks: [Task]) -> List<Condition> {
 
 // For each condition, the tasks that have a part in meeting it, in order and once each.
 fn find_providers(tasks: [Task]) -> Map<Condition, List<Size>> {
+  proved require has_only_signals(tasks)
+  claim every condition: Condition {
+    are_providers(result.get(condition) else [], condition, tasks)
+  }
+
   var providers = Map<Condition, List<Size>>()
   for number, task in tasks {
-    for condition in provided_by(task) {
+    invariant has_providers(providers, tasks, number)
+
+    provided = provided_by(task)
+    for at, condition in provided {
+      invariant has_providers(providers, tasks, number)
+      invariant every each in provided[..at] {
+        providers.get(each) is some(listed) and listed.has(number)
+      }
+
       edit numbers = providers.get_or_insert(condition, [])
       if numbers.last() != number { numbers.push(number) }
     }
@@ -130,6 +218,9 @@ fn find_providers(tasks: [Task]) -> Map<Condition, List<Size>> {
 }
 
 fn provided_by(task: Task) -> List<Condition> {
+  proved require has_only_signals([task])
+  claim every condition: Condition { result.has(condition) == has_part_in(task, condition) }
+
   var provided = copy task.could_signal
   provided.push(:end_of(task.name))
   for name in task.holds { provided.extend([:lock(name), :permit(name)]) }
@@ -139,6 +230,9 @@ fn provided_by(task: Task) -> List<Condition> {
 // A finished task isn't an input, since it will do nothing more. So a lock that it holds is
 // hopeless.
 fn condition_gate(condition: Condition, providers: [Size], tasks: [Task]) -> Gate {
+  proved require are_providers(providers, condition, tasks)
+  claim stands_for(result, condition, tasks)
+
   inputs = providers.filter(number => tasks[number].state is not :finished)
   needed = match condition {
     :lock(_) => providers.size

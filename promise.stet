@@ -1,0 +1,74 @@
+// What it means for a task to be stuck, in terms of the snapshot alone. These definitions are only
+// for claims, and call none of the code that they judge.
+
+import ./snapshot { Condition, Task }
+
+// Whether the task would lack conditions even if each task that isn't in `stuck` did all it could.
+pub spec fn lacks_conditions(task: Task, tasks: [Task], ready: [Condition], stuck: [Text]) -> Bool {
+  conditions_of(task).count(each => might_be_met(each, tasks, ready, stuck)) < needed_by(task)
+}
+
+pub spec fn conditions_of(task: Task) -> [Condition] {
+  match task.state {
+    :running | :finished => []
+    :all_of(conditions) | :any_of(conditions) | :at_least(_, conditions) => conditions
+  }
+}
+
+pub spec fn needed_by(task: Task) -> Int {
+  match task.state {
+    :running | :finished => 0
+    :all_of(conditions) => conditions.size
+    :any_of(_) => 1
+    :at_least(count, _) => count
+  }
+}
+
+pub spec fn might_be_met(
+  condition: Condition,
+  tasks: [Task],
+  ready: [Condition],
+  stuck: [Text],
+) -> Bool {
+  ready.has(condition) or can_be_handed_over(condition, tasks) or match condition {
+    :lock(_) => every task in tasks {
+      if has_part_in(task, condition) { might_run(task, stuck) }
+    }
+    :end_of(name) => not stuck.has(name)
+    :permit(_) | :message(_) | :room(_) | :wake_up(_) => any task in tasks {
+      has_part_in(task, condition) and might_run(task, stuck)
+    }
+  }
+}
+
+pub spec fn might_run(task: Task, stuck: [Text]) -> Bool {
+  task.state is not :finished and not stuck.has(task.name)
+}
+
+pub spec fn has_part_in(task: Task, condition: Condition) -> Bool {
+  match condition {
+    :lock(name) => task.holds.has(name)
+    :permit(name) => task.holds.has(name) or task.could_signal.has(condition)
+    :message(_) | :room(_) | :wake_up(_) => task.could_signal.has(condition)
+    :end_of(name) => task.name == name
+  }
+}
+
+// Whether it's one side of a channel on which two different tasks wait to send and to receive.
+pub spec fn can_be_handed_over(condition: Condition, tasks: [Task]) -> Bool {
+  (:message(channel) | :room(channel)) = condition else return false
+  any sender in tasks {
+    any receiver in tasks {
+      sender.name != receiver.name
+        and conditions_of(sender).has(:room(channel))
+        and conditions_of(receiver).has(:message(channel))
+    }
+  }
+}
+
+// Whether no task claims that it could signal a lock or a task's end.
+pub spec fn has_only_signals(tasks: [Task]) -> Bool {
+  every task in tasks {
+    every each in task.could_signal { each is not :lock(_) | :end_of(_) }
+  }
+}

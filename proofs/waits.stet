@@ -1,0 +1,224 @@
+// Why a task whose gate stays shut is stuck, in the sense that promise.stet defines.
+
+part of waits
+
+spec fn are_providers(numbers: [Size], condition: Condition, tasks: [Task]) -> Bool {
+  (every number in numbers {
+    number < tasks.size and has_part_in(tasks[number], condition)
+  })
+    and every number, task in tasks {
+      if has_part_in(task, condition) { numbers.has(number) }
+    }
+}
+
+// Whether the gate is sure to open if the tasks that might run can meet the condition.
+spec fn stands_for(gate: Gate, condition: Condition, tasks: [Task]) -> Bool {
+  (every number in gate.inputs {
+    number < tasks.size and has_part_in(tasks[number], condition)
+  })
+    and (every number, task in tasks {
+      if has_part_in(task, condition) and task.state is not :finished { gate.inputs.has(number) }
+    })
+    and match condition {
+      :lock(_) => gate.needed == gate.inputs.size
+        or any task in tasks { has_part_in(task, condition) and task.state is :finished }
+      :end_of(_) => gate.needed == gate.inputs.size
+      :permit(_) | :message(_) | :room(_) | :wake_up(_) => gate.needed == 1
+    }
+}
+
+// Whether `providers` is right so far as it goes, and complete for the first `count` tasks.
+spec fn has_providers(providers: Map<Condition, List<Size>>, tasks: [Task], count: Int) -> Bool {
+  every condition: Condition {
+    listed = providers.get(condition) else []
+    (every number in listed {
+      number < tasks.size and has_part_in(tasks[number], condition)
+    })
+      and every number, task in tasks {
+        if number < count and has_part_in(task, condition) { listed.has(number) }
+      }
+  }
+}
+
+// Whether `senders` has each of the first `count` tasks under each channel that it waits to send
+// on.
+spec fn has_senders(senders: Map<Text, Set<Size>>, tasks: [Task], count: Int) -> Bool {
+  every number, task in tasks {
+    every each in conditions_of(task) {
+      if number < count and each is :room(channel) {
+        senders.get(channel) is some(set) and set.has(number)
+      }
+    }
+  }
+}
+
+// Whether `met` has each channel among these waits of the receiver's that another task sends on.
+spec fn has_handovers(
+  met: [Condition],
+  awaited: [Condition],
+  receiver: Int,
+  tasks: [Task],
+) -> Bool {
+  every each in awaited {
+    every sender, task in tasks {
+      if each is :message(channel)
+          and sender != receiver
+          and conditions_of(task).has(:room(channel)) {
+        met.has(:message(channel)) and met.has(:room(channel))
+      }
+    }
+  }
+}
+
+spec fn are_numbered(numbers: Map<Condition, Size>, conditions: [Condition], first: Int) -> Bool {
+  every condition, number in numbers {
+    first <= number < first + conditions.size and conditions[number - first] == condition
+  }
+}
+
+spec fn number_of(condition: Condition, numbers: Map<Condition, Size>) -> Size {
+  numbers.get(condition) else 0
+}
+
+spec fn is_gate_of(gate: Gate, task: Task, numbers: Map<Condition, Size>) -> Bool {
+  gate.needed == needed_by(task)
+    and (every each in conditions_of(task) { numbers.has(each) })
+    and is_permutation(gate.inputs, conditions_of(task).map(each => number_of(each, numbers)))
+}
+
+spec fn is_gate_for(gate: Gate, condition: Condition, tasks: [Task], ready: [Condition]) -> Bool {
+  gate.needed == 0
+    or (not ready.has(condition)
+      and not can_be_handed_over(condition, tasks)
+      and stands_for(gate, condition, tasks))
+}
+
+spec fn are_wired(
+  gates: [Gate],
+  tasks: [Task],
+  conditions: [Condition],
+  numbers: Map<Condition, Size>,
+  ready: [Condition],
+) -> Bool {
+  gates.size == tasks.size + conditions.size
+    and (every number, task in tasks { is_gate_of(gates[number], task, numbers) })
+    and every at, condition in conditions {
+      is_gate_for(gates[tasks.size + at], condition, tasks, ready)
+    }
+}
+
+proof fn has_enough_inputs(
+  gate: Gate,
+  condition: Condition,
+  tasks: [Task],
+  ready: [Condition],
+  is_open: [Bool],
+  stuck: [Text],
+) {
+  require is_gate_for(gate, condition, tasks, ready), are_shut(stuck, tasks, is_open)
+  require might_be_met(condition, tasks, ready, stuck)
+  claim open_count(gate.inputs, is_open) >= gate.needed
+}
+
+proof fn counts_each_met(
+  gate: Gate,
+  task: Task,
+  numbers: Map<Condition, Size>,
+  tasks: [Task],
+  ready: [Condition],
+  is_open: [Bool],
+  stuck: [Text],
+) {
+  require is_gate_of(gate, task, numbers), open_count(gate.inputs, is_open) < gate.needed
+  require every each in conditions_of(task) {
+    if might_be_met(each, tasks, ready, stuck) {
+      number_of(each, numbers) < is_open.size and is_open[number_of(each, numbers)]
+    }
+  }
+
+  claim lacks_conditions(task, tasks, ready, stuck)
+
+  prove open_count(gate.inputs, is_open)
+    == open_count(conditions_of(task).map(each => number_of(each, numbers)), is_open)
+  prove open_count(conditions_of(task).map(each => number_of(each, numbers)), is_open)
+    == conditions_of(task)
+      .count(each => number_of(each, numbers) < is_open.size and is_open[number_of(each, numbers)])
+}
+
+proof fn shut_tasks_lack(
+  gates: [Gate],
+  tasks: [Task],
+  conditions: [Condition],
+  numbers: Map<Condition, Size>,
+  ready: [Condition],
+  is_open: [Bool],
+  stuck: [Text],
+) {
+  require are_numbered(numbers, conditions, tasks.size),
+    are_wired(gates, tasks, conditions, numbers, ready)
+  require is_settled(gates, is_open), are_shut(stuck, tasks, is_open)
+  claim every number, task in tasks {
+    is_open[number] or lacks_conditions(task, tasks, ready, stuck)
+  }
+
+  prove every at, condition in conditions {
+    if might_be_met(condition, tasks, ready, stuck) { is_open[tasks.size + at] }
+  } by {
+    has_enough_inputs(gates[tasks.size + at], condition, tasks, ready, is_open, stuck)
+  }
+
+  prove every number, task in tasks {
+    if not is_open[number] { lacks_conditions(task, tasks, ready, stuck) }
+  } by {
+    counts_each_met(gates[number], task, numbers, tasks, ready, is_open, stuck)
+  }
+}
+
+proof fn order_is_ignored(
+  condition: Condition,
+  tasks: [Task],
+  sorted: [Task],
+  ready: [Condition],
+  stuck: [Text],
+) {
+  require is_permutation(sorted, tasks)
+  claim might_be_met(condition, tasks, ready, stuck)
+    == might_be_met(condition, sorted, ready, stuck)
+
+  permutation_has_same_items(sorted, tasks)
+}
+
+// Carries what's known of the sorted tasks back to the snapshot's own.
+pub proof fn holds_in_any_order(
+  tasks: [Task],
+  sorted: [Task],
+  ready: [Condition],
+  is_open: [Bool],
+  stuck: [Text],
+) {
+  require is_permutation(sorted, tasks),
+    tasks.all_distinct(task => task.name),
+    are_shut(stuck, sorted, is_open)
+  require every number, task in sorted {
+    is_open[number] or lacks_conditions(task, sorted, ready, stuck)
+  }
+
+  claim every task in tasks {
+    if stuck.has(task.name) { lacks_conditions(task, tasks, ready, stuck) }
+  }
+
+  permutation_has_same_items(sorted, tasks)
+  prove every task in tasks {
+    if stuck.has(task.name) { lacks_conditions(task, sorted, ready, stuck) }
+  }
+
+  prove every task in tasks {
+    lacks_conditions(task, tasks, ready, stuck) == lacks_conditions(task, sorted, ready, stuck)
+  } by {
+    prove every each in conditions_of(task) {
+      might_be_met(each, tasks, ready, stuck) == might_be_met(each, sorted, ready, stuck)
+    } by {
+      order_is_ignored(each, tasks, sorted, ready, stuck)
+    }
+  }
+}
