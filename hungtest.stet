@@ -8,7 +8,7 @@ import ./diagnosis
 import ./history { History }
 import ./snapshot
 import ./waits { Waits, holds_in_any_order }
-import ./promise { lacks_conditions }
+import ./promise { are_valid, lacks_conditions }
 import ./report
 
 pub type Limit = report.Limit
@@ -28,6 +28,13 @@ pub type Link = backlog.Link
 
 // Finds the tasks that can never go on, and groups them by cause.
 pub fn explain(hung: Snapshot) -> Diagnosis fails BadSnapshot {
+  claim succeeds == are_valid(hung.tasks)
+  claim if succeeds {
+    every name in result.stuck {
+      any task in hung.tasks { task.name == name }
+    }
+  }
+
   // A task is never called stuck while enough of its conditions could still be met.
   claim if succeeds {
     every task in hung.tasks {

@@ -72,3 +72,18 @@ pub spec fn has_only_signals(tasks: [Task]) -> Bool {
     every each in task.could_signal { each is not :lock(_) | :end_of(_) }
   }
 }
+
+// Whether the tasks have different names, list only real signals, and await only tasks that exist.
+pub spec fn are_valid(tasks: [Task]) -> Bool {
+  tasks.all_distinct(task => task.name) and has_only_signals(tasks) and awaits_known_tasks(tasks)
+}
+
+pub spec fn awaits_known_tasks(tasks: [Task]) -> Bool {
+  every task in tasks { names_known_tasks(conditions_of(task), tasks) }
+}
+
+pub spec fn names_known_tasks(conditions: [Condition], tasks: [Task]) -> Bool {
+  every each in conditions {
+    if each is :end_of(name) { tasks.map(task => task.name).has(name) }
+  }
+}

@@ -1,6 +1,8 @@
 // What the owner of a hung test supplies. The order of these lists never matters.
 
-import ./promise { has_only_signals }
+import ./promise {
+  are_valid, awaits_known_tasks, conditions_of, has_only_signals, names_known_tasks,
+}
 
 // Something that a task can wait for. Each case holds the name of a lock, a channel and so on.
 pub type Condition =
@@ -108,23 +110,49 @@ BadSnapshot is Shown {
 
 // If there are several faults, the one that's reported doesn't depend on the snapshot's order.
 internal fn Snapshot.validate(self) fails BadSnapshot {
-  claim if succeeds { has_only_signals(@tasks) }
-  claim if succeeds { @tasks.all_distinct(task => task.name) }
+  claim succeeds == are_valid(@tasks)
+
+  if duplicate_names(@tasks).min() is some(name) { fail :duplicate_task(name) }
+  if unknown_names(@tasks).min() is some(name) { fail :unknown_task(name) }
+  if false_signals(@tasks).min_by(each => each.sort_key()) is some(first) {
+    fail :cannot_be_signaled(first)
+  }
+}
+
+fn duplicate_names(tasks: [Task]) -> List<Text> {
+  claim result.is_empty() == tasks.all_distinct(task => task.name)
 
   var names = Set<Text>(), duplicates = List<Text>()
-  for task in @tasks {
+  for task in tasks {
     if not names.add(task.name) { duplicates.push(task.name) }
   }
 
-  var unknown = List<Text>(), misplaced = List<Condition>()
-  for task in @tasks {
-    misplaced.append(task.could_signal.filter(condition => condition is :lock(_) | :end_of(_)))
-    for condition in task.state.awaited() {
+  duplicates
+}
+
+fn unknown_names(tasks: [Task]) -> List<Text> {
+  claim result.is_empty() == awaits_known_tasks(tasks)
+
+  names = Set.of(tasks.map(task => task.name))
+  var unknown = List<Text>()
+  for number, task in tasks {
+    invariant unknown.is_empty()
+      == every other in tasks[..number] { names_known_tasks(conditions_of(other), tasks) }
+
+    spec was_empty = unknown.is_empty()
+    for at, condition in task.state.awaited() {
+      invariant unknown.is_empty()
+        == (was_empty and names_known_tasks(conditions_of(task)[..at], tasks))
+
       if condition is :end_of(name) and not names.has(name) { unknown.push(name) }
     }
   }
 
-  if duplicates.min() is some(name) { fail :duplicate_task(name) }
-  if unknown.min() is some(name) { fail :unknown_task(name) }
-  if misplaced.min_by(each => each.sort_key()) is some(first) { fail :cannot_be_signaled(first) }
+  unknown
+}
+
+fn false_signals(tasks: [Task]) -> List<Condition> {
+  claim result.is_empty() == has_only_signals(tasks)
+
+  tasks.flat_map(task => task.could_signal.filter(each => each is :lock(_) | :end_of(_)))
 }
