@@ -45,7 +45,7 @@ pub fn explain(hung: Snapshot) -> Diagnosis fails BadSnapshot {
   }
 
   hung.validate()
-  waits = Waits(hung)
+  waits = Waits(snapshot.in_name_order(hung.tasks), hung.ready)
   found = Diagnosis.of(waits, History(hung.history))
   proof holds_in_any_order(hung.tasks, waits.tasks, hung.ready, waits.is_open, found.stuck)
   found

@@ -156,3 +156,10 @@ fn false_signals(tasks: [Task]) -> List<Condition> {
 
   tasks.flat_map(task => task.could_signal.filter(each => each is :lock(_) | :end_of(_)))
 }
+
+internal fn in_name_order(tasks: [Task]) -> List<Task> {
+  claim is_permutation(result, tasks)
+  claim every at in 1..result.size { result[at - 1].name <= result[at].name }
+
+  tasks.sorted_by(task => task.name[..])
+}

@@ -7,7 +7,7 @@ import ./promise {
   can_be_handed_over, conditions_of, has_only_signals, has_part_in, lacks_conditions, might_be_met,
   needed_by,
 }
-import ./snapshot { Condition, Snapshot, Task }
+import ./snapshot { Condition, Task }
 
 // There's a gate for each task, and after those, one for each condition that a task awaits. Both
 // are sorted, so nothing that's worked out from here can depend on the snapshot's order.
@@ -28,19 +28,19 @@ pub spec fn are_shut(names: [Text], tasks: [Task], is_open: [Bool]) -> Bool {
     }
 }
 
-pub fn Waits.new(snapshot: Snapshot) -> Waits {
-  proved require has_only_signals(snapshot.tasks)
-  claim is_permutation(result.tasks, snapshot.tasks)
+// The tasks have to be in order of their names.
+pub fn Waits.new(tasks: [Task], ready: [Condition]) -> Waits {
+  proved require has_only_signals(tasks)
+  claim identical(result.tasks, tasks)
   claim result.is_open.size >= result.tasks.size
   claim every stuck: List<Text> {
     if are_shut(stuck, result.tasks, result.is_open) {
       every number, task in result.tasks {
-        result.is_open[number] or lacks_conditions(task, result.tasks, snapshot.ready, stuck)
+        result.is_open[number] or lacks_conditions(task, result.tasks, ready, stuck)
       }
     }
   }
 
-  tasks = snapshot.tasks.sorted_by(task => task.name[..])
   var conditions = tasks.flat_map(task => copy task.state.awaited())
   conditions.sort_by(condition => condition.sort_key())
   conditions.dedup()
@@ -54,12 +54,12 @@ pub fn Waits.new(snapshot: Snapshot) -> Waits {
 
   var gates = tasks.map(task => task_gate(task, numbers))
   providers = find_providers(tasks)
-  ready = Set.of(snapshot.ready + handovers(tasks))
+  met = Set.of(ready + handovers(tasks))
   for at, condition in conditions {
-    invariant are_wired(gates, tasks, conditions[..at], numbers, snapshot.ready)
+    invariant are_wired(gates, tasks, conditions[..at], numbers, ready)
 
     gates.push(
-      if ready.has(condition) {
+      if met.has(condition) {
         Gate { needed: 0, inputs: [] }
       } else {
         condition_gate(condition, providers.get(condition) else [], tasks)
@@ -71,11 +71,11 @@ pub fn Waits.new(snapshot: Snapshot) -> Waits {
   prove every stuck: List<Text> {
     if are_shut(stuck, tasks, is_open) {
       every number, task in tasks {
-        is_open[number] or lacks_conditions(task, tasks, snapshot.ready, stuck)
+        is_open[number] or lacks_conditions(task, tasks, ready, stuck)
       }
     }
   } by {
-    shut_tasks_lack(gates, tasks, conditions, numbers, snapshot.ready, is_open, stuck)
+    shut_tasks_lack(gates, tasks, conditions, numbers, ready, is_open, stuck)
   }
 
   Waits { tasks, conditions, gates, is_open, providers }
