@@ -20,7 +20,5 @@ proof fn sorts_agree(a: [Task], b: [Task]) {
     b.size <= 1 << 48
   claim identical(in_name_order(a), in_name_order(b))
 
-  prove is_permutation(in_name_order(a), in_name_order(b))
-
   permutation_sorted(in_name_order(a), in_name_order(b), (x, y) => x.name < y.name)
 }

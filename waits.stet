@@ -157,8 +157,6 @@ fn handovers(tasks: [Task]) -> List<Condition> {
 
   var senders = Map<Text, Set<Size>>()
   for number, task in tasks {
-    invariant has_senders(senders, tasks, number)
-
     for at, condition in task.state.awaited() {
       invariant has_senders(senders, tasks, number)
       invariant every each in conditions_of(task)[..at] {
@@ -171,10 +169,6 @@ fn handovers(tasks: [Task]) -> List<Condition> {
 
   var met = List<Condition>()
   for number, task in tasks {
-    invariant every receiver in 0..number {
-      has_handovers(met, conditions_of(tasks[receiver]), receiver, tasks)
-    }
-
     for at, condition in task.state.awaited() {
       invariant every receiver in 0..number {
         has_handovers(met, conditions_of(tasks[receiver]), receiver, tasks)

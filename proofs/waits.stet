@@ -107,19 +107,6 @@ spec fn are_wired(
     }
 }
 
-proof fn has_enough_inputs(
-  gate: Gate,
-  condition: Condition,
-  tasks: [Task],
-  ready: [Condition],
-  is_open: [Bool],
-  stuck: [Text],
-) {
-  require is_gate_for(gate, condition, tasks, ready), are_shut(stuck, tasks, is_open)
-  require might_be_met(condition, tasks, ready, stuck)
-  claim open_count(gate.inputs, is_open) >= gate.needed
-}
-
 proof fn counts_each_met(
   gate: Gate,
   task: Task,
@@ -163,8 +150,6 @@ proof fn shut_tasks_lack(
 
   prove every at, condition in conditions {
     if might_be_met(condition, tasks, ready, stuck) { is_open[tasks.size + at] }
-  } by {
-    has_enough_inputs(gates[tasks.size + at], condition, tasks, ready, is_open, stuck)
   }
 
   prove every number, task in tasks {
@@ -172,20 +157,6 @@ proof fn shut_tasks_lack(
   } by {
     counts_each_met(gates[number], task, numbers, tasks, ready, is_open, stuck)
   }
-}
-
-proof fn order_is_ignored(
-  condition: Condition,
-  tasks: [Task],
-  sorted: [Task],
-  ready: [Condition],
-  stuck: [Text],
-) {
-  require is_permutation(sorted, tasks)
-  claim might_be_met(condition, tasks, ready, stuck)
-    == might_be_met(condition, sorted, ready, stuck)
-
-  permutation_has_same_items(sorted, tasks)
 }
 
 // Carries what's known of the sorted tasks back to the snapshot's own.
@@ -207,18 +178,11 @@ pub proof fn holds_in_any_order(
     if stuck.has(task.name) { lacks_conditions(task, tasks, ready, stuck) }
   }
 
-  permutation_has_same_items(sorted, tasks)
-  prove every task in tasks {
-    if stuck.has(task.name) { lacks_conditions(task, sorted, ready, stuck) }
-  }
-
   prove every task in tasks {
     lacks_conditions(task, tasks, ready, stuck) == lacks_conditions(task, sorted, ready, stuck)
   } by {
     prove every each in conditions_of(task) {
       might_be_met(each, tasks, ready, stuck) == might_be_met(each, sorted, ready, stuck)
-    } by {
-      order_is_ignored(each, tasks, sorted, ready, stuck)
     }
   }
 }
