@@ -3,8 +3,13 @@
 ## Open questions
 - **Is a cycle of waits always a deadlock?** The spec doesn't say. Here it's one only if it would
   stay stuck even if every task outside it could run. Otherwise its tasks are behind something else.
-- **What makes a wake-up "missed"?** Here it takes evidence: the history has a signal that the
-  waiter never received. With no history, a wake-up that nobody can signal is "abandoned".
+- **What makes a wake-up "missed"?** Here it takes evidence: the history has another task's broadcast
+  that the waiter didn't receive, or its signal that nobody received. A receipt at the same time as
+  the signal counts. With no such evidence, a wake-up that nobody can signal is "abandoned".
+- **Is a cycle with a missed wake-up in it a deadlock?** Here it's a missed wake-up if delivering
+  what was missed would free the whole cycle, and the cycle's other tasks are behind that.
+  Otherwise it's a deadlock, with the signals listed.
+- **Can a task have two causes?** Here it can, and is then in both root groups.
 
 ## Rules that must always hold
 1. A task is never called stuck while enough of its alternatives could still be satisfied.
@@ -14,3 +19,17 @@
    another: if the root groups' tasks were set going, nothing would be left stuck.
 5. A wake-up is never called missed unless the history shows a signal that its waiter didn't get.
 6. The order of the snapshot never changes the diagnosis.
+
+## Other rules
+- A task that can go on is taken to let go of all that it holds, and to signal all that it could, as
+  often as anyone needs. So three waiters on one sender's channel all count as able to progress.
+- A condition that a wait lists twice counts twice.
+- An alternative that nobody can signal, such as an unused cancellation, is no root cause if the
+  task could do without it. In a deadlock it's listed among the obstacles.
+- A task that awaits what only it could provide is a deadlock of one.
+- Abandoned or missed conditions share a root group if they have the same cause and stop the same
+  tasks.
+- `behind` leaves out the tasks of other root groups, and doesn't follow chains through them. A task
+  can be behind several roots.
+- The history never changes which tasks are stuck, and may name tasks that aren't in the snapshot.
+- A report shows up to its limit of roots for each cause, and the latest signals of each root.
