@@ -6,12 +6,10 @@ import ./backlog
 import ./causes
 import ./diagnosis
 import ./history { History }
-import ./snapshot
-import ./waits { Waits, holds_in_any_order }
 import ./promise { are_valid, lacks_conditions }
 import ./report
-
-pub type Limit = report.Limit
+import ./snapshot
+import ./waits { Waits, holds_in_any_order }
 
 pub type Snapshot = snapshot.Snapshot
 pub type Task = snapshot.Task
@@ -20,11 +18,13 @@ pub type Condition = snapshot.Condition
 pub type Event = snapshot.Event
 pub type Action = snapshot.Action
 pub type BadSnapshot = snapshot.BadSnapshot
+
 pub type Diagnosis = diagnosis.Diagnosis
 pub type Root = diagnosis.Root
 pub type Cause = causes.Cause
 pub type Obstacle = diagnosis.Obstacle
 pub type Link = backlog.Link
+pub type Limit = report.Limit
 
 // Finds the tasks that can never go on, and groups them by cause.
 pub fn explain(hung: Snapshot) -> Diagnosis fails BadSnapshot {
