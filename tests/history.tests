@@ -89,3 +89,14 @@ test "a task is only behind a deadlock that could repeat its missed wake-up" {
 
   expect groups_after([event(1, "a", :signaled, go)], tasks) == [(:deadlock, ["a"])]
 }
+
+test "a task is listed once if a missed wake-up both strands it and closes its cycle" {
+  stop = Condition.wake_up("stop")
+  tasks = [
+    task("worker", :all_of([go, stop])),
+    task("main", awaits(:end_of("worker")), could_signal: [go]),
+  ]
+
+  history = [event(1, "main", :signaled, go), event(2, "main", :signaled, stop)]
+  expect groups_after(history, tasks) == [(:missed_wake_up, ["worker"])]
+}
