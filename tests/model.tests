@@ -1,6 +1,6 @@
 // A slow, plain model of the rules. It uses the package's types, and none of its functions.
 
-import hungtest { Condition, Snapshot, Task }
+import hungtest { Cause, Condition, Snapshot, Task }
 
 pub fn conditions_of(task: Task) -> List<Condition> {
   match task.state {
@@ -44,14 +44,16 @@ pub fn can_be_met(snapshot: Snapshot, condition: Condition, going: [Text]) -> Bo
 // The tasks that stay stuck even if those in `helped` are set going.
 pub fn stuck_despite(snapshot: Snapshot, helped: [Text]) -> List<Text> {
   var going = copy helped
-  for _ in snapshot.tasks {
-    for task in snapshot.tasks {
-      met = conditions_of(task).count(condition => can_be_met(snapshot, condition, going))
-      if task.state != :finished and met >= needed_by(task) { going.push_unique(task.name) }
-    }
-  }
+  loop {
+    waiting = unfinished(snapshot).filter(name => not going.has(name))
+    freed = waiting.filter(name => {
+      task = named(snapshot, name)
+      conditions_of(task).count(each => can_be_met(snapshot, each, going)) >= needed_by(task)
+    })
 
-  unfinished(snapshot).filter(name => not going.has(name))
+    if freed.is_empty() { return waiting }
+    going.append(freed)
+  }
 }
 
 pub fn named(snapshot: Snapshot, name: Str) -> Task {
@@ -91,33 +93,64 @@ pub fn is_stranded(snapshot: Snapshot, task: Task) -> Bool {
 
 pub fn is_impossible(task: Task) -> Bool { conditions_of(task).size < needed_by(task) }
 
+// Whether the task would still be waiting for some task if all those in `going` could run.
+fn is_held_up(snapshot: Snapshot, name: Str, going: [Text]) -> Bool {
+  task = named(snapshot, name)
+  met = conditions_of(task).count(condition => can_be_met(snapshot, condition, going))
+  met < needed_by(task) and met < live_count(snapshot, task)
+}
+
+// The members that one or more steps lead to from the start.
+fn reached_from(start: Str, members: [Text], is_step: fn(Str, Str) -> Bool) -> List<Text> {
+  var reached = List<Text>(), latest: List<Text> = [start]
+  while not latest.is_empty() {
+    latest = members.filter(to => not reached.has(to) and latest.any(from => is_step(from, to)))
+    reached.extend(latest)
+  }
+
+  reached.sorted()
+}
+
 // Whether these tasks all wait on each other, and would do so even if all the others could run.
 fn is_deadlocked(snapshot: Snapshot, members: [Text]) -> Bool {
   others = unfinished(snapshot).filter(name => not members.has(name))
-  are_held_up = members.all(name => {
-    task = named(snapshot, name)
-    met = conditions_of(task).count(condition => can_be_met(snapshot, condition, others))
-    met < needed_by(task) and met < live_count(snapshot, task)
-  })
-
-  are_held_up and members.all(start => {
-    var reached = members.filter(name => waits_on(snapshot, start, name, others))
-    for _ in members {
-      reached = members.filter(name => {
-        reached.has(name) or reached.any(waiter => waits_on(snapshot, waiter, name, others))
-      })
-    }
-
-    reached == members
+  members.all(name => is_held_up(snapshot, name, others)) and members.all(start => {
+    reached_from(start, members, (from, to) => waits_on(snapshot, from, to, others)) == members
   })
 }
 
 // The largest sets of deadlocked tasks, found by trying every set of stuck tasks.
-pub fn cycles(snapshot: Snapshot) -> List<List<Text>> {
+pub fn cycles_by_trying_every_set(snapshot: Snapshot) -> List<List<Text>> {
   var sets: List<List<Text>> = [[]]
   for name in stuck_despite(snapshot, []) { sets.append(sets.map(set => set + [name])) }
   found = sets.filter(set => not set.is_empty() and is_deadlocked(snapshot, set))
   found.filter(set => not found.any(other => other != set and set.all(n => other.has(n)))).sorted()
+}
+
+// The same sets, by a way that's quick enough for a large snapshot.
+pub fn cycles(snapshot: Snapshot) -> List<List<Text>> {
+  var found = List<List<Text>>()
+  stuck = stuck_despite(snapshot, [])
+  for name in stuck {
+    if found.any(cycle => cycle.has(name)) { continue }
+    if cycle_around(snapshot, name, stuck) is some(cycle) { found.push(cycle) }
+  }
+
+  found.sorted()
+}
+
+// Drops the members that can't be in a deadlock with the start, until those that are left are one.
+fn cycle_around(snapshot: Snapshot, start: Str, take members: List<Text>) -> List<Text>? {
+  while members.has(start) {
+    others = unfinished(snapshot).filter(name => not members.has(name))
+    ahead = reached_from(start, members, (from, to) => waits_on(snapshot, from, to, others))
+    around = reached_from(start, ahead, (from, to) => waits_on(snapshot, to, from, others))
+    kept = around.filter(name => is_held_up(snapshot, name, others))
+    if kept == members { return members }
+    members = kept
+  }
+
+  none
 }
 
 pub fn has_missed(snapshot: Snapshot, name: Str, condition: Condition) -> Bool {
@@ -150,11 +183,38 @@ pub fn is_broken_by_missed(snapshot: Snapshot, cycle: [Text]) -> Bool {
   cycle.all(name => going.has(name))
 }
 
-pub fn is_missed_in_cycle(snapshot: Snapshot, name: Str, condition: Condition) -> Bool {
-  has_missed(snapshot, name, condition) and cycles(snapshot).any(cycle => {
+// A task's wait that's to blame for a hang, outside any deadlock.
+pub data Fault { cause: Cause, task: Text, condition: Condition }
+
+// The waits that a task can't do without and nobody can answer, and those that a task missed in a
+// cycle that they would have broken.
+pub fn faults(snapshot: Snapshot) -> List<Fault> {
+  var found = List<Fault>()
+  for task in snapshot.tasks.filter(
+    task => is_stranded(snapshot, task) and not is_impossible(task)
+  ) {
+    for condition in conditions_of(task).filter(each => is_abandoned(snapshot, each)) {
+      cause: Cause = match condition {
+        :lock(_) | :permit(_) | :end_of(_) => :abandoned_lock
+        :message(_) | :room(_) => :abandoned_channel
+        :wake_up(_) if has_missed(snapshot, task.name, condition) => :missed_wake_up
+        :wake_up(_) => :abandoned_wake_up
+      }
+
+      found.push_unique(Fault { cause, task: task.name, condition })
+    }
+  }
+
+  for cycle in cycles(snapshot).filter(cycle => is_broken_by_missed(snapshot, cycle)) {
     others = unfinished(snapshot).filter(other => not cycle.has(other))
-    cycle.has(name)
-      and is_broken_by_missed(snapshot, cycle)
-      and not can_be_met(snapshot, condition, others)
-  })
+    for name in cycle {
+      for condition in conditions_of(named(snapshot, name)) {
+        if has_missed(snapshot, name, condition) and not can_be_met(snapshot, condition, others) {
+          found.push_unique(Fault { cause: :missed_wake_up, task: name, condition })
+        }
+      }
+    }
+  }
+
+  found
 }

@@ -1,8 +1,8 @@
 // The rules in NOTES.md, on random snapshots.
 
-import hungtest { explain }
+import hungtest { Cause, explain }
 import ./model
-import ./samples { samples, shuffled }
+import ./samples { samples, shuffled, small_samples }
 
 test "the stuck tasks are those that no order of releases reaches" (seed: u64) {
   for snapshot in samples(seed) {
@@ -30,23 +30,26 @@ test "the deadlocks are the largest sets of tasks that hold each other up" (seed
   }
 }
 
+test "the model's quick search for cycles agrees with trying every set" (seed: u64) {
+  for snapshot in small_samples(seed) {
+    expect model.cycles(snapshot) == model.cycles_by_trying_every_set(snapshot)
+  }
+}
+
 test "a task is blamed just for what it can't do without, or missed in a cycle" (seed: u64) {
   for snapshot in samples(seed) {
     roots = explain(snapshot).roots
+    faults = model.faults(snapshot)
     for task in snapshot.tasks {
       own = roots.filter(root => root.tasks.has(task.name))
       expect own.any(root => root.cause == :impossible_wait) == model.is_impossible(task)
 
-      is_to_blame = model.is_stranded(snapshot, task) and not model.is_impossible(task)
-      expected = model.conditions_of(task).filter(condition => {
-        (is_to_blame and model.is_abandoned(snapshot, condition))
-          or model.is_missed_in_cycle(snapshot, task.name, condition)
-      })
-
+      expected =
+        faults.filter(fault => fault.task == task.name).map(each => (each.cause, each.condition))
       blamed = own
         .filter(root => root.cause is not :deadlock | :impossible_wait)
-        .flat_map(root => root.obstacles.map(obstacle => obstacle.condition))
-      expect Set.of(blamed) == Set.of(expected)
+        .flat_map(root => root.obstacles.map(obstacle => (root.cause, obstacle.condition)))
+      expect blamed.size == expected.size and Set.of(blamed) == Set.of(expected)
     }
   }
 }
@@ -136,4 +139,17 @@ test "the order of the snapshot never changes the diagnosis" (seed: u64, order: 
   for snapshot in samples(seed) {
     expect explain(shuffled(snapshot, order)) == explain(snapshot)
   }
+}
+
+test "the samples have all that the tests above are about" {
+  snapshots =
+    List.filled_by(30, seed => samples(u64(seed))).flat_map(some_samples => copy some_samples)
+  diagnoses = snapshots.map(snapshot => explain(snapshot))
+  roots = diagnoses.flat_map(found => copy found.roots)
+  expect snapshots.any(snapshot => snapshot.tasks.size > 20)
+  expect snapshots.any(snapshot => snapshot.tasks.any(task => Set.of(task.holds).size == 3))
+  expect Cause.all.all(cause => roots.any(root => root.cause == cause and root.obstacles.size > 1))
+  expect roots.any(root => root.cause == :deadlock and root.tasks.size > 6)
+  expect diagnoses.any(found => found.roots.count(root => root.cause == :deadlock) > 2)
+  expect diagnoses.any(found => found.roots.any(root => found.behind(root).size > 6))
 }

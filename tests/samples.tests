@@ -3,56 +3,69 @@
 import hungtest { Action, Condition, Event, Snapshot, State, Task }
 import random { Rng }
 
-const task_names: List<Text> = ["a", "b", "c", "d", "e", "f"]
-const names: List<Text> = ["x", "y", "z"]
+// The names that a snapshot draws on, for its tasks and for its locks, channels and so on.
+data Cast { tasks: List<Text>, things: List<Text> }
 
+// Small and crowded snapshots, and then a few that are large enough for long chains and many roots.
 pub fn samples(seed: u64) -> List<Snapshot> {
   var rng = random.new(seed)
-  List.filled_by(40, _ => sample(edit rng))
+  small_samples(seed) + List.filled_by(3, _ => sample(edit rng, 7 + rng.below(18)))
 }
 
-fn sample(edit rng: Rng) -> Snapshot {
-  present = task_names[..1 + rng.below(task_names.size)]
-  tasks = present.map(name => Task {
+// These have up to six tasks, so a model can try every set of them.
+pub fn small_samples(seed: u64) -> List<Snapshot> {
+  var rng = random.new(seed)
+  List.filled_by(40, _ => sample(edit rng, 1 + rng.below(6)))
+}
+
+fn sample(edit rng: Rng, size: Size) -> Snapshot {
+  cast = Cast {
+    tasks: List.filled_by(size, n => "t{n}"),
+    things: List.filled_by(max(3, size / (2 + rng.below(3))), n => "x{n}"),
+  }
+
+  // A large snapshot gets more signals, or most of its tasks would be roots.
+  most_signals = if size <= 6 { 3 } else { 3 + rng.below(4) }
+  tasks = cast.tasks.map(name => Task {
     name,
-    state: some_state(edit rng, present),
-    holds: List.filled_by(rng.below(2), _ => pick(edit rng, names)),
-    could_signal: List.filled_by(rng.below(4), _ => some_signal(edit rng)),
+    state: some_state(edit rng, cast),
+    holds: List.filled_by([0, 0, 0, 1, 1, 2, 3][rng.below(7)], _ => pick(edit rng, cast.things)),
+    could_signal: List.filled_by(rng.below(most_signals + 1), _ => some_signal(edit rng, cast)),
   })
 
-  ready = List.filled_by(rng.below(5) / 4, _ => some_condition(edit rng, present))
-  history = List.filled_by(rng.below(3) * rng.below(8), _ => Event {
+  ready = List.filled_by(rng.below(5) / 4 * (1 + rng.below(3)), _ => some_condition(edit rng, cast))
+  history = List.filled_by(rng.below(3) * rng.below(max(8, size)), _ => Event {
     at: rng.below(4),
-    task: pick(edit rng, task_names),
+    task: pick(edit rng, cast.tasks + ["gone"]),
     action: Action.all[rng.below(Action.all.size)],
-    condition: some_signal(edit rng),
+    condition: some_signal(edit rng, cast),
   })
 
   Snapshot { tasks, ready, history }
 }
 
-fn some_state(edit rng: Rng, present: [Text]) -> State {
+fn some_state(edit rng: Rng, cast: Cast) -> State {
   count = if rng.below(20) == 0 { 0 } else { 1 + rng.below(3) }
-  conditions = List.filled_by(count, _ => some_condition(edit rng, present))
+  conditions = List.filled_by(count, _ => some_condition(edit rng, cast))
   match rng.below(16) {
     0 => :running
     1 => :finished
     2..=7 => :all_of(conditions)
     8..=12 => :any_of(conditions)
-    else => :at_least(rng.below(4), conditions + [some_condition(edit rng, present)])
+    else => :at_least(rng.below(4), conditions + [some_condition(edit rng, cast)])
   }
 }
 
-fn some_condition(edit rng: Rng, present: [Text]) -> Condition {
-  match rng.below(6) {
-    0 => :lock(pick(edit rng, names))
-    1 => :end_of(pick(edit rng, present))
-    else => some_signal(edit rng)
+fn some_condition(edit rng: Rng, cast: Cast) -> Condition {
+  match rng.below(if cast.tasks.size <= 6 { 6 } else { 3 }) {
+    0 => :lock(pick(edit rng, cast.things))
+    1 => :end_of(pick(edit rng, cast.tasks))
+    else => some_signal(edit rng, cast)
   }
 }
 
-fn some_signal(edit rng: Rng) -> Condition {
-  name = pick(edit rng, names)
+fn some_signal(edit rng: Rng, cast: Cast) -> Condition {
+  name = pick(edit rng, cast.things)
   match rng.below(8) {
     0 => :permit(name)
     1 => :room(name)
