@@ -218,3 +218,41 @@ pub fn faults(snapshot: Snapshot) -> List<Fault> {
 
   found
 }
+
+// The cause, the tasks and the conditions of each group of faults.
+pub fn fault_groups(snapshot: Snapshot) -> List<(Cause, List<Text>, Set<Condition>)> {
+  all = faults(snapshot)
+  var groups = List<(Cause, List<Text>, Set<Condition>)>()
+  for fault in all {
+    stopped = stopped_by(fault, all)
+    alike = all.filter(other => other.cause == fault.cause and stopped_by(other, all) == stopped)
+    groups.push_unique((fault.cause, stopped, Set.of(alike.map(other => other.condition))))
+  }
+
+  groups
+}
+
+fn stopped_by(fault: Fault, all: [Fault]) -> List<Text> {
+  same = all.filter(other => other.cause == fault.cause and other.condition == fault.condition)
+  same.map(other => other.task).sorted()
+}
+
+// The fewest waits that lead from each task to one of the root's, by way of the bystanders alone.
+pub fn distances(
+  snapshot: Snapshot,
+  root: [Text],
+  bystanders: [Text],
+  going: [Text],
+) -> Map<Text, Int> {
+  var found = Map.of(root, name => (name, 0))
+  for distance in 1..=bystanders.size {
+    nearer = found.keys()
+    for name in bystanders.filter(name => not nearer.has(name)) {
+      if nearer.any(other => waits_on(snapshot, name, other, going)) { found[name] = distance }
+    }
+
+    if found.size == nearer.size { break }
+  }
+
+  found
+}

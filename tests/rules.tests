@@ -1,6 +1,6 @@
 // The rules in NOTES.md, on random snapshots.
 
-import hungtest { Cause, explain }
+import hungtest { Cause, Link, Root, explain }
 import ./model
 import ./samples { samples, shuffled, small_samples }
 
@@ -51,6 +51,38 @@ test "a task is blamed just for what it can't do without, or missed in a cycle" 
         .flat_map(root => root.obstacles.map(obstacle => (root.cause, obstacle.condition)))
       expect blamed.size == expected.size and Set.of(blamed) == Set.of(expected)
     }
+  }
+}
+
+test "conditions share a group just when they stop the same tasks for the same cause" (seed: u64) {
+  for snapshot in samples(seed) {
+    groups = explain(snapshot).roots
+      .filter(root => root.cause is not :deadlock | :impossible_wait)
+      .map(root => (root.cause, root.tasks, Set.of(root.obstacles.map(each => each.condition))))
+    expected = model.fault_groups(snapshot)
+    expect groups.size == expected.size and expected.all(group => groups.has(group))
+  }
+}
+
+test "a deadlock or an impossible wait lists each unmet condition of its tasks" (seed: u64) {
+  for snapshot in samples(seed) {
+    found = explain(snapshot)
+    for root in found.roots.filter(root => root.cause is :deadlock | :impossible_wait) {
+      awaited = root.tasks.flat_map(name => model.conditions_of(model.named(snapshot, name)))
+      unmet =
+        Set.of(awaited.filter(each => not model.can_be_met(snapshot, each, found.could_progress)))
+      expect root.obstacles.size == unmet.size
+      expect Set.of(root.obstacles.map(obstacle => obstacle.condition)) == unmet
+      expect root.cause == :deadlock or root.tasks.size == 1
+    }
+  }
+}
+
+test "the roots come in order of their causes and tasks, and names are sorted" (seed: u64) {
+  for snapshot in samples(seed) {
+    found = explain(snapshot)
+    expect found.roots.map(root => (Int(root.cause), root.tasks)).is_sorted()
+    expect found.could_progress.is_sorted() and found.roots.all(root => root.tasks.is_sorted())
   }
 }
 
@@ -108,6 +140,25 @@ test "the chains behind a root are real waits, and leave nobody out" (seed: u64)
   }
 }
 
+test "each chain behind a root is the shortest, and the nearest tasks come first" (seed: u64) {
+  for snapshot in samples(seed) {
+    found = explain(snapshot)
+    bystanders = found.stuck.filter(name => not found.roots.any(root => root.tasks.has(name)))
+    for root in found.roots {
+      lengths = chain_lengths(root, found.behind(root))
+      expect lengths == model.distances(snapshot, root.tasks, bystanders, found.could_progress)
+      expect lengths.values().is_sorted()
+    }
+  }
+}
+
+// How many links lead from each task to the root, in the order that they're listed.
+fn chain_lengths(root: Root, links: [Link]) -> Map<Text, Int> {
+  var lengths = Map.of(root.tasks, name => (name, 0))
+  for link in links { lengths[link.task] = lengths[link.blocker] + 1 }
+  lengths
+}
+
 test "a root has just the signals of its obstacles, oldest first" (seed: u64) {
   for snapshot in samples(seed) {
     for root in explain(snapshot).roots {
@@ -152,4 +203,7 @@ test "the samples have all that the tests above are about" {
   expect roots.any(root => root.cause == :deadlock and root.tasks.size > 6)
   expect diagnoses.any(found => found.roots.count(root => root.cause == :deadlock) > 2)
   expect diagnoses.any(found => found.roots.any(root => found.behind(root).size > 6))
+  expect diagnoses.any(found => {
+    found.roots.any(root => chain_lengths(root, found.behind(root)).values().has(5))
+  })
 }
