@@ -1,6 +1,6 @@
 // A slow, plain model of the rules. It uses the package's types, and none of its functions.
 
-import hungtest { Cause, Condition, Snapshot, Task }
+import hungtest { BadSnapshot, Cause, Condition, Snapshot, Task }
 
 pub fn conditions_of(task: Task) -> List<Condition> {
   match task.state {
@@ -255,4 +255,27 @@ pub fn distances(
   }
 
   found
+}
+
+// The fault that a snapshot is refused for. They're tried by kind, and then by name.
+pub fn first_flaw(snapshot: Snapshot) -> BadSnapshot? {
+  names = snapshot.tasks.map(task => task.name).sorted()
+  for name in names {
+    if names.count(other => other == name) > 1 { return :duplicate_task(name) }
+  }
+
+  awaited = snapshot.tasks.flat_map(task => conditions_of(task))
+  for name in ends_in(awaited) {
+    if not names.has(name) { return :unknown_task(name) }
+  }
+
+  signals = snapshot.tasks.flat_map(task => copy task.could_signal)
+  locks: List<Text> = signals.filter_map(each => if each is :lock(name) { name } else { none })
+  if locks.sorted().first() is some(name) { return :cannot_be_signaled(:lock(name)) }
+  :cannot_be_signaled(:end_of(try ends_in(signals).first()))
+}
+
+fn ends_in(conditions: [Condition]) -> List<Text> {
+  names: List<Text> = conditions.filter_map(each => if each is :end_of(name) { name } else { none })
+  names.sorted()
 }

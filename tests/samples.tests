@@ -18,6 +18,26 @@ pub fn small_samples(seed: u64) -> List<Snapshot> {
   List.filled_by(40, _ => sample(edit rng, 1 + rng.below(6)))
 }
 
+// Each has up to four edits of the kinds that get a snapshot refused.
+pub fn flawed_samples(seed: u64) -> List<Snapshot> {
+  var rng = random.new(seed)
+  var snapshots = samples(seed)
+  for edit snapshot in snapshots {
+    for _ in 0..=rng.below(4) {
+      name = "t{rng.below(12)}"
+      edit task = snapshot.tasks[rng.below(snapshot.tasks.size)]
+      match rng.below(4) {
+        0 => task.name = name
+        1 => task.state = :any_of([:end_of(name), :end_of("t{rng.below(12)}")])
+        2 => task.could_signal.push(:lock(name))
+        else => task.could_signal.push(:end_of(name))
+      }
+    }
+  }
+
+  snapshots
+}
+
 fn sample(edit rng: Rng, size: Size) -> Snapshot {
   cast = Cast {
     tasks: List.filled_by(size, n => "t{n}"),
