@@ -4,8 +4,12 @@
 - **Is a cycle of waits always a deadlock?** The spec doesn't say. Here it's one only if it would
   stay stuck even if every task outside it could run. Otherwise its tasks are behind something else.
 - **What makes a wake-up "missed"?** Here it takes evidence: the history has another task's broadcast
-  that the waiter didn't receive, or its signal that nobody received. A receipt at the same time as
-  the signal counts. With no such evidence, a wake-up that nobody can signal is "abandoned".
+  that the waiter didn't receive, or its signal that nobody received. With no such evidence, a
+  wake-up that nobody can signal is "abandoned".
+- **Which wake-ups does a receipt answer?** Here it's any one signal, and every broadcast for the task
+  that received it, from the same time or earlier. So with signals at 1 and 2 and one receipt at 3,
+  one signal was missed, whoever is waiting now. The history can't show that a signal was harmless
+  because nobody needed it then, so leave such signals out. The waiter's own signals are ignored.
 - **Is a cycle with a missed wake-up in it a deadlock?** Here it's a missed wake-up if delivering
   what was missed would free the whole cycle, and the cycle's other tasks are behind that.
   Otherwise it's a deadlock, with the signals listed.

@@ -54,7 +54,7 @@ some conditions.
   outside the tasks could meet, such as a timer or a socket.
 - `history` is optional. Its events say that a task `:signaled` a condition for one waiter,
   `:broadcast` it for all, or `:received` it. Record the receipts too, or a wake-up that arrived
-  will look missed.
+  will look missed. Each receipt answers one signal, so two signals and one receipt are a miss.
 - `explain` fails with a `BadSnapshot` if two tasks share a name, a task awaits the end of one that
   isn't listed, or `could_signal` has a lock or a task's end.
 

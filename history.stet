@@ -1,46 +1,64 @@
 // Looks things up in a snapshot's history of events.
 
-import ./snapshot { Action, Condition, Event }
+import ./snapshot { Condition, Event }
 
-pub type History {
-  signals: Map<Condition, List<Event>>,
-  // For each condition and action, the last time that each task did it. The latest come first.
-  last_times: Map<(Condition, Action), Map<Text, Int>>,
-}
+pub type History { signals: Map<Condition, List<Event>>, wake_ups: Map<Condition, WakeUp> }
 
 pub fn History.new(events: [Event]) -> History {
-  var last_times = Map<(Condition, Action), Map<Text, Int>>()
-  for event in reverse events.sorted_by(event => event.at) {
-    edit times = last_times.get_or_insert((event.condition, event.action), Map())
-    if not times.has(event.task) { times[event.task] = event.at }
+  var wake_ups = Map<Condition, WakeUp>()
+  for event in reverse events.sorted_by(event => (event.at, event.action == :received)) {
+    if event.condition is :wake_up(_) {
+      wake_ups.get_or_insert(event.condition, WakeUp {}).note(event)
+    }
   }
 
   signals = events.filter(event => event.action != :received)
-  History { signals: signals.group_by(event => event.condition), last_times }
+  History { signals: signals.group_by(event => event.condition), wake_ups }
 }
 
 // Whether another task sent a wake-up that should have reached this one. That's a broadcast that
-// this task hasn't received, or a signal that no task has. A receipt at the same time counts.
+// this task hasn't received, or a signal that no task has. A receipt answers just one signal, which
+// can't be later than it.
 pub fn History.was_missed(self, condition: Condition, task: Str) -> Bool {
-  if condition is not :wake_up(_) { return false }
-  own_receipt = @last_times.get((condition, :received))?.get(task)
-  any_receipt = @last_time(condition, :received, _ => true)
-  is_unanswered(@last_time(condition, :broadcast, sender => sender != task), own_receipt)
-    or is_unanswered(@last_time(condition, :signaled, sender => sender != task), any_receipt)
+  wake_up = @wake_ups.get(condition) else return false
+  wake_up.has_lost_broadcast(task) or wake_up.has_lost_signal(task)
 }
 
-fn is_unanswered(sent: Int?, received: Int?) -> Bool {
-  sent_at = sent else return false
-  received_at = received else return true
-  received_at < sent_at
+// What has become of one wake-up. Its events are noted latest first, so that each receipt comes
+// before all that it could answer.
+type WakeUp {
+  broadcasters: Set<Text> = Set(),
+  // The tasks that received it after the last broadcast from any other task.
+  woken: Set<Text> = Set(),
+  // The signals less the receipts, and the most that this has been.
+  surplus: Int = 0,
+  most_surplus: Int = 0,
+  // How many of the signals each task sent. A count stops once it's under `most_surplus`, since the
+  // other tasks' signals have then outnumbered the receipts, and no earlier event can undo that.
+  own_signals: Map<Text, Int> = Map(),
 }
 
-fn History.last_time(self, condition: Condition, action: Action, counts: fn(Str) -> Bool) -> Int? {
-  for task, at in try @last_times.get((condition, action)) {
-    if counts(task) { return at }
+fn WakeUp.note(edit self, event: Event) {
+  match event.action {
+    :broadcast => _ = @broadcasters.add(event.task)
+    :signaled => {
+      if not @has_lost_signal(event.task) { @own_signals.increment(event.task) }
+      @surplus += 1
+      @most_surplus = max(@most_surplus, @surplus)
+    }
+    :received => {
+      if not @has_lost_broadcast(event.task) { _ = @woken.add(event.task) }
+      @surplus -= 1
+    }
   }
+}
 
-  none
+fn WakeUp.has_lost_broadcast(self, task: Str) -> Bool {
+  not @woken.has(task) and @broadcasters.any(sender => sender != task)
+}
+
+fn WakeUp.has_lost_signal(self, task: Str) -> Bool {
+  (@own_signals.get(task) else 0) < @most_surplus
 }
 
 // The signals and broadcasts of these conditions, oldest first.

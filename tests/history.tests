@@ -2,6 +2,7 @@
 
 import hungtest { Action, Cause, Condition, Event, Snapshot, Task, explain }
 import ./helpers { awaits, groups, task }
+import ./model
 
 fn event(at: Int, name: Str, action: Action, take condition: Condition) -> Event {
   Event { at, task: name, action, condition }
@@ -47,6 +48,36 @@ test "a signal that any task received wasn't missed, even at the same time" {
   time = each(Int.min_value(), 0, Int.max_value())
   receipt = event(time, each("worker", "other"), :received, go)
   expect cause_after([receipt, event(time, "main", :signaled, go)]) == :abandoned_wake_up
+}
+
+test "one receipt answers just one signal" {
+  twice = [event(1, "main", :signaled, go), event(2, "main", :signaled, go)]
+  receipt = event(3, each("first", "worker"), :received, go)
+  expect cause_after(twice + [receipt]) == :missed_wake_up
+  expect cause_after(twice + [receipt, event(3, "second", :received, go)]) == :abandoned_wake_up
+}
+
+test "a spare receipt doesn't answer a later signal" {
+  receipts = [event(1, "first", :received, go), event(2, "second", :received, go)]
+  signals = [event(0, "main", :signaled, go), event(3, "main", :signaled, go)]
+  expect cause_after(receipts[..] + signals) == :missed_wake_up
+}
+
+test "a task's own signal is no evidence, even if it might have been the one that was received" {
+  history = [
+    event(each(1, 2, 3), "worker", :signaled, go),
+    event(2, "main", :signaled, go),
+    event(4, "other", :received, go),
+  ]
+
+  expect groups_after(history, [task("worker", awaits(go)), task("late", awaits(go))])
+    == [(:missed_wake_up, ["late"]), (:abandoned_wake_up, ["worker"])]
+}
+
+test "a task's receipt answers every earlier broadcast, and no later one" {
+  history = [event(1, "main", :broadcast, go), event(3, "main", :broadcast, go)]
+  expect cause_after(history + [event(3, "worker", :received, go)]) == :abandoned_wake_up
+  expect cause_after(history + [event(2, "worker", :received, go)]) == :missed_wake_up
 }
 
 test "a broadcast was missed by each task that didn't receive it" {
@@ -99,4 +130,16 @@ test "a task is listed once if a missed wake-up both strands it and closes its c
 
   history = [event(1, "main", :signaled, go), event(2, "main", :signaled, stop)]
   expect groups_after(history, tasks) == [(:missed_wake_up, ["worker"])]
+}
+
+// Every step is about one wake-up, so these histories are far busier than the random snapshots'.
+type Actor = worker | main | other
+type Time = Int where 0 <= it <= 5
+
+test "a wake-up is missed just when the receipts can't account for it" (
+  steps: List<(Time, Actor, Action)>,
+) {
+  history = steps.map(((at, actor, action)) => event(at, actor.name, action, go))
+  is_missed = model.has_missed(Snapshot { tasks: [], history }, "worker", go)
+  expect cause_after(history) == if is_missed { :missed_wake_up } else { :abandoned_wake_up }
 }

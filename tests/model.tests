@@ -153,16 +153,29 @@ fn cycle_around(snapshot: Snapshot, start: Str, take members: List<Text>) -> Lis
   none
 }
 
+// Each signal uses up the first receipt that's left and could be its own.
 pub fn has_missed(snapshot: Snapshot, name: Str, condition: Condition) -> Bool {
-  events = snapshot.history.filter(event => event.condition == condition)
-  condition is :wake_up(_) and events.any(sent => {
-    receipts = events.filter(event => event.action == :received and event.at >= sent.at)
-    sent.task != name and match sent.action {
-      :signaled => receipts.is_empty()
-      :broadcast => not receipts.any(receipt => receipt.task == name)
-      :received => false
+  if condition is not :wake_up(_) { return false }
+  events =
+    snapshot.history.filter(event => event.condition == condition).sorted_by(event => event.at)
+  receipts = events.filter(event => event.action == :received)
+  var unused = copy receipts
+  for sent in events.filter(event => event.task != name) {
+    match sent.action {
+      :signaled => {
+        at = unused.find_where(receipt => receipt.at >= sent.at) else return true
+        _ = unused.remove(at)
+      }
+      :broadcast => {
+        if not receipts.any(receipt => receipt.task == name and receipt.at >= sent.at) {
+          return true
+        }
+      }
+      :received => {}
     }
-  })
+  }
+
+  false
 }
 
 // Whether all of a cycle's tasks would go on, given the other tasks' help and what they missed.
