@@ -49,6 +49,11 @@ pub fn Diagnosis.report(self, limit: Limit = 10) -> Text { report.write(self, li
 
 internal fn Diagnosis.of(waits: Waits, history: History) -> Diagnosis {
   claim are_shut(result.stuck, waits.tasks, waits.is_open)
+  claim every name: Text {
+    result.could_progress.has(name) == any number, task in waits.tasks {
+      task.name == name and waits.is_open[number] and task.state is not :finished
+    }
+  }
 
   groups = find_groups(waits, history)
   Diagnosis {

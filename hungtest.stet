@@ -6,10 +6,10 @@ import ./backlog
 import ./causes
 import ./diagnosis
 import ./history { History }
-import ./promise { are_valid, lacks_conditions }
+import ./promise { are_valid, lacks_conditions, might_run, stay_stuck }
 import ./report
 import ./snapshot
-import ./waits { Waits, holds_in_any_order }
+import ./waits { Waits, holds_in_any_order, stuck_in_any_order }
 
 pub type Snapshot = snapshot.Snapshot
 pub type Task = snapshot.Task
@@ -44,9 +44,32 @@ pub fn explain(hung: Snapshot) -> Diagnosis fails BadSnapshot {
     }
   }
 
+  // Every task that can never go on is called stuck.
+  claim if succeeds {
+    every names: List<Text> {
+      if stay_stuck(names, hung.tasks, hung.ready) {
+        every name in names { result.stuck.has(name) }
+      }
+    }
+  }
+
+  // The other unfinished tasks are said to be able to progress.
+  claim if succeeds {
+    every name: Text {
+      result.could_progress.has(name)
+        == any task in hung.tasks { task.name == name and might_run(task, result.stuck) }
+    }
+  }
+
   hung.validate()
   waits = Waits(snapshot.in_name_order(hung.tasks), hung.ready)
   found = Diagnosis.of(waits, History(hung.history))
   proof holds_in_any_order(hung.tasks, waits.tasks, hung.ready, waits.is_open, found.stuck)
+  prove every names: List<Text> {
+    if stay_stuck(names, hung.tasks, hung.ready) { stay_stuck(names, waits.tasks, hung.ready) }
+  } by {
+    stuck_in_any_order(names, hung.tasks, waits.tasks, hung.ready)
+  }
+
   found
 }

@@ -3,6 +3,17 @@
 
 import ./snapshot { Condition, Task }
 
+// Whether these are tasks that can never go on: none of them could be the first to, even if every
+// other task did all that it could.
+pub spec fn stay_stuck(names: [Text], tasks: [Task], ready: [Condition]) -> Bool {
+  (every name in names {
+    any task in tasks { task.name == name }
+  })
+    and every task in tasks {
+      if names.has(task.name) { lacks_conditions(task, tasks, ready, names) }
+    }
+}
+
 // Whether the task would lack conditions even if each task that isn't in `stuck` did all it could.
 pub spec fn lacks_conditions(task: Task, tasks: [Task], ready: [Condition], stuck: [Text]) -> Bool {
   conditions_of(task).count(each => might_be_met(each, tasks, ready, stuck)) < needed_by(task)

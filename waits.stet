@@ -5,7 +5,7 @@ part proofs/waits
 import ./gates { Gate, is_settled, open_count, release }
 import ./promise {
   can_be_handed_over, conditions_of, has_only_signals, has_part_in, lacks_conditions, might_be_met,
-  needed_by,
+  needed_by, stay_stuck,
 }
 import ./snapshot { Condition, Task }
 
@@ -18,6 +18,7 @@ pub type Waits {
   pub readonly is_open: List<Bool>,
   providers: Map<Condition, List<Size>>,
 }
+  claim @gates.size == @tasks.size + @conditions.size and @is_open.size == @gates.size
 
 // Whether `names` has the names of the tasks whose gates are shut, and no others.
 pub spec fn are_shut(names: [Text], tasks: [Task], is_open: [Bool]) -> Bool {
@@ -30,13 +31,20 @@ pub spec fn are_shut(names: [Text], tasks: [Task], is_open: [Bool]) -> Bool {
 
 // The tasks have to be in order of their names.
 pub fn Waits.new(tasks: [Task], ready: [Condition]) -> Waits {
-  proved require has_only_signals(tasks)
+  proved require has_only_signals(tasks), tasks.all_distinct(task => task.name)
   claim identical(result.tasks, tasks)
-  claim result.is_open.size >= result.tasks.size
   claim every stuck: List<Text> {
     if are_shut(stuck, result.tasks, result.is_open) {
       every number, task in result.tasks {
         result.is_open[number] or lacks_conditions(task, result.tasks, ready, stuck)
+      }
+    }
+  }
+
+  claim every names: List<Text> {
+    if stay_stuck(names, result.tasks, ready) {
+      every number, task in result.tasks {
+        if names.has(task.name) { not result.is_open[number] }
       }
     }
   }
@@ -76,6 +84,16 @@ pub fn Waits.new(tasks: [Task], ready: [Condition]) -> Waits {
     }
   } by {
     shut_tasks_lack(gates, tasks, conditions, numbers, ready, is_open, stuck)
+  }
+
+  prove every names: List<Text> {
+    if stay_stuck(names, tasks, ready) {
+      every number, task in tasks {
+        if names.has(task.name) { not is_open[number] }
+      }
+    }
+  } by {
+    stuck_tasks_settle(gates, tasks, conditions, numbers, ready, names)
   }
 
   Waits { tasks, conditions, gates, is_open, providers }
@@ -151,14 +169,15 @@ fn task_gate(task: Task, numbers: Map<Condition, Size>) -> Gate {
 // If one task is waiting to send on a channel and another to receive from it, they can meet without
 // anyone's help. This returns both conditions of each such channel.
 fn handovers(tasks: [Task]) -> List<Condition> {
+  proved require tasks.all_distinct(task => task.name)
   claim every condition: Condition {
-    if can_be_handed_over(condition, tasks) { result.has(condition) }
+    result.has(condition) == can_be_handed_over(condition, tasks)
   }
 
   var senders = Map<Text, Set<Size>>()
   for number, task in tasks {
     for at, condition in task.state.awaited() {
-      invariant has_senders(senders, tasks, number)
+      invariant has_senders(senders, tasks, number) and are_senders(senders, tasks)
       invariant every each in conditions_of(task)[..at] {
         if each is :room(channel) { senders.get(channel) is some(set) and set.has(number) }
       }
@@ -175,6 +194,7 @@ fn handovers(tasks: [Task]) -> List<Condition> {
       }
 
       invariant has_handovers(met, conditions_of(task)[..at], number, tasks)
+      invariant every each in met { can_be_handed_over(each, tasks) }
 
       :message(channel) = condition else continue
       sending = senders.get(channel) else continue

@@ -1,4 +1,4 @@
-// Why a task whose gate stays shut is stuck, in the sense that promise.stet defines.
+// Why a task is stuck just when its gate stays shut, in the sense that promise.stet defines.
 
 part of waits
 
@@ -11,17 +11,24 @@ spec fn are_providers(numbers: [Size], condition: Condition, tasks: [Task]) -> B
     }
 }
 
-// Whether the gate is sure to open if the tasks that might run can meet the condition.
+// Whether the gate opens just when the tasks that might run can meet the condition.
 spec fn stands_for(gate: Gate, condition: Condition, tasks: [Task]) -> Bool {
   (every number in gate.inputs {
-    number < tasks.size and has_part_in(tasks[number], condition)
+    number < tasks.size
+      and has_part_in(tasks[number], condition)
+      and tasks[number].state is not :finished
   })
     and (every number, task in tasks {
       if has_part_in(task, condition) and task.state is not :finished { gate.inputs.has(number) }
     })
     and match condition {
-      :lock(_) => gate.needed == gate.inputs.size
-        or any task in tasks { has_part_in(task, condition) and task.state is :finished }
+      :lock(_) => if any task in tasks {
+        has_part_in(task, condition) and task.state is :finished
+      } {
+        gate.needed > gate.inputs.size
+      } else {
+        gate.needed == gate.inputs.size
+      }
       :end_of(_) => gate.needed == gate.inputs.size
       :permit(_) | :message(_) | :room(_) | :wake_up(_) => gate.needed == 1
     }
@@ -48,6 +55,15 @@ spec fn has_senders(senders: Map<Text, Set<Size>>, tasks: [Task], count: Int) ->
       if number < count and each is :room(channel) {
         senders.get(channel) is some(set) and set.has(number)
       }
+    }
+  }
+}
+
+// Whether `senders` has a task only under the channels that it waits to send on.
+spec fn are_senders(senders: Map<Text, Set<Size>>, tasks: [Task]) -> Bool {
+  every channel, set in senders {
+    every number in set {
+      number < tasks.size and conditions_of(tasks[number]).has(:room(channel))
     }
   }
 }
@@ -87,10 +103,11 @@ spec fn is_gate_of(gate: Gate, task: Task, numbers: Map<Condition, Size>) -> Boo
 }
 
 spec fn is_gate_for(gate: Gate, condition: Condition, tasks: [Task], ready: [Condition]) -> Bool {
-  gate.needed == 0
-    or (not ready.has(condition)
-      and not can_be_handed_over(condition, tasks)
-      and stands_for(gate, condition, tasks))
+  if ready.has(condition) or can_be_handed_over(condition, tasks) {
+    gate.needed == 0 and gate.inputs.is_empty()
+  } else {
+    stands_for(gate, condition, tasks)
+  }
 }
 
 spec fn are_wired(
@@ -156,6 +173,98 @@ proof fn shut_tasks_lack(
     if not is_open[number] { lacks_conditions(task, tasks, ready, stuck) }
   } by {
     counts_each_met(gates[number], task, numbers, tasks, ready, is_open, stuck)
+  }
+}
+
+// The flags that leave shut just the named tasks, and the conditions that need their help.
+spec fn flags_without(
+  names: [Text],
+  tasks: [Task],
+  conditions: [Condition],
+  ready: [Condition],
+) -> [Bool] {
+  tasks.map(task => not names.has(task.name))
+    + conditions.map(each => might_be_met(each, tasks, ready, names))
+}
+
+proof fn unmet_stays_shut(
+  gate: Gate,
+  condition: Condition,
+  tasks: [Task],
+  ready: [Condition],
+  names: [Text],
+  flags: [Bool],
+) {
+  require is_gate_for(gate, condition, tasks, ready), stay_stuck(names, tasks, ready)
+  require not might_be_met(condition, tasks, ready, names), tasks.size <= flags.size
+  require every number, task in tasks { flags[number] == not names.has(task.name) }
+  claim open_count(gate.inputs, flags) < gate.needed
+}
+
+proof fn lacking_stays_shut(
+  gate: Gate,
+  task: Task,
+  numbers: Map<Condition, Size>,
+  tasks: [Task],
+  ready: [Condition],
+  names: [Text],
+  flags: [Bool],
+) {
+  require is_gate_of(gate, task, numbers), lacks_conditions(task, tasks, ready, names)
+  require every each in conditions_of(task) {
+    number_of(each, numbers) < flags.size
+      and flags[number_of(each, numbers)] == might_be_met(each, tasks, ready, names)
+  }
+
+  claim open_count(gate.inputs, flags) < gate.needed
+
+  prove open_count(gate.inputs, flags)
+    == open_count(conditions_of(task).map(each => number_of(each, numbers)), flags)
+  prove open_count(conditions_of(task).map(each => number_of(each, numbers)), flags)
+    == conditions_of(task).count(each => might_be_met(each, tasks, ready, names))
+}
+
+proof fn stuck_tasks_settle(
+  gates: [Gate],
+  tasks: [Task],
+  conditions: [Condition],
+  numbers: Map<Condition, Size>,
+  ready: [Condition],
+  names: [Text],
+) {
+  require are_numbered(numbers, conditions, tasks.size),
+    are_wired(gates, tasks, conditions, numbers, ready)
+  require stay_stuck(names, tasks, ready)
+  claim is_settled(gates, flags_without(names, tasks, conditions, ready))
+
+  spec flags = flags_without(names, tasks, conditions, ready)
+  prove every at, condition in conditions {
+    if not flags[tasks.size + at] {
+      open_count(gates[tasks.size + at].inputs, flags) < gates[tasks.size + at].needed
+    }
+  } by {
+    unmet_stays_shut(gates[tasks.size + at], condition, tasks, ready, names, flags)
+  }
+
+  prove every number, task in tasks {
+    if not flags[number] {
+      open_count(gates[number].inputs, flags) < gates[number].needed
+    }
+  } by {
+    lacking_stays_shut(gates[number], task, numbers, tasks, ready, names, flags)
+  }
+}
+
+pub proof fn stuck_in_any_order(names: [Text], tasks: [Task], sorted: [Task], ready: [Condition]) {
+  require is_permutation(sorted, tasks)
+  claim stay_stuck(names, tasks, ready) == stay_stuck(names, sorted, ready)
+
+  prove every task in tasks {
+    lacks_conditions(task, tasks, ready, names) == lacks_conditions(task, sorted, ready, names)
+  } by {
+    prove every each in conditions_of(task) {
+      might_be_met(each, tasks, ready, names) == might_be_met(each, sorted, ready, names)
+    }
   }
 }
 
