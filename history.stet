@@ -4,9 +4,10 @@ import ./snapshot { Condition, Event }
 
 pub type History { signals: Map<Condition, List<Event>>, wake_ups: Map<Condition, WakeUp> }
 
+// The events have to be in order of their keys.
 pub fn History.new(events: [Event]) -> History {
   var wake_ups = Map<Condition, WakeUp>()
-  for event in reverse events.sorted_by(event => (event.at, event.action == :received)) {
+  for event in reverse events {
     if event.condition is :wake_up(_) {
       wake_ups.get_or_insert(event.condition, WakeUp {}).note(event)
     }
@@ -65,6 +66,6 @@ fn WakeUp.has_lost_signal(self, task: Str) -> Bool {
 pub fn History.signals_of(self, conditions: [Condition]) -> List<Event> {
   var found = List<Event>()
   for condition in conditions { found.extend(@signals.get(condition) else continue) }
-  found.sort_by(event => (event.at, event.task[..], event.condition.sort_key(), Int(event.action)))
+  found.sort_by(event => event.sort_key())
   found
 }

@@ -7,9 +7,10 @@ import ./causes
 import ./diagnosis
 import ./history { History }
 import ./promise { are_valid, lacks_conditions, might_run, stay_stuck }
+import ./proofs/reordering { same_stuck_tasks, same_validity }
 import ./report
 import ./snapshot
-import ./waits { Waits, holds_in_any_order, stuck_in_any_order }
+import ./waits { Waits }
 
 pub type Snapshot = snapshot.Snapshot
 pub type Task = snapshot.Task
@@ -62,13 +63,15 @@ pub fn explain(hung: Snapshot) -> Diagnosis fails BadSnapshot {
   }
 
   hung.validate()
-  waits = Waits(snapshot.in_name_order(hung.tasks), hung.ready)
-  found = Diagnosis.of(waits, History(hung.history))
-  proof holds_in_any_order(hung.tasks, waits.tasks, hung.ready, waits.is_open, found.stuck)
+  sorted = hung.in_order()
+  proof same_validity(hung.tasks, sorted.tasks)
+  waits = Waits(sorted.tasks, sorted.ready)
+  found = Diagnosis.of(waits, History(sorted.history))
+  prove stay_stuck(found.stuck, sorted.tasks, sorted.ready)
   prove every names: List<Text> {
-    if stay_stuck(names, hung.tasks, hung.ready) { stay_stuck(names, waits.tasks, hung.ready) }
+    stay_stuck(names, hung.tasks, hung.ready) == stay_stuck(names, sorted.tasks, sorted.ready)
   } by {
-    stuck_in_any_order(names, hung.tasks, waits.tasks, hung.ready)
+    same_stuck_tasks(hung, sorted, names)
   }
 
   found

@@ -1,7 +1,7 @@
 // What it means for a task to be stuck, in terms of the snapshot alone. These definitions are only
 // for claims, and call none of the code that they judge.
 
-import ./snapshot { Condition, Task }
+import ./snapshot { Condition, Snapshot, Task }
 
 // Whether these are tasks that can never go on: none of them could be the first to, even if every
 // other task did all that it could.
@@ -97,4 +97,34 @@ pub spec fn names_known_tasks(conditions: [Condition], tasks: [Task]) -> Bool {
   every each in conditions {
     if each is :end_of(name) { tasks.map(task => task.name).has(name) }
   }
+}
+
+// Whether the snapshots differ only in the order of their lists.
+pub spec fn are_reorderings(a: Snapshot, b: Snapshot) -> Bool {
+  are_same_tasks(a.tasks, b.tasks)
+    and is_permutation(a.ready, b.ready)
+    and is_permutation(a.history, b.history)
+}
+
+pub spec fn are_same_tasks(a: [Task], b: [Task]) -> Bool {
+  is_permutation(a.map(task => task.name), b.map(task => task.name))
+    and (every task in a {
+      any other in b { is_same_task(task, other) }
+    })
+    and every task in b {
+      any other in a { is_same_task(other, task) }
+    }
+}
+
+pub spec fn is_same_task(a: Task, b: Task) -> Bool {
+  a.name == b.name
+    and is_permutation(a.holds, b.holds)
+    and is_permutation(a.could_signal, b.could_signal)
+    and is_permutation(conditions_of(a), conditions_of(b))
+    and match a.state {
+      :running | :finished => a.state == b.state
+      :all_of(_) => b.state is :all_of(_)
+      :any_of(_) => b.state is :any_of(_)
+      :at_least(count, _) => b.state is :at_least(other, _) and other == count
+    }
 }

@@ -1,24 +1,34 @@
 // Laws that compare two calls. This file is only here for its proofs, and users can't import it.
 
-import ./hungtest { Snapshot, Task, explain }
-import ./promise { are_valid }
-import ./snapshot { in_name_order }
+import ./hungtest { Snapshot, explain }
+import ./promise { are_reorderings, are_valid }
+import ./proofs/reordering { reordering_back, reordering_chain, same_validity }
+import ./snapshot { snapshot_has_one_order }
 
-pub proof fn task_order_is_ignored(a: Snapshot, b: Snapshot) {
-  require is_permutation(a.tasks, b.tasks), a.ready == b.ready, a.history == b.history
+// No order of a snapshot's tasks, conditions, holds, signals, `ready` or `history` changes the
+// diagnosis.
+pub proof fn order_is_ignored(a: Snapshot, b: Snapshot) {
+  require are_reorderings(a, b)
   claim if explain(a) returns first {
     if explain(b) returns second { identical(first, second) }
   }
 
-  if are_valid(a.tasks) { sorts_agree(a.tasks, b.tasks) }
+  if are_valid(a.tasks) { sorts_agree(a, b) }
 }
 
-proof fn sorts_agree(a: [Task], b: [Task]) {
-  require is_permutation(a, b),
-    a.all_distinct(task => task.name),
-    a.size <= 1 << 48,
-    b.size <= 1 << 48
-  claim identical(in_name_order(a), in_name_order(b))
+proof fn sorts_agree(a: Snapshot, b: Snapshot) {
+  require are_reorderings(a, b), are_valid(a.tasks)
+  claim if a.in_order() returns first {
+    if b.in_order() returns second { identical(first, second) }
+  }
 
-  permutation_sorted(in_name_order(a), in_name_order(b), (x, y) => x.name < y.name)
+  if a.in_order() returns first {
+    if b.in_order() returns second {
+      same_validity(a.tasks, first.tasks)
+      reordering_back(a, first)
+      reordering_chain(first, a, b)
+      reordering_chain(first, b, second)
+      snapshot_has_one_order(first, second)
+    }
+  }
 }

@@ -1,7 +1,10 @@
 // What the owner of a hung test supplies. The order of these lists never matters.
 
+part proofs/snapshot
+
 import ./promise {
-  are_valid, awaits_known_tasks, conditions_of, has_only_signals, names_known_tasks,
+  are_reorderings, are_same_tasks, is_same_task, are_valid, awaits_known_tasks, conditions_of,
+  has_only_signals, names_known_tasks,
 }
 
 // Something that a task can wait for. Each case holds the name of a lock, a channel and so on.
@@ -83,6 +86,12 @@ pub type Action =
 // The task needn't be in the snapshot.
 pub data Event { at: Int, task: Text, action: Action, condition: Condition }
 
+// Events are listed oldest first, and a receipt comes after the signals of the same time. Different
+// events have different keys.
+internal fn Event.sort_key(self) -> (Int, Bool, Str, (Int, Str), Int) {
+  (@at, @action == :received, @task, @condition.sort_key(), Int(@action))
+}
+
 pub data Snapshot {
   tasks: List<Task>,
   // The conditions that are met already, or that a timer, a socket or anything else outside these
@@ -157,9 +166,42 @@ fn false_signals(tasks: [Task]) -> List<Condition> {
   tasks.flat_map(task => task.could_signal.filter(each => each is :lock(_) | :end_of(_)))
 }
 
-internal fn in_name_order(tasks: [Task]) -> List<Task> {
-  claim is_permutation(result, tasks)
-  claim every at in 1..result.size { result[at - 1].name <= result[at].name }
+// The snapshot with all its lists sorted. Everything is worked out from this, and so can't depend
+// on the order that was given.
+internal fn Snapshot.in_order(self) -> Snapshot {
+  claim are_reorderings(self, result) and is_in_order(result)
 
-  tasks.sorted_by(task => task.name[..])
+  var tasks = @tasks.map(task => task.in_order())
+  spec unsorted = tasks
+  tasks.sort_by(task => task.name[..])
+  proof sorted_tasks_are_same(@tasks, unsorted, tasks)
+  Snapshot {
+    tasks,
+    ready: sorted_conditions(@ready),
+    history: @history.sorted_by(event => event.sort_key()),
+  }
+}
+
+fn Task.in_order(self) -> Task {
+  claim is_same_task(self, result) and is_task_in_order(result)
+
+  state: State = match @state {
+    :running | :finished => @state
+    :all_of(conditions) => :all_of(sorted_conditions(conditions))
+    :any_of(conditions) => :any_of(sorted_conditions(conditions))
+    :at_least(count, conditions) => :at_least(count, sorted_conditions(conditions))
+  }
+
+  Task {
+    name: @name,
+    state,
+    holds: @holds.sorted(),
+    could_signal: sorted_conditions(@could_signal),
+  }
+}
+
+fn sorted_conditions(conditions: [Condition]) -> List<Condition> {
+  claim is_permutation(conditions, result) and are_in_order(result)
+
+  conditions.sorted_by(condition => condition.sort_key())
 }

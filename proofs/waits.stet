@@ -254,44 +254,3 @@ proof fn stuck_tasks_settle(
     lacking_stays_shut(gates[number], task, numbers, tasks, ready, names, flags)
   }
 }
-
-pub proof fn stuck_in_any_order(names: [Text], tasks: [Task], sorted: [Task], ready: [Condition]) {
-  require is_permutation(sorted, tasks)
-  claim stay_stuck(names, tasks, ready) == stay_stuck(names, sorted, ready)
-
-  prove every task in tasks {
-    lacks_conditions(task, tasks, ready, names) == lacks_conditions(task, sorted, ready, names)
-  } by {
-    prove every each in conditions_of(task) {
-      might_be_met(each, tasks, ready, names) == might_be_met(each, sorted, ready, names)
-    }
-  }
-}
-
-// Carries what's known of the sorted tasks back to the snapshot's own.
-pub proof fn holds_in_any_order(
-  tasks: [Task],
-  sorted: [Task],
-  ready: [Condition],
-  is_open: [Bool],
-  stuck: [Text],
-) {
-  require is_permutation(sorted, tasks),
-    tasks.all_distinct(task => task.name),
-    are_shut(stuck, sorted, is_open)
-  require every number, task in sorted {
-    is_open[number] or lacks_conditions(task, sorted, ready, stuck)
-  }
-
-  claim every task in tasks {
-    if stuck.has(task.name) { lacks_conditions(task, tasks, ready, stuck) }
-  }
-
-  prove every task in tasks {
-    lacks_conditions(task, tasks, ready, stuck) == lacks_conditions(task, sorted, ready, stuck)
-  } by {
-    prove every each in conditions_of(task) {
-      might_be_met(each, tasks, ready, stuck) == might_be_met(each, sorted, ready, stuck)
-    }
-  }
-}

@@ -1,0 +1,83 @@
+// Why nothing that promise.stet defines depends on the order of a snapshot's lists.
+
+import ../promise {
+  are_reorderings, are_same_tasks, are_valid, can_be_handed_over, conditions_of, has_part_in,
+  is_same_task, lacks_conditions, might_be_met, might_run, stay_stuck,
+}
+import ../snapshot { Condition, Snapshot, Task }
+
+proof fn same_task_chain(a: Task, b: Task, c: Task) {
+  require is_same_task(a, b), is_same_task(b, c)
+  claim is_same_task(a, c)
+}
+
+pub proof fn reordering_back(a: Snapshot, b: Snapshot) {
+  require are_reorderings(a, b)
+  claim are_reorderings(b, a)
+}
+
+pub proof fn reordering_chain(a: Snapshot, b: Snapshot, c: Snapshot) {
+  require are_reorderings(a, b), are_reorderings(b, c)
+  claim are_reorderings(a, c)
+
+  prove every x in a.tasks {
+    every y in b.tasks {
+      every z in c.tasks {
+        if is_same_task(x, y) and is_same_task(y, z) { is_same_task(x, z) }
+      }
+    }
+  } by {
+    same_task_chain(x, y, z)
+  }
+}
+
+pub proof fn same_validity(a: [Task], b: [Task]) {
+  require are_same_tasks(a, b), are_valid(a)
+  claim are_valid(b)
+
+  permutation_distinct(a.map(task => task.name), b.map(task => task.name), name => name)
+}
+
+pub proof fn same_prospects(a: Snapshot, b: Snapshot, condition: Condition, names: [Text]) {
+  require are_reorderings(a, b)
+  claim might_be_met(condition, a.tasks, a.ready, names)
+    == might_be_met(condition, b.tasks, b.ready, names)
+
+  prove can_be_handed_over(condition, a.tasks) == can_be_handed_over(condition, b.tasks)
+  prove every x in a.tasks {
+    every y in b.tasks {
+      if is_same_task(x, y) {
+        has_part_in(x, condition) == has_part_in(y, condition)
+          and might_run(x, names) == might_run(y, names)
+      }
+    }
+  }
+}
+
+proof fn same_lack(a: Snapshot, b: Snapshot, x: Task, y: Task, names: [Text]) {
+  require are_reorderings(a, b), is_same_task(x, y)
+  claim lacks_conditions(x, a.tasks, a.ready, names) == lacks_conditions(y, b.tasks, b.ready, names)
+
+  prove every each in conditions_of(x) {
+    might_be_met(each, a.tasks, a.ready, names) == might_be_met(each, b.tasks, b.ready, names)
+  } by {
+    same_prospects(a, b, each, names)
+  }
+
+  prove lacks_conditions(x, a.tasks, a.ready, names) == lacks_conditions(x, b.tasks, b.ready, names)
+}
+
+pub proof fn same_stuck_tasks(a: Snapshot, b: Snapshot, names: [Text]) {
+  require are_reorderings(a, b)
+  claim stay_stuck(names, a.tasks, a.ready) == stay_stuck(names, b.tasks, b.ready)
+
+  prove every x in a.tasks {
+    every y in b.tasks {
+      if is_same_task(x, y) {
+        lacks_conditions(x, a.tasks, a.ready, names) == lacks_conditions(y, b.tasks, b.ready, names)
+      }
+    }
+  } by {
+    same_lack(a, b, x, y, names)
+  }
+}

@@ -1,0 +1,70 @@
+// Why snapshots that differ only in order are the same once they're sorted.
+
+part of snapshot
+
+spec fn are_in_order(conditions: [Condition]) -> Bool {
+  every at in 1..conditions.size { conditions[at - 1].sort_key() <= conditions[at].sort_key() }
+}
+
+spec fn is_task_in_order(task: Task) -> Bool {
+  are_in_order(conditions_of(task))
+    and are_in_order(task.could_signal)
+    and every at in 1..task.holds.size { task.holds[at - 1] <= task.holds[at] }
+}
+
+pub spec fn is_in_order(snapshot: Snapshot) -> Bool {
+  tasks = snapshot.tasks
+  history = snapshot.history
+  (every at in 1..tasks.size { tasks[at - 1].name <= tasks[at].name })
+    and (every task in tasks { is_task_in_order(task) })
+    and are_in_order(snapshot.ready)
+    and every at in 1..history.size { history[at - 1].sort_key() <= history[at].sort_key() }
+}
+
+proof fn sorted_tasks_are_same(tasks: [Task], unsorted: [Task], sorted: [Task]) {
+  require tasks.size == unsorted.size, every at, task in tasks { is_same_task(task, unsorted[at]) }
+  require is_permutation(unsorted, sorted)
+  claim are_same_tasks(tasks, sorted)
+
+  prove tasks.map(task => task.name) == unsorted.map(task => task.name)
+
+  permutation_map(unsorted, sorted, task => task.name)
+}
+
+proof fn conditions_have_one_order(a: [Condition], b: [Condition]) {
+  require is_permutation(a, b), are_in_order(a), are_in_order(b)
+  claim identical(a, b)
+
+  permutation_sorted(a, b, (x, y) => x.sort_key() < y.sort_key())
+}
+
+proof fn task_has_one_order(a: Task, b: Task) {
+  require is_same_task(a, b), is_task_in_order(a), is_task_in_order(b)
+  claim identical(a, b)
+
+  conditions_have_one_order(conditions_of(a), conditions_of(b))
+  conditions_have_one_order(a.could_signal, b.could_signal)
+  permutation_sorted(a.holds, b.holds, (x, y) => x < y)
+}
+
+pub proof fn snapshot_has_one_order(a: Snapshot, b: Snapshot) {
+  require are_reorderings(a, b),
+    is_in_order(a),
+    is_in_order(b),
+    a.tasks.all_distinct(task => task.name)
+  claim identical(a, b)
+
+  conditions_have_one_order(a.ready, b.ready)
+  permutation_sorted(a.history, b.history, (x, y) => x.sort_key() < y.sort_key())
+  permutation_sorted(
+    a.tasks.map(task => task.name),
+    b.tasks.map(task => task.name),
+    (x, y) => x < y,
+  )
+  prove every at, task in a.tasks { is_same_task(task, b.tasks[at]) }
+  prove every at, task in a.tasks { identical(task, b.tasks[at]) } by {
+    task_has_one_order(task, b.tasks[at])
+  }
+
+  prove identical(a.tasks, b.tasks)
+}
