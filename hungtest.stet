@@ -6,7 +6,7 @@ import ./backlog
 import ./causes
 import ./diagnosis
 import ./history { History }
-import ./promise { are_valid, lacks_conditions, might_run, stay_stuck }
+import ./promise { are_valid, has_flaw, lacks_conditions, might_run, stay_stuck }
 import ./proofs/reordering { same_stuck_tasks, same_validity }
 import ./report
 import ./snapshot
@@ -30,6 +30,7 @@ pub type Limit = report.Limit
 // Finds the tasks that can never go on, and groups them by cause.
 pub fn explain(hung: Snapshot) -> Diagnosis fails BadSnapshot {
   claim succeeds == are_valid(hung.tasks)
+  claim if fails flaw { has_flaw(hung.tasks, flaw) }
   claim if succeeds {
     every name in result.stuck {
       any task in hung.tasks { task.name == name }

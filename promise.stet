@@ -1,7 +1,7 @@
 // What it means for a task to be stuck, in terms of the snapshot alone. These definitions are only
 // for claims, and call none of the code that they judge.
 
-import ./snapshot { Condition, Snapshot, Task }
+import ./snapshot { BadSnapshot, Condition, Snapshot, Task }
 
 // Whether these are tasks that can never go on: none of them could be the first to, even if every
 // other task did all that it could.
@@ -96,6 +96,18 @@ pub spec fn awaits_known_tasks(tasks: [Task]) -> Bool {
 pub spec fn names_known_tasks(conditions: [Condition], tasks: [Task]) -> Bool {
   every each in conditions {
     if each is :end_of(name) { tasks.map(task => task.name).has(name) }
+  }
+}
+
+// Whether the tasks really have the flaw that a refusal names.
+pub spec fn has_flaw(tasks: [Task], flaw: BadSnapshot) -> Bool {
+  names = tasks.map(task => task.name)
+  match flaw {
+    :duplicate_task(name) => names.count_of(name) > 1
+    :unknown_task(name) => not names.has(name)
+      and any task in tasks { conditions_of(task).has(:end_of(name)) }
+    :cannot_be_signaled(condition) => condition is :lock(_) | :end_of(_)
+      and any task in tasks { task.could_signal.has(condition) }
   }
 }
 

@@ -4,7 +4,7 @@ part proofs/snapshot
 
 import ./promise {
   are_reorderings, are_same_tasks, is_same_task, are_valid, awaits_known_tasks, conditions_of,
-  has_only_signals, names_known_tasks,
+  has_flaw, has_only_signals, names_known_tasks,
 }
 
 // Something that a task can wait for. Each case holds the name of a lock, a channel and so on.
@@ -120,6 +120,7 @@ BadSnapshot is Shown {
 // If there are several faults, the one that's reported doesn't depend on the snapshot's order.
 internal fn Snapshot.validate(self) fails BadSnapshot {
   claim succeeds == are_valid(@tasks)
+  claim if fails flaw { is_first_flaw(@tasks, flaw) }
 
   if duplicate_names(@tasks).min() is some(name) { fail :duplicate_task(name) }
   if unknown_names(@tasks).min() is some(name) { fail :unknown_task(name) }
@@ -130,9 +131,16 @@ internal fn Snapshot.validate(self) fails BadSnapshot {
 
 fn duplicate_names(tasks: [Task]) -> List<Text> {
   claim result.is_empty() == tasks.all_distinct(task => task.name)
+  claim every name: Text { result.has(name) == has_flaw(tasks, :duplicate_task(name)) }
 
   var names = Set<Text>(), duplicates = List<Text>()
-  for task in tasks {
+  for number, task in tasks {
+    invariant duplicates.is_empty() == tasks[..number].all_distinct(other => other.name)
+    invariant every name: Text {
+      count = tasks[..number].map(other => other.name).count_of(name)
+      names.has(name) == (count > 0) and duplicates.has(name) == (count > 1)
+    }
+
     if not names.add(task.name) { duplicates.push(task.name) }
   }
 
@@ -141,17 +149,24 @@ fn duplicate_names(tasks: [Task]) -> List<Text> {
 
 fn unknown_names(tasks: [Task]) -> List<Text> {
   claim result.is_empty() == awaits_known_tasks(tasks)
+  claim every name: Text { result.has(name) == has_flaw(tasks, :unknown_task(name)) }
 
   names = Set.of(tasks.map(task => task.name))
   var unknown = List<Text>()
   for number, task in tasks {
-    invariant unknown.is_empty()
-      == every other in tasks[..number] { names_known_tasks(conditions_of(other), tasks) }
+    invariant every name: Text {
+      unknown.has(name)
+        == (not names.has(name)
+          and any other in tasks[..number] { conditions_of(other).has(:end_of(name)) })
+    }
 
-    spec was_empty = unknown.is_empty()
+    spec before = unknown
     for at, condition in task.state.awaited() {
-      invariant unknown.is_empty()
-        == (was_empty and names_known_tasks(conditions_of(task)[..at], tasks))
+      invariant every name: Text {
+        unknown.has(name)
+          == (before.has(name)
+            or (not names.has(name) and conditions_of(task)[..at].has(:end_of(name))))
+      }
 
       if condition is :end_of(name) and not names.has(name) { unknown.push(name) }
     }
@@ -162,6 +177,9 @@ fn unknown_names(tasks: [Task]) -> List<Text> {
 
 fn false_signals(tasks: [Task]) -> List<Condition> {
   claim result.is_empty() == has_only_signals(tasks)
+  claim every each: Condition {
+    result.has(each) == has_flaw(tasks, :cannot_be_signaled(each))
+  }
 
   tasks.flat_map(task => task.could_signal.filter(each => each is :lock(_) | :end_of(_)))
 }

@@ -68,3 +68,35 @@ pub proof fn snapshot_has_one_order(a: Snapshot, b: Snapshot) {
 
   prove identical(a.tasks, b.tasks)
 }
+
+// Whether the tasks have this flaw, and none that comes before it by kind and then by name.
+pub spec fn is_first_flaw(tasks: [Task], flaw: BadSnapshot) -> Bool {
+  has_flaw(tasks, flaw) and every other: BadSnapshot {
+    if has_flaw(tasks, other) { not comes_before(other, flaw) }
+  }
+}
+
+spec fn comes_before(a: BadSnapshot, b: BadSnapshot) -> Bool {
+  match b {
+    :duplicate_task(name) => a is :duplicate_task(other) and other < name
+    :unknown_task(name) => a is :duplicate_task(_) or (a is :unknown_task(other) and other < name)
+    :cannot_be_signaled(condition) => if a is :cannot_be_signaled(other) {
+      other.sort_key() < condition.sort_key()
+    } else {
+      true
+    }
+  }
+}
+
+proof fn same_flaws(a: [Task], b: [Task], flaw: BadSnapshot) {
+  require are_same_tasks(a, b)
+  claim has_flaw(a, flaw) == has_flaw(b, flaw)
+}
+
+pub proof fn one_flaw_is_first(a: [Task], b: [Task], first: BadSnapshot, second: BadSnapshot) {
+  require are_same_tasks(a, b), is_first_flaw(a, first), is_first_flaw(b, second)
+  claim first == second
+
+  same_flaws(a, b, first)
+  same_flaws(a, b, second)
+}
