@@ -1,16 +1,51 @@
 // Looks things up in a snapshot's history of events.
 
+part proofs/history
+
+import ./promise { is_lost_broadcast, is_lost_signal, is_receipt, is_signal_for, shows_missed }
 import ./snapshot { Condition, Event }
 
 pub type History { signals: Map<Condition, List<Event>>, wake_ups: Map<Condition, WakeUp> }
 
-// The events have to be in order of their keys.
 pub fn History.new(events: [Event]) -> History {
+  proved require are_oldest_first(events)
+  claim every condition: Condition {
+    every task: Text {
+      result.shows(condition, task) == shows_missed(events, condition, task)
+    }
+  }
+
   var wake_ups = Map<Condition, WakeUp>()
-  for event in reverse events {
+  for at, event in reverse events {
+    invariant every condition: Condition {
+      every task: Text { is_noted(wake_ups, events, at, condition, task) }
+    }
+
+    spec before = wake_ups
     if event.condition is :wake_up(_) {
       wake_ups.get_or_insert(event.condition, WakeUp {}).note(event)
     }
+
+    prove every condition: Condition {
+      every task: Text { is_noted(wake_ups, events, at, condition, task) }
+    } by {
+      noting_one_more(
+        view(before, condition, task),
+        view(wake_ups, condition, task),
+        events,
+        at,
+        condition,
+        task,
+      )
+    }
+  }
+
+  prove every condition: Condition {
+    every task: Text {
+      has_lost(view(wake_ups, condition, task)) == shows_missed(events, condition, task)
+    }
+  } by {
+    all_noted(view(wake_ups, condition, task), events, condition, task)
   }
 
   signals = events.filter(event => event.action != :received)
@@ -21,6 +56,8 @@ pub fn History.new(events: [Event]) -> History {
 // this task hasn't received, or a signal that no task has. A receipt answers just one signal, which
 // can't be later than it.
 pub fn History.was_missed(self, condition: Condition, task: Str) -> Bool {
+  claim result == @shows(condition, task)
+
   wake_up = @wake_ups.get(condition) else return false
   wake_up.has_lost_broadcast(task) or wake_up.has_lost_signal(task)
 }
@@ -40,10 +77,14 @@ type WakeUp {
 }
 
 fn WakeUp.note(edit self, event: Event) {
+  claim every task: Text {
+    is_step(view_of(old self, task), view_of(self, task), event, task)
+  }
+
   match event.action {
     :broadcast => _ = @broadcasters.add(event.task)
     :signaled => {
-      if not @has_lost_signal(event.task) { @own_signals.increment(event.task) }
+      if not @has_lost_signal(event.task) { @own_signals.get_or_insert(event.task, 0) += 1 }
       @surplus += 1
       @most_surplus = max(@most_surplus, @surplus)
     }

@@ -1,7 +1,7 @@
 // What it means for a task to be stuck, in terms of the snapshot alone. These definitions are only
 // for claims, and call none of the code that they judge.
 
-import ./snapshot { BadSnapshot, Condition, Snapshot, Task }
+import ./snapshot { BadSnapshot, Condition, Event, Snapshot, Task }
 
 // Whether these are tasks that can never go on: none of them could be the first to, even if every
 // other task did all that it could.
@@ -75,6 +75,43 @@ pub spec fn can_be_handed_over(condition: Condition, tasks: [Task]) -> Bool {
         and conditions_of(receiver).has(:message(channel))
     }
   }
+}
+
+// Whether the history has a wake-up from another task that should have reached this one. That's a
+// broadcast that it hasn't received since, or a signal since which there are too few receipts.
+pub spec fn shows_missed(history: [Event], condition: Condition, name: Str) -> Bool {
+  condition is :wake_up(_) and any sent in history {
+    is_lost_broadcast(sent, history, condition, name)
+      or is_lost_signal(sent, history, condition, name)
+  }
+}
+
+pub spec fn is_lost_broadcast(
+  sent: Event,
+  history: [Event],
+  condition: Condition,
+  name: Str,
+) -> Bool {
+  sent.condition == condition
+    and sent.action == :broadcast
+    and sent.task != name
+    and not any event in history {
+      is_receipt(event, condition) and event.task == name and event.at >= sent.at
+    }
+}
+
+pub spec fn is_lost_signal(sent: Event, history: [Event], condition: Condition, name: Str) -> Bool {
+  is_signal_for(sent, condition, name)
+    and history.count(event => is_signal_for(event, condition, name) and event.at >= sent.at)
+      > history.count(event => is_receipt(event, condition) and event.at >= sent.at)
+}
+
+pub spec fn is_signal_for(event: Event, condition: Condition, name: Str) -> Bool {
+  event.condition == condition and event.action == :signaled and event.task != name
+}
+
+pub spec fn is_receipt(event: Event, condition: Condition) -> Bool {
+  event.condition == condition and event.action == :received
 }
 
 // Whether no task claims that it could signal a lock or a task's end.

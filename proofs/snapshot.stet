@@ -18,7 +18,7 @@ pub spec fn is_in_order(snapshot: Snapshot) -> Bool {
   (every at in 1..tasks.size { tasks[at - 1].name <= tasks[at].name })
     and (every task in tasks { is_task_in_order(task) })
     and are_in_order(snapshot.ready)
-    and every at in 1..history.size { history[at - 1].sort_key() <= history[at].sort_key() }
+    and history.sorted((x, y) => x.sort_key() < y.sort_key())
 }
 
 proof fn sorted_tasks_are_same(tasks: [Task], unsorted: [Task], sorted: [Task]) {

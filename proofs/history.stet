@@ -1,0 +1,202 @@
+// Why one pass back through the history finds the wake-ups that promise.stet calls missed.
+
+part of history
+
+// Whether the events are in order of time, with each receipt after the signals of its own time.
+pub spec fn are_oldest_first(events: [Event]) -> Bool {
+  every later in 0..events.size {
+    every earlier in 0..later {
+      events[earlier].at < events[later].at
+        or (events[earlier].at == events[later].at
+          and (events[earlier].action != :received or events[later].action == :received))
+    }
+  }
+}
+
+// What `was_missed` returns.
+pub spec fn History.shows(self, condition: Condition, task: Str) -> Bool {
+  has_lost(view(@wake_ups, condition, task))
+}
+
+// A wake-up as one task sees it.
+spec data View {
+  has_broadcast: Bool,
+  is_woken: Bool,
+  surplus: Int,
+  most_surplus: Int,
+  own_signals: Int,
+}
+
+spec fn view_of(wake_up: WakeUp, task: Str) -> View {
+  View {
+    has_broadcast: any sender in wake_up.broadcasters { sender != task },
+    is_woken: wake_up.woken.has(task),
+    surplus: wake_up.surplus,
+    most_surplus: wake_up.most_surplus,
+    own_signals: wake_up.own_signals.get(task) else 0,
+  }
+}
+
+spec fn view(wake_ups: Map<Condition, WakeUp>, condition: Condition, task: Str) -> View {
+  if wake_ups.get(condition) is some(wake_up) { return view_of(wake_up, task) }
+  View { has_broadcast: false, is_woken: false, surplus: 0, most_surplus: 0, own_signals: 0 }
+}
+
+spec fn has_lost(seen: View) -> Bool {
+  (seen.has_broadcast and not seen.is_woken) or seen.own_signals < seen.most_surplus
+}
+
+spec fn is_step(was: View, now: View, event: Event, task: Str) -> Bool {
+  is_own = event.task == task
+  now == match event.action {
+    :broadcast => View { ..was, has_broadcast: was.has_broadcast or not is_own }
+    :signaled => View {
+      ..was,
+      surplus: was.surplus + 1,
+      most_surplus: max(was.most_surplus, was.surplus + 1),
+      own_signals: was.own_signals + Int(is_own and was.own_signals >= was.most_surplus),
+    }
+    :received => View {
+      ..was,
+      surplus: was.surplus - 1,
+      is_woken: was.is_woken or (is_own and not was.has_broadcast),
+    }
+  }
+}
+
+// The other tasks' signals less the receipts.
+spec fn balance(events: [Event], condition: Condition, task: Str) -> Int {
+  events.count(event => is_signal_for(event, condition, task))
+    - events.count(event => is_receipt(event, condition))
+}
+
+spec fn is_noted(
+  wake_ups: Map<Condition, WakeUp>,
+  events: [Event],
+  from: Int,
+  condition: Condition,
+  task: Str,
+) -> Bool {
+  describes(view(wake_ups, condition, task), events, from, condition, task)
+}
+
+// Whether the view is right for the events at `from` and after.
+spec fn describes(seen: View, events: [Event], from: Int, condition: Condition, task: Str) -> Bool {
+  0 <= from <= events.size
+    and if condition is :wake_up(_) {
+      describes_broadcasts(seen, events, from, condition, task)
+        and describes_signals(seen, events, from, condition, task)
+    } else {
+      not has_lost(seen)
+    }
+}
+
+spec fn describes_broadcasts(
+  seen: View,
+  events: [Event],
+  from: Int,
+  condition: Condition,
+  task: Str,
+) -> Bool {
+  require 0 <= from <= events.size
+
+  is_lost = any at in from..events.size { is_lost_broadcast(events[at], events, condition, task) }
+  has_receipt = any at in from..events.size {
+    is_receipt(events[at], condition) and events[at].task == task
+  }
+
+  is_lost == (seen.has_broadcast and not seen.is_woken)
+    and seen.is_woken == (has_receipt and not is_lost)
+}
+
+spec fn describes_signals(
+  seen: View,
+  events: [Event],
+  from: Int,
+  condition: Condition,
+  task: Str,
+) -> Bool {
+  require 0 <= from <= events.size
+
+  if seen.own_signals < seen.most_surplus {
+    any sent in events { is_lost_signal(sent, events, condition, task) }
+  } else {
+    seen.surplus <= seen.most_surplus
+      and seen.surplus - seen.own_signals == balance(events[from..], condition, task)
+      and every at in from..events.size { balance(events[at..], condition, task) <= 0 }
+  }
+}
+
+proof fn noting_one_more(
+  was: View,
+  now: View,
+  events: [Event],
+  at: Int,
+  condition: Condition,
+  task: Str,
+) {
+  require are_oldest_first(events),
+    0 <= at < events.size,
+    describes(was, events, at + 1, condition, task)
+  require if condition is :wake_up(_) and events[at].condition == condition {
+    is_step(was, now, events[at], task)
+  } else {
+    now == was
+  }
+
+  claim describes(now, events, at, condition, task)
+
+  if condition is :wake_up(_) {
+    prove describes_broadcasts(now, events, at, condition, task)
+    prove balance(events[at..], condition, task)
+      == balance(events[at + 1..], condition, task)
+        + Int(is_signal_for(events[at], condition, task))
+        - Int(is_receipt(events[at], condition))
+    if is_signal_for(events[at], condition, task) and balance(events[at..], condition, task) > 0 {
+      surplus_is_lost(events, at, condition, task)
+    }
+
+    prove describes_signals(now, events, at, condition, task)
+  }
+}
+
+proof fn surplus_is_lost(events: [Event], at: Int, condition: Condition, task: Str) {
+  require are_oldest_first(events), 0 <= at < events.size
+  require is_signal_for(events[at], condition, task), balance(events[at..], condition, task) > 0
+  claim is_lost_signal(events[at], events, condition, task)
+
+  spec time = events[at].at
+  prove events[..at].count(event => is_receipt(event, condition) and event.at >= time) == 0
+  since_is_suffix(events[at..], time, condition, task)
+  prove events == events[..at] + events[at..]
+}
+
+proof fn since_is_suffix(events: [Event], time: Int, condition: Condition, task: Str) {
+  require every event in events { event.at >= time }
+  claim events.count(event => is_signal_for(event, condition, task) and event.at >= time)
+      - events.count(event => is_receipt(event, condition) and event.at >= time)
+    == balance(events, condition, task)
+}
+
+proof fn no_surplus_loses_nothing(events: [Event], sent: Event, condition: Condition, task: Str) {
+  require are_oldest_first(events)
+  require every at in 0..events.size { balance(events[at..], condition, task) <= 0 }
+  claim not is_lost_signal(sent, events, condition, task)
+
+  spec at = events.find_where(event => event.at >= sent.at) else events.size
+  prove events[..at].count(event => is_signal_for(event, condition, task) and event.at >= sent.at)
+    == 0
+  since_is_suffix(events[at..], sent.at, condition, task)
+  prove events == events[..at] + events[at..]
+}
+
+proof fn all_noted(seen: View, events: [Event], condition: Condition, task: Str) {
+  require are_oldest_first(events), describes(seen, events, 0, condition, task)
+  claim has_lost(seen) == shows_missed(events, condition, task)
+
+  if condition is :wake_up(_) and seen.own_signals >= seen.most_surplus {
+    prove every sent in events { not is_lost_signal(sent, events, condition, task) } by {
+      no_surplus_loses_nothing(events, sent, condition, task)
+    }
+  }
+}
