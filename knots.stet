@@ -4,8 +4,48 @@
 // shut even if every gate outside the set opened. Two knots that overlap make a larger one, so the
 // largest knots are disjoint, and don't depend on how they're searched for.
 
+part proofs/knots
+
 import graph { Graph }
-import ./gates { Gate, release }
+import ./gates { Gate, is_settled, open_count, release }
+
+pub spec fn is_shut(number: Int, flags: [Bool]) -> Bool {
+  0 <= number < flags.size and not flags[number]
+}
+
+// Whether the gate could open, but not without one of the inputs that are counted.
+pub spec fn is_held(gate: Gate, shut_inputs: Int) -> Bool {
+  0 <= gate.inputs.size - gate.needed < shut_inputs
+}
+
+// Whether the flags leave some gates shut, and those keep each other so.
+pub spec fn is_trap(gates: [Gate], flags: [Bool]) -> Bool {
+  flags.size == gates.size and flags.has(false) and every number, gate in gates {
+    flags[number] or is_held(gate, gate.inputs.count(input => is_shut(input, flags)))
+  }
+}
+
+// Whether the flags leave some of the members shut, and those alone keep each other so.
+pub spec fn has_trap(gates: [Gate], members: [Size], flags: [Bool]) -> Bool {
+  (any number in members { is_shut(number, flags) }) and every number in members {
+    number < gates.size
+      and if is_shut(number, flags) {
+        is_held(gates[number], shut_among(gates[number].inputs, members, flags))
+      }
+  }
+}
+
+pub spec fn shut_among(inputs: [Size], members: [Size], flags: [Bool]) -> Int {
+  inputs.count(input => members.has(input) and is_shut(input, flags))
+}
+
+// Whether the members would all stay shut even if every other gate opened.
+pub spec fn stay_shut(gates: [Gate], members: [Size]) -> Bool {
+  every number in members {
+    number < gates.size
+      and gates[number].inputs.count(input => not members.has(input)) < gates[number].needed
+  }
+}
 
 // Returns the largest knots, each in ascending order.
 //
@@ -13,14 +53,40 @@ import ./gates { Gate, release }
 // set that comes through whole is a knot. A few passes usually do, but if each one only splits a
 // little off a large cycle, the time is quadratic.
 pub fn find_knots(gates: [Gate]) -> List<List<Size>> {
+  claim every knot in result { not knot.is_empty() and stay_shut(gates, knot) }
+
+  // Gates can't keep each other shut unless some of them do so inside a knot.
+  claim every flags: List<Bool> {
+    if is_trap(gates, flags) {
+      any knot in result { has_trap(gates, knot, flags) }
+    }
+  }
+
   var knots = List<List<Size>>()
   var candidates = shut_cycles(gates)
   while candidates.pop() is some(members) {
-    cycles = shut_cycles(isolate(gates, members))
+    invariant every knot in knots { not knot.is_empty() and stay_shut(gates, knot) }
+    invariant every each in candidates { are_some_of(each, gates.size) }
+    invariant every flags: List<Bool> {
+      if is_trap(gates, flags) {
+        is_caught(gates, knots, flags) or is_caught(gates, candidates, flags)
+      }
+    }
+
+    isolated = isolate(gates, members)
+    cycles = shut_cycles(isolated)
     if cycles.any(cycle => cycle.size == members.size) {
+      proof isolated_stay_shut(isolated, gates, members)
       knots.push(members)
     } else {
-      for cycle in cycles { candidates.push(cycle.map(at => members[at])) }
+      parts: List<List<Size>> = cycles.map(cycle => cycle.map(at => members[at]))
+      prove every flags: List<Bool> {
+        if has_trap(gates, members, flags) { is_caught(gates, parts, flags) }
+      } by {
+        parts_keep_trap(isolated, gates, members, cycles, parts, flags)
+      }
+
+      candidates.append(parts)
     }
   }
 
@@ -29,12 +95,19 @@ pub fn find_knots(gates: [Gate]) -> List<List<Size>> {
 
 // The gates in `members`, renumbered by their positions there, as if all the others had opened.
 pub fn isolate(gates: [Gate], members: [Size]) -> List<Gate> {
+  claim is_isolation(result, gates, members)
+
   var positions = Map<Size, Size>()
-  for at, number in members { positions[number] = at }
+  for at, number in members {
+    invariant are_positions(positions, members[..at])
+
+    positions[number] = at
+  }
 
   members.map(number => {
     gate = gates[number]
     inputs: List<Size> = gate.inputs.filter_map(input => positions.get(input))
+    proof positions_lead_back(positions, members, gate.inputs)
     gate.with_remaining(inputs)
   })
 }
@@ -42,20 +115,51 @@ pub fn isolate(gates: [Gate], members: [Size]) -> List<Gate> {
 // The strongly connected sets of the gates that can't open, each in ascending order. A single gate
 // counts only if it's its own input.
 fn shut_cycles(gates: [Gate]) -> List<List<Size>> {
+  claim every cycle in result { are_some_of(cycle, gates.size) }
+  claim every cycle in result {
+    if cycle.size == gates.size {
+      every gate in gates { gate.needed > 0 }
+    }
+  }
+
+  claim catches_traps(gates, result)
+
   is_open = release(gates)
+  labels = component_labels(gates, is_open)
+  on_cycles = List.filled_by(gates.size, number => Size(number)).filter(number => {
+    not is_open[number] and gates[number].inputs.any(input => labels[input] == labels[number])
+  })
+
+  cycles = on_cycles.group_by(number => labels[number]).values()
+  prove every flags: List<Bool> {
+    if is_trap(gates, flags) { is_caught(gates, cycles, flags) }
+  } by {
+    trap_is_settled(gates, flags)
+    lowest_has_trap(gates, labels, on_cycles, cycles, flags)
+  }
+
+  cycles
+}
+
+// Gives the gates the same label if they lead to each other by the inputs of shut gates.
+fn component_labels(gates: [Gate], is_open: [Bool]) -> List<u32> {
+  claim result.size == gates.size
+  claim every number, gate in gates {
+    if is_shut(number, is_open) { leads_down(gate, number, result) }
+  }
+
   waits = Graph.filled_by(gates.size, (edit edges, number) => {
     if is_open[number] { return }
     for input in gates[number].inputs { edges.add(input) }
   })
 
-  components = waits.strongly_connected_components()
-  var cycles = List<List<Size>>()
-  for component in 0..components.count {
-    members = components.members(component)
-    if waits.is_on_cycle(components, members[0]) {
-      cycles.push(members.sorted().map(number => Size(number)))
+  // The library promises this order but doesn't prove it, and no stuck task is lost if it holds.
+  labels = waits.strongly_connected_components().labels
+  for number, gate in gates {
+    if not is_open[number] and gate.inputs.any(input => labels[input] > labels[number]) {
+      panic("a component is numbered after those that it leads to")
     }
   }
 
-  cycles
+  labels
 }
