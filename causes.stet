@@ -1,8 +1,13 @@
 // Decides which stuck tasks are the roots of a hang, and why.
 
-import ./gates { Gate, release }
+part proofs/causes
+
+import ./gates { Gate, is_least, is_settled, open_count, release }
 import ./history { History }
-import ./knots { find_knots, isolate }
+import ./knots {
+  find_knots, flags_of, has_trap, is_held, is_isolation, is_shut, is_trap, isolate,
+  isolation_keeps_trap, shut_among, stay_shut, trap_is_settled,
+}
 import ./snapshot { Condition }
 import ./waits { Waits }
 
@@ -27,9 +32,27 @@ pub data Group { cause: Cause, members: List<Size>, waiters: Map<Size, List<Size
 // A task's wait for a condition, by gate numbers, and what's wrong with it.
 data Fault { cause: Cause, condition: Size, task: Size }
 
+// Whether any tasks that keep each other stuck have one of these among them.
+pub spec fn break_every_hold(groups: [Group], waits: Waits) -> Bool {
+  every flags: List<Bool> {
+    if is_settled(waits.gates, flags) and any task in 0..waits.tasks.size { not flags[task] } {
+      any group in groups {
+        any task in group.members { is_shut(task, flags) }
+      }
+    }
+  }
+}
+
 pub fn find_groups(waits: Waits, history: History) -> List<Group> {
+  claim break_every_hold(result, waits)
+
   var groups = List<Group>(), faults = List<Fault>()
-  for task in waits.stuck_tasks() {
+  stuck = waits.stuck_tasks()
+  for at, task in stuck {
+    invariant every other in stuck[..at] {
+      if is_stranded(waits, other) { is_blamed(other, groups, faults) }
+    }
+
     if waits.gates[task].is_hopeless() {
       groups.push(group_with_all_waits(waits, :impossible_wait, [task]))
     } else {
@@ -38,26 +61,64 @@ pub fn find_groups(waits: Waits, history: History) -> List<Group> {
   }
 
   // A cycle that the missed wake-ups would have broken is their symptom, and not a deadlock.
-  if_delivered =
-    without_dead_ends(waits, (task, condition) => { has_missed(waits, history, task, condition) })
+  if_delivered = without_dead_ends(waits, history)
+  nothing = History([])
+  as_they_are = without_dead_ends(waits, nothing)
+  knots = find_knots(as_they_are)
+  for at, knot in knots {
+    invariant every task in stuck {
+      if is_stranded(waits, task) { is_blamed(task, groups, faults) }
+    }
 
-  for knot in find_knots(without_dead_ends(waits, (_, _) => false)) {
-    if release(isolate(if_delivered, knot)).has(false) {
+    invariant every other in knots[..at] { is_explained(other, as_they_are, waits, groups, faults) }
+
+    spec earlier_groups = groups
+    spec earlier_faults = faults
+    isolated = isolate(if_delivered, knot)
+    is_open = release(isolated)
+    if is_open.has(false) {
       groups.push(group_with_all_waits(waits, :deadlock, knot.filter(gate => waits.is_task(gate))))
+      proof deadlock_is_explained(knot, as_they_are, waits, nothing, groups, faults)
     } else {
       faults.append(missed_in(waits, history, knot))
+      proof missed_is_explained(
+        knot, as_they_are, if_delivered, isolated, is_open, waits, nothing, history, groups, faults,
+      )
+    }
+
+    prove every task: Size {
+      if is_blamed(task, earlier_groups, earlier_faults) { is_blamed(task, groups, faults) }
     }
   }
 
+  spec ungrouped = groups
   groups.append(group_faults(faults))
   groups.sort_by(group => (Int(group.cause), group.members[..]))
+  prove every task: Size {
+    if is_blamed(task, ungrouped, faults) { is_in_group(task, groups) }
+  }
+
+  prove every flags: List<Bool> {
+    if is_settled(waits.gates, flags) and any task in 0..waits.tasks.size { not flags[task] } {
+      any task in 0..waits.tasks.size { not flags[task] and is_blamed(task, ungrouped, faults) }
+    }
+  } by {
+    some_task_is_blamed(flags, knots, as_they_are, waits, nothing, ungrouped, faults)
+  }
+
   groups
 }
 
 // The task's waits that nobody is left to answer. They're only at fault if it can't do without
 // them, since tasks often listen for something that needn't come, such as a cancellation.
 fn dead_ends(waits: Waits, history: History, task: Size) -> List<Fault> {
+  proved require task < waits.tasks.size
+  claim if is_stranded(waits, task) and not waits.gates[task].is_hopeless() {
+    has_fault(task, result)
+  }
+
   gate = waits.gates[task]
+  proof hopeless_gates_are_shut(waits)
   if gate.inputs.count(condition => waits.is_live(condition)) >= gate.needed { return [] }
   waits.unmet_conditions(task).filter(condition => not waits.is_live(condition)).map(condition => {
     is_missed = has_missed(waits, history, task, condition)
@@ -67,15 +128,33 @@ fn dead_ends(waits: Waits, history: History, task: Size) -> List<Fault> {
 }
 
 fn has_missed(waits: Waits, history: History, task: Size, condition: Size) -> Bool {
+  claim result == shows(waits, history, task, condition)
+
   history.was_missed(waits.condition(condition), waits.tasks[task].name)
 }
 
 // The wake-ups that the knot's tasks missed, apart from those that a task outside it could repeat.
 fn missed_in(waits: Waits, history: History, knot: [Size]) -> List<Fault> {
+  claim every task in knot {
+    if task < waits.tasks.size and has_lost_one(task, knot, waits, history) {
+      has_fault(task, result)
+    }
+  }
+
   inside = Set.of(knot)
   var faults = List<Fault>()
-  for task in knot.filter(gate => waits.is_task(gate)) {
-    for condition in waits.unmet_conditions(task) {
+  tasks = knot.filter(gate => waits.is_task(gate))
+  for done, task in tasks {
+    unmet = waits.unmet_conditions(task)
+    for at, condition in unmet {
+      invariant every other in tasks[..done] {
+        if has_lost_one(other, knot, waits, history) { has_fault(other, faults) }
+      }
+
+      invariant every each in unmet[..at] {
+        if is_lost_wait(task, each, knot, waits, history) { has_fault(task, faults) }
+      }
+
       is_lost = inside.has(condition) or not waits.is_live(condition)
       if is_lost and has_missed(waits, history, task, condition) {
         faults.push(Fault { cause: :missed_wake_up, condition, task })
@@ -97,12 +176,25 @@ fn abandonment(condition: Condition) -> Cause {
 
 // The gates as they'd be if each task were spared just the waits that it needs and nobody can
 // answer. Those have groups of their own, and mustn't make a harmless cycle look like a deadlock.
-// `is_given` picks the waits, by task and condition, to count as answered before that.
-fn without_dead_ends(waits: Waits, is_given: fn(Size, Size) -> Bool) -> List<Gate> {
+// Before that, the wake-ups that the history shows were missed are counted as delivered.
+fn without_dead_ends(waits: Waits, history: History) -> List<Gate> {
+  claim are_spared(result, waits, history)
+
   var gates = copy waits.gates
-  for task in waits.stuck_tasks() {
+  stuck = waits.stuck_tasks()
+  for at, task in stuck {
+    invariant gates.size == waits.gates.size and every number, gate in gates {
+      if stuck[..at].has(number) {
+        is_spared(gate, number, waits, history)
+      } else {
+        gate == waits.gates[number]
+      }
+    }
+
     gate = waits.gates[task]
-    rest = gate.with_remaining(gate.inputs.filter(condition => not is_given(task, condition)))
+    rest = gate.with_remaining(
+      gate.inputs.filter(condition => not has_missed(waits, history, task, condition))
+    )
     live = rest.inputs.filter(condition => waits.is_live(condition))
     gates[task] = Gate { needed: min(rest.needed, live.size), inputs: live }
   }
@@ -113,8 +205,18 @@ fn without_dead_ends(waits: Waits, is_given: fn(Size, Size) -> Bool) -> List<Gat
 // Conditions that stop the same tasks in the same way share a group, so a task that awaits a
 // thousand replies makes one root and not a thousand.
 fn group_faults(faults: [Fault]) -> List<Group> {
+  claim every fault in faults { is_in_group(fault.task, result) }
+
   var groups = Map<(Cause, List<Size>), Group>()
-  for (cause, condition), alike in faults.group_by(fault => (fault.cause, fault.condition)) {
+  by_condition = faults.group_by(fault => (fault.cause, fault.condition))
+  for key, alike in by_condition {
+    invariant every label, group in groups { group.cause == label.0 and group.members == label.1 }
+    invariant every fault in faults {
+      _rest.has((fault.cause, fault.condition))
+        or any label, _ in groups { label.1.has(fault.task) }
+    }
+
+    (cause, condition) = key
     var members: List<Size> = alike.map(fault => fault.task).sorted()
     members.dedup()
     edit group = groups.get_or_insert((cause, members), Group { cause, members, waiters: Map() })

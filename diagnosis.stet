@@ -1,10 +1,14 @@
 // What the owner of a hung test gets back. Lists of names are sorted.
 
+part proofs/diagnosis
+
 import ./backlog { Backlog, Link }
-import ./causes { Cause, Group, find_groups }
+import ./causes { Cause, Group, break_every_hold, find_groups }
 import ./history { History }
+import ./promise { are_reorderings, are_valid, leave_nothing_stuck, might_run, stay_stuck }
+import ./proofs/reordering { same_stuck_tasks }
 import ./report { Limit }
-import ./snapshot { Condition, Event }
+import ./snapshot { Condition, Event, Snapshot, Task, is_in_order }
 import ./waits { Waits, are_shut }
 
 // A condition that will never be met, and the tasks on each side of it.
@@ -47,24 +51,24 @@ pub fn Diagnosis.behind(self, root: Root) -> List<Link> { @backlog.behind(root.t
 // The diagnosis in words, with up to `limit` items of each list.
 pub fn Diagnosis.report(self, limit: Limit = 10) -> Text { report.write(self, limit) }
 
-internal fn Diagnosis.of(waits: Waits, history: History) -> Diagnosis {
-  claim are_shut(result.stuck, waits.tasks, waits.is_open)
-  claim every name: Text {
-    result.could_progress.has(name) == any number, task in waits.tasks {
-      task.name == name and waits.is_open[number] and task.state is not :finished
-    }
-  }
+internal fn Diagnosis.of(hung: Snapshot) -> Diagnosis {
+  proved require are_valid(hung.tasks), is_in_order(hung)
+  claim result.is_true_of(hung)
 
+  waits = Waits(hung.tasks, hung.ready)
+  history = History(hung.history)
   groups = find_groups(waits, history)
-  Diagnosis {
-    roots: groups.map(group => describe_root(waits, history, group)),
-    stuck: waits.names(waits.stuck_tasks()),
-    could_progress: waits.names(waits.progressing_tasks()),
-    backlog: backlog_of(waits, groups),
-  }
+  roots = groups.map(group => describe_root(waits, history, group))
+  stuck = waits.names(waits.stuck_tasks())
+  could_progress = waits.names(waits.progressing_tasks())
+  proof shut_tasks_are_stuck(waits, hung.ready, stuck, could_progress)
+  proof roots_leave_nothing(waits, hung.ready, groups, roots)
+  Diagnosis { roots, stuck, could_progress, backlog: backlog_of(waits, groups) }
 }
 
 fn describe_root(waits: Waits, history: History, group: Group) -> Root {
+  claim waits.are_names(result.tasks, group.members)
+
   obstacles = group.waiters.entry_list().sorted_by(entry => entry.key).map(entry => Obstacle {
     condition: waits.condition(entry.key),
     waiters: waits.names(entry.value),

@@ -28,6 +28,17 @@ pub spec fn is_settled(gates: [Gate], is_open: [Bool]) -> Bool {
   }
 }
 
+// Whether every way of settling the gates opens these too.
+pub spec fn is_least(gates: [Gate], is_open: [Bool]) -> Bool {
+  every other: List<Bool> {
+    if is_settled(gates, other) {
+      every number, flag in is_open {
+        if flag { number < other.size and other[number] }
+      }
+    }
+  }
+}
+
 // For each gate, the gates that have it as an input, once for each time that they list it.
 fn dependents_of(gates: [Gate]) -> List<List<Size>> {
   claim result.size == gates.size
@@ -73,13 +84,7 @@ pub fn release(gates: [Gate]) -> List<Bool> {
   claim is_settled(gates, result)
 
   // And no gate is opened that needn't be, as by a cycle that opens itself.
-  claim every other: List<Bool> {
-    if is_settled(gates, other) {
-      every number, flag in result {
-        if flag { other[number] }
-      }
-    }
-  }
+  claim is_least(gates, result)
 
   dependents = dependents_of(gates)
   var is_open = List.filled(gates.size, false)

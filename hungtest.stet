@@ -5,12 +5,12 @@ pub module
 import ./backlog
 import ./causes
 import ./diagnosis
-import ./history { History }
-import ./promise { are_valid, has_flaw, lacks_conditions, might_run, stay_stuck }
-import ./proofs/reordering { same_stuck_tasks, same_validity }
+import ./promise {
+  are_valid, has_flaw, lacks_conditions, leave_nothing_stuck, might_run, stay_stuck,
+}
+import ./proofs/reordering { same_validity }
 import ./report
 import ./snapshot
-import ./waits { Waits }
 
 pub type Snapshot = snapshot.Snapshot
 pub type Task = snapshot.Task
@@ -63,17 +63,13 @@ pub fn explain(hung: Snapshot) -> Diagnosis fails BadSnapshot {
     }
   }
 
+  // One problem never hides another.
+  claim if succeeds { leave_nothing_stuck(result.roots, hung.tasks, hung.ready) }
+
   hung.validate()
   sorted = hung.in_order()
   proof same_validity(hung.tasks, sorted.tasks)
-  waits = Waits(sorted.tasks, sorted.ready)
-  found = Diagnosis.of(waits, History(sorted.history))
-  prove stay_stuck(found.stuck, sorted.tasks, sorted.ready)
-  prove every names: List<Text> {
-    stay_stuck(names, hung.tasks, hung.ready) == stay_stuck(names, sorted.tasks, sorted.ready)
-  } by {
-    same_stuck_tasks(hung, sorted, names)
-  }
-
+  found = Diagnosis.of(sorted)
+  proof diagnosis.true_in_any_order(found, hung, sorted)
   found
 }

@@ -1,6 +1,7 @@
 // What it means for a task to be stuck, in terms of the snapshot alone. These definitions are only
 // for claims, and call none of the code that they judge.
 
+import ./diagnosis { Root }
 import ./snapshot { BadSnapshot, Condition, Event, Snapshot, Task }
 
 // Whether these are tasks that can never go on: none of them could be the first to, even if every
@@ -75,6 +76,19 @@ pub spec fn can_be_handed_over(condition: Condition, tasks: [Task]) -> Bool {
         and conditions_of(receiver).has(:message(channel))
     }
   }
+}
+
+// Whether nothing would be left stuck if the roots' tasks were set going.
+pub spec fn leave_nothing_stuck(roots: [Root], tasks: [Task], ready: [Condition]) -> Bool {
+  every names: List<Text> {
+    if not names.is_empty() and stay_stuck(names, tasks, ready) {
+      any name in names { is_blamed(name, roots) }
+    }
+  }
+}
+
+pub spec fn is_blamed(name: Str, roots: [Root]) -> Bool {
+  any root in roots { root.tasks.has(name) }
 }
 
 // Whether the history has a wake-up from another task that should have reached this one. That's a

@@ -2,7 +2,7 @@
 
 part proofs/waits
 
-import ./gates { Gate, is_settled, open_count, release }
+import ./gates { Gate, is_least, is_settled, open_count, release }
 import ./promise {
   can_be_handed_over, conditions_of, has_only_signals, has_part_in, lacks_conditions, might_be_met,
   needed_by, stay_stuck,
@@ -18,14 +18,39 @@ pub type Waits {
   pub readonly is_open: List<Bool>,
   providers: Map<Condition, List<Size>>,
 }
-  claim @gates.size == @tasks.size + @conditions.size and @is_open.size == @gates.size
+  claim @tasks.all_distinct(task => task.name)
+  claim @gates.size == @tasks.size + @conditions.size
+  claim is_settled(@gates, @is_open) and is_least(@gates, @is_open)
+
+  // A task's inputs are conditions, and a condition's are tasks.
+  claim every number, gate in @gates {
+    every input in gate.inputs {
+      input < @gates.size and (input < @tasks.size) != (number < @tasks.size)
+    }
+  }
 
 // Whether `names` has the names of the tasks whose gates are shut, and no others.
 pub spec fn are_shut(names: [Text], tasks: [Task], is_open: [Bool]) -> Bool {
   tasks.size <= is_open.size
-    and (every number, task in tasks { is_open[number] or names.has(task.name) })
+    and (every number, task in tasks { is_open[number] != names.has(task.name) })
     and every name in names {
       any number, task in tasks { task.name == name and not is_open[number] }
+    }
+}
+
+// Whether some tasks can keep each other stuck just when their gates can keep each other shut.
+pub spec fn Waits.stand_for(self, ready: [Condition]) -> Bool {
+  (every flags: List<Bool> {
+    every names: List<Text> {
+      if is_settled(@gates, flags) and are_shut(names, @tasks, flags) {
+        stay_stuck(names, @tasks, ready)
+      }
+    }
+  })
+    and every names: List<Text> {
+      if stay_stuck(names, @tasks, ready) {
+        any flags: List<Bool> { is_settled(@gates, flags) and are_shut(names, @tasks, flags) }
+      }
     }
 }
 
@@ -33,21 +58,7 @@ pub spec fn are_shut(names: [Text], tasks: [Task], is_open: [Bool]) -> Bool {
 pub fn Waits.new(tasks: [Task], ready: [Condition]) -> Waits {
   proved require has_only_signals(tasks), tasks.all_distinct(task => task.name)
   claim identical(result.tasks, tasks)
-  claim every stuck: List<Text> {
-    if are_shut(stuck, result.tasks, result.is_open) {
-      every number, task in result.tasks {
-        result.is_open[number] or lacks_conditions(task, result.tasks, ready, stuck)
-      }
-    }
-  }
-
-  claim every names: List<Text> {
-    if stay_stuck(names, result.tasks, ready) {
-      every number, task in result.tasks {
-        if names.has(task.name) { not result.is_open[number] }
-      }
-    }
-  }
+  claim result.stand_for(ready)
 
   var conditions = tasks.flat_map(task => copy task.state.awaited())
   conditions.sort_by(condition => condition.sort_key())
@@ -76,24 +87,23 @@ pub fn Waits.new(tasks: [Task], ready: [Condition]) -> Waits {
   }
 
   is_open = release(gates)
-  prove every stuck: List<Text> {
-    if are_shut(stuck, tasks, is_open) {
-      every number, task in tasks {
-        is_open[number] or lacks_conditions(task, tasks, ready, stuck)
+  prove every flags: List<Bool> {
+    every names: List<Text> {
+      if is_settled(gates, flags) and are_shut(names, tasks, flags) {
+        stay_stuck(names, tasks, ready)
       }
     }
   } by {
-    shut_tasks_lack(gates, tasks, conditions, numbers, ready, is_open, stuck)
+    shut_tasks_lack(gates, tasks, conditions, numbers, ready, flags, names)
   }
 
   prove every names: List<Text> {
     if stay_stuck(names, tasks, ready) {
-      every number, task in tasks {
-        if names.has(task.name) { not is_open[number] }
-      }
+      any flags: List<Bool> { is_settled(gates, flags) and are_shut(names, tasks, flags) }
     }
   } by {
     stuck_tasks_settle(gates, tasks, conditions, numbers, ready, names)
+    prove are_shut(names, tasks, flags_without(names, tasks, conditions, ready))
   }
 
   Waits { tasks, conditions, gates, is_open, providers }
@@ -103,7 +113,17 @@ pub fn Waits.is_task(self, gate: Size) -> Bool { gate < @tasks.size }
 
 pub fn Waits.condition(self, gate: Size) -> read Condition { @conditions[gate - @tasks.size] }
 
-pub fn Waits.names(self, tasks: [Size]) -> List<Text> { tasks.map(task => @tasks[task].name) }
+// Whether these are the names of those tasks.
+pub spec fn Waits.are_names(self, names: [Text], tasks: [Size]) -> Bool {
+  names.size == tasks.size
+    and every at, task in tasks { task < @tasks.size and names[at] == @tasks[task].name }
+}
+
+pub fn Waits.names(self, tasks: [Size]) -> List<Text> {
+  claim @are_names(result, tasks)
+
+  tasks.map(task => @tasks[task].name)
+}
 
 pub fn Waits.stuck_tasks(self) -> List<Size> {
   claim every task in result {
@@ -127,6 +147,10 @@ fn Waits.tasks_where(self, is_wanted: fn(Size) -> Bool) -> List<Size> {
 
 // The conditions that the task awaits and that will never be met, in order and once each.
 pub fn Waits.unmet_conditions(self, task: Size) -> List<Size> {
+  claim task < @gates.size and every condition: Size {
+    result.has(condition) == (@gates[task].inputs.has(condition) and not @is_open[condition])
+  }
+
   var unmet = @gates[task].inputs.filter(condition => not @is_open[condition])
   unmet.dedup()
   unmet

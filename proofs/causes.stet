@@ -1,0 +1,306 @@
+// Why tasks can't keep each other stuck unless one of them is in a root group.
+//
+// If none of them needs a hopeless condition, they're a trap, and some of them are a trap inside a
+// knot. Either the knot is a deadlock, or what its tasks missed would have freed that trap too.
+
+part of causes
+
+spec fn is_live(waits: Waits, number: Size) -> Bool {
+  number < waits.gates.size and waits.gates[number].needed <= waits.gates[number].inputs.size
+}
+
+// Whether the task would be stuck even if every task could run.
+spec fn is_stranded(waits: Waits, task: Size) -> Bool {
+  task < waits.tasks.size
+    and waits.gates[task].inputs.count(condition => is_live(waits, condition))
+      < waits.gates[task].needed
+}
+
+spec fn shows(waits: Waits, history: History, task: Size, condition: Size) -> Bool {
+  task < waits.tasks.size <= condition < waits.gates.size
+    and history.shows(waits.conditions[condition - waits.tasks.size], waits.tasks[task].name)
+}
+
+spec fn shows_nothing(history: History) -> Bool {
+  every condition: Condition {
+    every name: Text { not history.shows(condition, name) }
+  }
+}
+
+spec fn has_fault(task: Size, faults: [Fault]) -> Bool {
+  any fault in faults { fault.task == task }
+}
+
+spec fn is_in_group(task: Size, groups: [Group]) -> Bool {
+  any group in groups { group.members.has(task) }
+}
+
+spec fn is_blamed(task: Size, groups: [Group], faults: [Fault]) -> Bool {
+  is_in_group(task, groups) or has_fault(task, faults)
+}
+
+// Whether the task missed this wake-up, and nobody outside the knot could repeat it.
+spec fn is_lost_wait(
+  task: Size,
+  condition: Size,
+  knot: [Size],
+  waits: Waits,
+  history: History,
+) -> Bool {
+  is_shut(condition, waits.is_open)
+    and (knot.has(condition) or not is_live(waits, condition))
+    and shows(waits, history, task, condition)
+}
+
+spec fn has_lost_one(task: Size, knot: [Size], waits: Waits, history: History) -> Bool {
+  task < waits.tasks.size and any condition in waits.gates[task].inputs {
+    is_lost_wait(task, condition, knot, waits, history)
+  }
+}
+
+spec fn is_spared(gate: Gate, task: Size, waits: Waits, history: History) -> Bool {
+  if task >= waits.tasks.size { return false }
+  whole = waits.gates[task]
+  rest = whole.inputs.filter(condition => not shows(waits, history, task, condition))
+  gate.inputs == rest.filter(condition => is_live(waits, condition))
+    and gate.needed == min(max(whole.needed - (whole.inputs.size - rest.size), 0), gate.inputs.size)
+}
+
+spec fn are_spared(gates: [Gate], waits: Waits, history: History) -> Bool {
+  gates.size == waits.gates.size and every number, gate in gates {
+    if number < waits.tasks.size and not waits.is_open[number] {
+      is_spared(gate, number, waits, history)
+    } else {
+      gate == waits.gates[number]
+    }
+  }
+}
+
+// Whether the flags leave shut only gates that really are.
+spec fn are_among_shut(flags: [Bool], waits: Waits) -> Bool {
+  flags.size == waits.gates.size
+    and every number, flag in flags { flag or not waits.is_open[number] }
+}
+
+// Whether each trap in the knot has a task that's blamed.
+spec fn is_explained(
+  knot: [Size],
+  gates: [Gate],
+  waits: Waits,
+  groups: [Group],
+  faults: [Fault],
+) -> Bool {
+  every flags: List<Bool> {
+    if are_among_shut(flags, waits) and has_trap(gates, knot, flags) {
+      any task in knot {
+        task < waits.tasks.size and not flags[task] and is_blamed(task, groups, faults)
+      }
+    }
+  }
+}
+
+proof fn hopeless_gates_are_shut(waits: Waits) {
+  claim every number, flag in waits.is_open { is_live(waits, number) or not flag }
+
+  spec flags = waits.gates.map(gate => gate.needed <= gate.inputs.size)
+  prove is_settled(waits.gates, flags)
+}
+
+proof fn nothing_is_given(gate: Gate, task: Size, waits: Waits, nothing: History) {
+  require is_spared(gate, task, waits, nothing), shows_nothing(nothing)
+  claim gate.inputs == waits.gates[task].inputs.filter(condition => is_live(waits, condition))
+  claim gate.needed == min(waits.gates[task].needed, gate.inputs.size)
+
+  prove waits.gates[task].inputs.filter(condition => not shows(waits, nothing, task, condition))
+    == waits.gates[task].inputs
+}
+
+proof fn deadlock_is_explained(
+  knot: [Size],
+  gates: [Gate],
+  waits: Waits,
+  nothing: History,
+  groups: [Group],
+  faults: [Fault],
+) {
+  require are_spared(gates, waits, nothing)
+  require every task in knot { task >= waits.tasks.size or is_in_group(task, groups) }
+  claim is_explained(knot, gates, waits, groups, faults)
+
+  prove every flags: List<Bool> {
+    if has_trap(gates, knot, flags) {
+      any task in knot { task < waits.tasks.size and is_shut(task, flags) }
+    }
+  } by {
+    prove every number in knot {
+      if is_shut(number, flags) {
+        any input in gates[number].inputs { knot.has(input) and is_shut(input, flags) }
+      }
+    }
+  }
+}
+
+// A task that lost nothing is held as firmly once the missed wake-ups are delivered.
+proof fn stays_held(
+  before: Gate,
+  after: Gate,
+  task: Size,
+  knot: [Size],
+  flags: [Bool],
+  waits: Waits,
+  nothing: History,
+  history: History,
+) {
+  require is_spared(before, task, waits, nothing),
+    shows_nothing(nothing),
+    is_spared(after, task, waits, history)
+  require are_among_shut(flags, waits), not has_lost_one(task, knot, waits, history)
+  require is_held(before, shut_among(before.inputs, knot, flags))
+  claim is_held(after, shut_among(after.inputs, knot, flags))
+
+  nothing_is_given(before, task, waits, nothing)
+  hopeless_gates_are_shut(waits)
+  spec inputs = waits.gates[task].inputs
+  spec given = inputs.count(condition => shows(waits, history, task, condition))
+  prove every condition in inputs {
+    if shows(waits, history, task, condition) {
+      is_live(waits, condition) and not (knot.has(condition) and is_shut(condition, flags))
+    }
+  }
+
+  prove after.inputs.size == before.inputs.size - given
+  prove inputs.filter(condition => not shows(waits, history, task, condition)).size
+    == inputs.size - given
+  prove shut_among(after.inputs, knot, flags) == shut_among(before.inputs, knot, flags)
+}
+
+proof fn missed_is_explained(
+  knot: [Size],
+  gates: [Gate],
+  delivered: [Gate],
+  isolated: [Gate],
+  is_open: [Bool],
+  waits: Waits,
+  nothing: History,
+  history: History,
+  groups: [Group],
+  faults: [Fault],
+) {
+  require are_spared(gates, waits, nothing),
+    shows_nothing(nothing),
+    are_spared(delivered, waits, history)
+  require is_isolation(isolated, delivered, knot), knot.size <= 1 << 48
+  require is_open.size == knot.size, is_least(isolated, is_open), not is_open.has(false)
+  require every task in knot {
+    if has_lost_one(task, knot, waits, history) { has_fault(task, faults) }
+  }
+
+  claim is_explained(knot, gates, waits, groups, faults)
+
+  prove every flags: List<Bool> {
+    if are_among_shut(flags, waits) and has_trap(gates, knot, flags) {
+      any task in knot {
+        is_shut(task, flags) and has_lost_one(task, knot, waits, history)
+      }
+    }
+  } by {
+    if not any task in knot {
+      is_shut(task, flags) and has_lost_one(task, knot, waits, history)
+    } {
+      prove every task in knot {
+        if task < waits.tasks.size and is_shut(task, flags) {
+          is_held(delivered[task], shut_among(delivered[task].inputs, knot, flags))
+        }
+      } by {
+        stays_held(gates[task], delivered[task], task, knot, flags, waits, nothing, history)
+      }
+
+      isolation_keeps_trap(isolated, delivered, knot, flags)
+      trap_is_settled(isolated, flags_of(knot, flags))
+    }
+  }
+}
+
+// The same flags, with the hopeless conditions opened.
+spec fn without_hopeless(flags: [Bool], waits: Waits) -> [Bool] {
+  claim result.size == flags.size
+  claim every number, flag in flags {
+    result[number] == (flag or (number >= waits.tasks.size and not is_live(waits, number)))
+  }
+
+  require flags.size == waits.gates.size
+
+  range_list(0, flags.size).map(
+    number => flags[number]
+      or (number >= waits.tasks.size
+        and waits.gates[number].needed > waits.gates[number].inputs.size)
+  )
+}
+
+proof fn shut_gate_is_held(
+  number: Size,
+  flags: [Bool],
+  gates: [Gate],
+  waits: Waits,
+  nothing: History,
+) {
+  require is_settled(waits.gates, flags),
+    are_among_shut(flags, waits),
+    are_spared(gates, waits, nothing),
+    shows_nothing(nothing)
+  require is_shut(number, without_hopeless(flags, waits)), not is_stranded(waits, number)
+  claim is_held(
+    gates[number],
+    gates[number].inputs.count(input => is_shut(input, without_hopeless(flags, waits))),
+  )
+
+  spec inputs = gates[number].inputs
+  if number < waits.tasks.size { nothing_is_given(gates[number], number, waits, nothing) }
+  prove open_count(inputs, flags) <= open_count(waits.gates[number].inputs, flags)
+  prove every input in inputs {
+    input < flags.size and is_shut(input, without_hopeless(flags, waits)) == not flags[input]
+  }
+
+  prove inputs.count(input => is_shut(input, without_hopeless(flags, waits)))
+    == inputs.size - open_count(inputs, flags)
+}
+
+proof fn some_task_is_blamed(
+  flags: List<Bool>,
+  knots: [List<Size>],
+  gates: [Gate],
+  waits: Waits,
+  nothing: History,
+  groups: [Group],
+  faults: [Fault],
+) {
+  require is_settled(waits.gates, flags), any task in 0..waits.tasks.size { not flags[task] }
+  require are_spared(gates, waits, nothing), shows_nothing(nothing)
+  require every task in 0..waits.tasks.size {
+    if not waits.is_open[task] and is_stranded(waits, task) { is_blamed(task, groups, faults) }
+  }
+
+  require every other: List<Bool> {
+    if is_trap(gates, other) {
+      any knot in knots { has_trap(gates, knot, other) }
+    }
+  }
+
+  require every knot in knots { is_explained(knot, gates, waits, groups, faults) }
+  claim any task in 0..waits.tasks.size { not flags[task] and is_blamed(task, groups, faults) }
+
+  prove are_among_shut(flags, waits)
+
+  if every task in 0..waits.tasks.size { flags[task] or not is_stranded(waits, task) } {
+    spec trap = without_hopeless(flags, waits)
+    prove every number, gate in gates {
+      if not trap[number] {
+        is_held(gate, gate.inputs.count(input => is_shut(input, trap)))
+      }
+    } by {
+      shut_gate_is_held(number, flags, gates, waits, nothing)
+    }
+
+    prove is_trap(gates, trap) and are_among_shut(trap, waits)
+  }
+}
