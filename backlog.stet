@@ -3,6 +3,7 @@
 // Each of many roots can have the same crowd behind it, so a list for every root could be quadratic
 // in size. This keeps the waits once, and follows them for the root that's asked about.
 
+import ./promise { is_listed, lead_to }
 import ./snapshot { Condition }
 
 // One step in a chain of waits: `task` awaits `condition`, which `blocker` has a part in meeting.
@@ -12,10 +13,25 @@ pub data Link { task: Text, condition: Condition, blocker: Text }
 data Queue { condition: Condition, waiters: List<Text> }
 
 pub type Backlog { queues: List<Queue> = [], queues_by_blocker: Map<Text, List<Size>> = Map() }
+  claim every _, numbers in @queues_by_blocker {
+    every number in numbers { number < @queues.size }
+  }
 
 Backlog is Equal
 
-pub fn Backlog.new() -> Backlog { Backlog {} }
+pub spec fn Backlog.has(self, link: Link) -> Bool {
+  any number in (@queues_by_blocker.get(link.blocker) else []) {
+    number < @queues.size
+      and @queues[number].condition == link.condition
+      and @queues[number].waiters.has(link.task)
+  }
+}
+
+pub fn Backlog.new() -> Backlog {
+  claim every link: Link { not result.has(link) }
+
+  Backlog {}
+}
 
 pub fn Backlog.add(
   edit self,
@@ -23,7 +39,23 @@ pub fn Backlog.add(
   take waiters: List<Text>,
   blockers: [Text],
 ) {
-  for blocker in blockers {
+  claim every link: Link {
+    @has(link)
+      == ((old self).has(link)
+        or (link.condition == old condition
+          and (old waiters).has(link.task)
+          and blockers.has(link.blocker)))
+  }
+
+  for at, blocker in blockers {
+    invariant every name: Text {
+      every number: Size {
+        (@queues_by_blocker.get(name) else []).has(number)
+          == (((old @queues_by_blocker).get(name) else []).has(number)
+            or (number == @queues.size and blockers[..at].has(name)))
+      }
+    }
+
     @queues_by_blocker.get_or_insert(blocker, []).push(@queues.size)
   }
 
@@ -33,15 +65,52 @@ pub fn Backlog.add(
 // Returns a link for each task that has a chain of waits to one of these. The search is breadth
 // first, so the chains are as short as they can be.
 pub fn Backlog.behind(self, root_tasks: [Text]) -> List<Link> {
+  claim lead_to(result, root_tasks) and every link in result { @has(link) }
+
+  // No task that waits for one of these, or for one that's listed, is left out.
+  claim every link: Link {
+    if @has(link) and (root_tasks.has(link.blocker) or is_listed(link.blocker, result)) {
+      is_listed(link.task, result)
+    }
+  }
+
   var links = List<Link>(), reached = Set<Text>(), visited = Set<Size>()
   var blockers = Deque<Text>()
   for name in root_tasks { blockers.push_back(name) }
   while blockers.pop_front() is some(blocker) {
+    invariant @is_search(root_tasks, links, reached, blockers.items())
+    invariant every number in visited { @has_reached_all(number, reached) }
+    invariant every name: Text {
+      if root_tasks.has(name) or reached.has(name) {
+        blockers.items().has(name) or @has_visited_all(name, visited)
+      }
+    }
+
     numbers = @queues_by_blocker.get(blocker) else continue
-    for number in numbers {
+    for at, number in numbers {
+      invariant @is_search(root_tasks, links, reached, blockers.items())
+      invariant root_tasks.has(blocker) or reached.has(blocker)
+      invariant every other in visited { @has_reached_all(other, reached) }
+      invariant every other in numbers[..at] { visited.has(other) }
+      invariant every name: Text {
+        if root_tasks.has(name) or reached.has(name) {
+          name == blocker or blockers.items().has(name) or @has_visited_all(name, visited)
+        }
+      }
+
       if not visited.add(number) { continue }
       queue = @queues[number]
-      for task in queue.waiters {
+      for done, task in queue.waiters {
+        invariant @is_search(root_tasks, links, reached, blockers.items())
+        invariant root_tasks.has(blocker) or reached.has(blocker)
+        invariant every other in visited { other == number or @has_reached_all(other, reached) }
+        invariant every name in queue.waiters[..done] { reached.has(name) }
+        invariant every name: Text {
+          if root_tasks.has(name) or reached.has(name) {
+            name == blocker or blockers.items().has(name) or @has_visited_all(name, visited)
+          }
+        }
+
         if not reached.add(task) { continue }
         links.push(Link { task, condition: queue.condition, blocker })
         blockers.push_back(task)
@@ -50,4 +119,26 @@ pub fn Backlog.behind(self, root_tasks: [Text]) -> List<Link> {
   }
 
   links
+}
+
+// Whether the links are chains from the root, `reached` has their tasks, and `due` has no others.
+spec fn Backlog.is_search(
+  self,
+  root_tasks: [Text],
+  links: [Link],
+  reached: Set<Text>,
+  due: [Text],
+) -> Bool {
+  lead_to(links, root_tasks)
+    and (every link in links { @has(link) and reached.has(link.task) })
+    and (every name in reached { is_listed(name, links) })
+    and every name in due { root_tasks.has(name) or reached.has(name) }
+}
+
+spec fn Backlog.has_reached_all(self, number: Size, reached: Set<Text>) -> Bool {
+  number < @queues.size and every name in @queues[number].waiters { reached.has(name) }
+}
+
+spec fn Backlog.has_visited_all(self, blocker: Str, visited: Set<Size>) -> Bool {
+  every number in (@queues_by_blocker.get(blocker) else []) { visited.has(number) }
 }

@@ -1,6 +1,7 @@
 // What it means for a task to be stuck, in terms of the snapshot alone. These definitions are only
 // for claims, and call none of the code that they judge.
 
+import ./backlog { Link }
 import ./diagnosis { Root }
 import ./snapshot { BadSnapshot, Condition, Event, Snapshot, Task }
 
@@ -89,6 +90,33 @@ pub spec fn leave_nothing_stuck(roots: [Root], tasks: [Task], ready: [Condition]
 
 pub spec fn is_blamed(name: Str, roots: [Root]) -> Bool {
   any root in roots { root.tasks.has(name) }
+}
+
+// Whether each link's blocker is in the root or has an earlier link, so that every chain ends
+// there.
+pub spec fn lead_to(links: [Link], root_tasks: [Text]) -> Bool {
+  every at, link in links {
+    root_tasks.has(link.blocker) or any earlier in 0..at { links[earlier].task == link.blocker }
+  }
+}
+
+pub spec fn is_listed(name: Str, links: [Link]) -> Bool {
+  any link in links { link.task == name }
+}
+
+// Whether a stuck task awaits a condition that only the stuck tasks keep from being met, and the
+// blocker is a stuck task that has a part in meeting it.
+pub spec fn is_real_wait(link: Link, tasks: [Task], ready: [Condition], stuck: [Text]) -> Bool {
+  stuck.has(link.task)
+    and stuck.has(link.blocker)
+    and (any task in tasks {
+      task.name == link.task and conditions_of(task).has(link.condition)
+    })
+    and (any task in tasks {
+      task.name == link.blocker and has_part_in(task, link.condition)
+    })
+    and not might_be_met(link.condition, tasks, ready, stuck)
+    and might_be_met(link.condition, tasks, ready, [])
 }
 
 // Whether the history has a wake-up from another task that should have reached this one. That's a

@@ -54,11 +54,37 @@ pub spec fn Waits.stand_for(self, ready: [Condition]) -> Bool {
     }
 }
 
+// Whether each input of a gate is a wait, or a part in meeting a condition, that the snapshot has.
+pub spec fn Waits.have_real_inputs(self) -> Bool {
+  (every number, task in @tasks {
+    every input in @gates[number].inputs {
+      conditions_of(task).has(@conditions[input - @tasks.size])
+    }
+  })
+    and every at, condition in @conditions {
+      every input in @gates[@tasks.size + at].inputs { has_part_in(@tasks[input], condition) }
+    }
+}
+
+// Whether a condition's gate is shut only if it's never met, and hopeless just if nobody could meet
+// it.
+pub spec fn Waits.judge_conditions(self, ready: [Condition]) -> Bool {
+  every at, condition in @conditions {
+    gate = @gates[@tasks.size + at]
+    (gate.needed <= gate.inputs.size) == might_be_met(condition, @tasks, ready, [])
+      and every stuck: List<Text> {
+        if are_shut(stuck, @tasks, @is_open) and might_be_met(condition, @tasks, ready, stuck) {
+          @is_open[@tasks.size + at]
+        }
+      }
+  }
+}
+
 // The tasks have to be in order of their names.
 pub fn Waits.new(tasks: [Task], ready: [Condition]) -> Waits {
   proved require has_only_signals(tasks), tasks.all_distinct(task => task.name)
   claim identical(result.tasks, tasks)
-  claim result.stand_for(ready)
+  claim result.stand_for(ready) and result.have_real_inputs() and result.judge_conditions(ready)
 
   var conditions = tasks.flat_map(task => copy task.state.awaited())
   conditions.sort_by(condition => condition.sort_key())
@@ -104,6 +130,31 @@ pub fn Waits.new(tasks: [Task], ready: [Condition]) -> Waits {
   } by {
     stuck_tasks_settle(gates, tasks, conditions, numbers, ready, names)
     prove are_shut(names, tasks, flags_without(names, tasks, conditions, ready))
+  }
+
+  prove every at, condition in conditions {
+    gate = gates[tasks.size + at]
+    (gate.needed <= gate.inputs.size) == might_be_met(condition, tasks, ready, [])
+  } by {
+    live_gate_might_open(gates[tasks.size + at], condition, tasks, ready)
+  }
+
+  prove every stuck: List<Text> {
+    if are_shut(stuck, tasks, is_open) {
+      every at, condition in conditions {
+        if might_be_met(condition, tasks, ready, stuck) { is_open[tasks.size + at] }
+      }
+    }
+  } by {
+    shut_tasks_lack(gates, tasks, conditions, numbers, ready, is_open, stuck)
+  }
+
+  prove every number, task in tasks {
+    every input in gates[number].inputs {
+      tasks.size <= input < gates.size and conditions_of(task).has(conditions[input - tasks.size])
+    }
+  } by {
+    inputs_are_awaited(gates[number], task, conditions, numbers, tasks.size)
   }
 
   Waits { tasks, conditions, gates, is_open, providers }
@@ -156,11 +207,33 @@ pub fn Waits.unmet_conditions(self, task: Size) -> List<Size> {
   unmet
 }
 
+pub spec fn Waits.is_unmet_wait(self, task: Size, condition: Size) -> Bool {
+  task < @gates.size and @gates[task].inputs.has(condition) and not @is_open[condition]
+}
+
 // For each unmet condition that some of these tasks await, those that do.
 pub fn Waits.waiters_among(self, tasks: [Size]) -> Map<Size, List<Size>> {
+  claim every condition: Size {
+    every task: Size {
+      (result.get(condition) else []).has(task)
+        == (tasks.has(task) and @is_unmet_wait(task, condition))
+    }
+  }
+
   var waiters = Map<Size, List<Size>>()
-  for task in tasks {
-    for condition in @unmet_conditions(task) { waiters.get_or_insert(condition, []).push(task) }
+  for done, task in tasks {
+    unmet = @unmet_conditions(task)
+    for at, condition in unmet {
+      invariant every each: Size {
+        every other: Size {
+          (waiters.get(each) else []).has(other)
+            == ((tasks[..done].has(other) and @is_unmet_wait(other, each))
+              or (other == task and unmet[..at].has(each)))
+        }
+      }
+
+      waiters.get_or_insert(condition, []).push(task)
+    }
   }
 
   waiters

@@ -165,6 +165,10 @@ proof fn shut_tasks_lack(
     is_open[number] or lacks_conditions(task, tasks, ready, stuck)
   }
 
+  claim every at, condition in conditions {
+    if might_be_met(condition, tasks, ready, stuck) { is_open[tasks.size + at] }
+  }
+
   prove every at, condition in conditions {
     if might_be_met(condition, tasks, ready, stuck) { is_open[tasks.size + at] }
   }
@@ -174,6 +178,24 @@ proof fn shut_tasks_lack(
   } by {
     counts_each_met(gates[number], task, numbers, tasks, ready, is_open, stuck)
   }
+}
+
+proof fn inputs_are_awaited(
+  gate: Gate,
+  task: Task,
+  conditions: [Condition],
+  numbers: Map<Condition, Size>,
+  first: Int,
+) {
+  require is_gate_of(gate, task, numbers), are_numbered(numbers, conditions, first)
+  claim every input in gate.inputs {
+    first <= input < first + conditions.size and conditions_of(task).has(conditions[input - first])
+  }
+}
+
+proof fn live_gate_might_open(gate: Gate, condition: Condition, tasks: [Task], ready: [Condition]) {
+  require is_gate_for(gate, condition, tasks, ready)
+  claim (gate.needed <= gate.inputs.size) == might_be_met(condition, tasks, ready, [])
 }
 
 // The flags that leave shut just the named tasks, and the conditions that need their help.
