@@ -1,12 +1,16 @@
 // What the owner of a hung test gets back. Lists of names are sorted.
 
-part proofs/diagnosis
+part proofs/chains, proofs/diagnosis
 
 import ./backlog { Backlog, Link }
 import ./causes { Cause, Group, break_every_hold, find_groups }
+import ./gates { is_settled, open_count }
 import ./history { History }
-import ./promise { are_reorderings, are_valid, leave_nothing_stuck, might_run, stay_stuck }
-import ./proofs/reordering { same_stuck_tasks }
+import ./promise {
+  are_reorderings, are_valid, is_blamed, is_listed, is_real_wait, lead_to, leave_nothing_stuck,
+  might_run, stay_stuck,
+}
+import ./proofs/reordering { same_real_waits, same_stuck_tasks }
 import ./report { Limit }
 import ./snapshot { Condition, Event, Snapshot, Task, is_in_order }
 import ./waits { Waits, are_shut }
@@ -41,12 +45,17 @@ pub type Diagnosis {
   pub readonly could_progress: List<Text>,
   backlog: Backlog,
 }
+  claim chains_reach_all(@backlog, @roots, @stuck)
 
 Diagnosis is Equal
 
 // The tasks that are in no root group, and whose waits lead to this one without passing through
 // another. They come nearest first, and each one's blocker is in the root or earlier in the list.
-pub fn Diagnosis.behind(self, root: Root) -> List<Link> { @backlog.behind(root.tasks) }
+pub fn Diagnosis.behind(self, root: Root) -> List<Link> {
+  claim @are_behind(result, root)
+
+  @backlog.behind(root.tasks)
+}
 
 // The diagnosis in words, with up to `limit` items of each list.
 pub fn Diagnosis.report(self, limit: Limit = 10) -> Text { report.write(self, limit) }
@@ -63,7 +72,10 @@ internal fn Diagnosis.of(hung: Snapshot) -> Diagnosis {
   could_progress = waits.names(waits.progressing_tasks())
   proof shut_tasks_are_stuck(waits, hung.ready, stuck, could_progress)
   proof roots_leave_nothing(waits, hung.ready, groups, roots)
-  Diagnosis { roots, stuck, could_progress, backlog: backlog_of(waits, groups) }
+  backlog = backlog_of(waits, groups)
+  proof links_are_real(waits, hung.ready, groups, roots, stuck, backlog)
+  proof links_reach_all(waits, groups, roots, stuck, backlog)
+  Diagnosis { roots, stuck, could_progress, backlog }
 }
 
 fn describe_root(waits: Waits, history: History, group: Group) -> Root {
@@ -81,14 +93,38 @@ fn describe_root(waits: Waits, history: History, group: Group) -> Root {
 }
 
 fn backlog_of(waits: Waits, groups: [Group]) -> Backlog {
+  claim are_links(result, waits, groups)
+
   blamed = Set.of(groups.flat_map(group => copy group.members))
   bystanders = waits.stuck_tasks().filter(task => not blamed.has(task))
   var backlog = Backlog()
-  for condition, waiters in waits.waiters_among(bystanders) {
+  prove every task: Size { bystanders.has(task) == is_bystander(task, waits, groups) }
+  queues = waits.waiters_among(bystanders)
+  for condition, waiters in queues {
+    invariant every link: Link {
+      backlog.has(link) == any done in 0..waits.gates.size {
+        not _rest.has(done) and is_link(link, done, waits, groups)
+      }
+    }
+
     // A condition that nobody's progress would meet leads to no root.
     if not waits.is_live(condition) { continue }
     blockers = waits.names(waits.blockers(condition))
-    backlog.add(waits.condition(condition), waits.names(waiters), blockers)
+    names = waits.names(waiters)
+    prove every task: Size {
+      waiters.has(task)
+        == (is_bystander(task, waits, groups) and waits.is_unmet_wait(task, condition))
+    }
+
+    prove every task in waiters { names.has(waits.tasks[task].name) }
+    prove every link: Link {
+      is_link(link, condition, waits, groups)
+        == (link.condition == waits.condition(condition)
+          and names.has(link.task)
+          and blockers.has(link.blocker))
+    }
+
+    backlog.add(waits.condition(condition), names, blockers)
   }
 
   backlog

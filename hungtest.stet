@@ -66,6 +66,9 @@ pub fn explain(hung: Snapshot) -> Diagnosis fails BadSnapshot {
   // One problem never hides another.
   claim if succeeds { leave_nothing_stuck(result.roots, hung.tasks, hung.ready) }
 
+  // proved.stet builds on this, to show that every stuck task is in a root group or behind one.
+  claim if succeeds { result.is_true_of(hung) }
+
   hung.validate()
   sorted = hung.in_order()
   proof same_validity(hung.tasks, sorted.tasks)

@@ -109,14 +109,18 @@ pub spec fn is_listed(name: Str, links: [Link]) -> Bool {
 pub spec fn is_real_wait(link: Link, tasks: [Task], ready: [Condition], stuck: [Text]) -> Bool {
   stuck.has(link.task)
     and stuck.has(link.blocker)
-    and (any task in tasks {
-      task.name == link.task and conditions_of(task).has(link.condition)
-    })
-    and (any task in tasks {
-      task.name == link.blocker and has_part_in(task, link.condition)
-    })
+    and awaits(link.task, link.condition, tasks)
+    and provides(link.blocker, link.condition, tasks)
     and not might_be_met(link.condition, tasks, ready, stuck)
     and might_be_met(link.condition, tasks, ready, [])
+}
+
+pub spec fn awaits(name: Str, condition: Condition, tasks: [Task]) -> Bool {
+  any task in tasks { task.name == name and conditions_of(task).has(condition) }
+}
+
+pub spec fn provides(name: Str, condition: Condition, tasks: [Task]) -> Bool {
+  any task in tasks { task.name == name and has_part_in(task, condition) }
 }
 
 // Whether the history has a wake-up from another task that should have reached this one. That's a

@@ -1,9 +1,38 @@
-// Laws that compare two calls. This file is only here for its proofs, and users can't import it.
+// Laws about several calls. This file is only here for its proofs, and users can't import it.
 
-import ./hungtest { Snapshot, explain }
-import ./promise { are_reorderings, are_valid }
+import ./diagnosis { all_are_listed }
+import ./hungtest { Diagnosis, Link, Snapshot, explain }
+import ./promise { are_reorderings, are_valid, is_blamed, is_listed, is_real_wait, lead_to }
 import ./proofs/reordering { reordering_back, reordering_chain, same_validity }
 import ./snapshot { one_flaw_is_first, snapshot_has_one_order }
+
+// A diagnosis, and the links behind each of its roots in turn.
+pub data Explanation { found: Diagnosis, chains: List<List<Link>> }
+
+pub fn explain_with_chains(hung: Snapshot) -> Explanation {
+  claim succeeds == are_valid(hung.tasks)
+
+  // Every stuck task is in a root group or behind one, and not both.
+  claim if succeeds {
+    every name in result.found.stuck {
+      is_blamed(name, result.found.roots) != any links in result.chains { is_listed(name, links) }
+    }
+  }
+
+  // The links behind a root are real waits, and their chains end at that root.
+  claim if succeeds {
+    result.chains.size == result.found.roots.size and every at, links in result.chains {
+      lead_to(links, result.found.roots[at].tasks) and every link in links {
+        is_real_wait(link, hung.tasks, hung.ready, result.found.stuck)
+      }
+    }
+  }
+
+  found = explain(hung)
+  chains = found.roots.map(root => found.behind(root))
+  proof all_are_listed(found, chains)
+  Explanation { found, chains }
+}
 
 // No order of a snapshot's tasks, conditions, holds, signals, `ready` or `history` changes the
 // diagnosis.

@@ -7,6 +7,7 @@ internal spec fn Diagnosis.is_true_of(self, hung: Snapshot) -> Bool {
   are_the_stuck(@stuck, hung.tasks, hung.ready)
     and are_the_others(@could_progress, @stuck, hung.tasks)
     and leave_nothing_stuck(@roots, hung.tasks, hung.ready)
+    and are_real_links(@backlog, @roots, @stuck, hung.tasks, hung.ready)
 }
 
 spec fn are_the_stuck(stuck: [Text], tasks: [Task], ready: [Condition]) -> Bool {
@@ -34,9 +35,13 @@ proof fn shut_tasks_are_stuck(waits: Waits, ready: [Condition], stuck: List<Text
   claim are_the_stuck(stuck, waits.tasks, ready) and are_the_others(others, stuck, waits.tasks)
 }
 
+spec fn are_named(roots: [Root], groups: [Group], waits: Waits) -> Bool {
+  roots.size == groups.size
+    and every at, group in groups { waits.are_names(roots[at].tasks, group.members) }
+}
+
 proof fn roots_leave_nothing(waits: Waits, ready: [Condition], groups: [Group], roots: [Root]) {
-  require waits.stand_for(ready), break_every_hold(groups, waits), roots.size == groups.size
-  require every at, group in groups { waits.are_names(roots[at].tasks, group.members) }
+  require waits.stand_for(ready), break_every_hold(groups, waits), are_named(roots, groups, waits)
   claim leave_nothing_stuck(roots, waits.tasks, ready)
 }
 
@@ -48,5 +53,12 @@ internal proof fn true_in_any_order(found: Diagnosis, hung: Snapshot, sorted: Sn
     stay_stuck(names, hung.tasks, hung.ready) == stay_stuck(names, sorted.tasks, sorted.ready)
   } by {
     same_stuck_tasks(hung, sorted, names)
+  }
+
+  prove every link: Link {
+    is_real_wait(link, hung.tasks, hung.ready, found.stuck)
+      == is_real_wait(link, sorted.tasks, sorted.ready, found.stuck)
+  } by {
+    same_real_waits(hung, sorted, link, found.stuck)
   }
 }

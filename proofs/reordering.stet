@@ -1,8 +1,9 @@
 // Why nothing that promise.stet defines depends on the order of a snapshot's lists.
 
+import ../backlog { Link }
 import ../promise {
-  are_reorderings, are_same_tasks, are_valid, can_be_handed_over, conditions_of, has_part_in,
-  is_same_task, lacks_conditions, might_be_met, might_run, stay_stuck,
+  awaits, provides, is_real_wait, are_reorderings, are_same_tasks, are_valid, can_be_handed_over,
+  conditions_of, has_part_in, is_same_task, lacks_conditions, might_be_met, might_run, stay_stuck,
 }
 import ../snapshot { Condition, Snapshot, Task }
 
@@ -80,4 +81,29 @@ pub proof fn same_stuck_tasks(a: Snapshot, b: Snapshot, names: [Text]) {
   } by {
     same_lack(a, b, x, y, names)
   }
+}
+
+proof fn same_roles(a: [Task], b: [Task], condition: Condition, name: Str) {
+  require are_same_tasks(a, b)
+  claim awaits(name, condition, a) == awaits(name, condition, b)
+  claim provides(name, condition, a) == provides(name, condition, b)
+
+  prove every x in a {
+    every y in b {
+      if is_same_task(x, y) {
+        has_part_in(x, condition) == has_part_in(y, condition)
+          and conditions_of(x).has(condition) == conditions_of(y).has(condition)
+      }
+    }
+  }
+}
+
+pub proof fn same_real_waits(a: Snapshot, b: Snapshot, link: Link, stuck: [Text]) {
+  require are_reorderings(a, b)
+  claim is_real_wait(link, a.tasks, a.ready, stuck) == is_real_wait(link, b.tasks, b.ready, stuck)
+
+  same_prospects(a, b, link.condition, stuck)
+  same_prospects(a, b, link.condition, [])
+  same_roles(a.tasks, b.tasks, link.condition, link.task)
+  same_roles(a.tasks, b.tasks, link.condition, link.blocker)
 }
