@@ -43,17 +43,36 @@ pub spec fn break_every_hold(groups: [Group], waits: Waits) -> Bool {
   }
 }
 
+// Whether the group's tasks are stuck, and its cause is borne out.
+pub spec fn is_sound(group: Group, waits: Waits, history: History) -> Bool {
+  not group.members.is_empty()
+    and (every task in group.members { task < waits.tasks.size and not waits.is_open[task] })
+    and (group.cause == :missed_wake_up or hold_themselves(group.members, waits))
+    and (group.cause is :deadlock | :impossible_wait or has_real_faults(group, waits, history))
+}
+
+// Whether these tasks would stay stuck even if every other task could run.
+pub spec fn hold_themselves(members: [Size], waits: Waits) -> Bool {
+  any flags: List<Bool> {
+    is_settled(waits.gates, flags)
+      and every task in 0..waits.tasks.size { flags[task] != members.has(task) }
+  }
+}
+
 pub fn find_groups(waits: Waits, history: History) -> List<Group> {
   claim break_every_hold(result, waits)
+  claim every group in result { is_sound(group, waits, history) }
 
   var groups = List<Group>(), faults = List<Fault>()
   stuck = waits.stuck_tasks()
   for at, task in stuck {
+    invariant are_sound(groups, faults, waits, history)
     invariant every other in stuck[..at] {
       if is_stranded(waits, other) { is_blamed(other, groups, faults) }
     }
 
     if waits.gates[task].is_hopeless() {
+      proof stranded_tasks_hold([task], waits)
       groups.push(group_with_all_waits(waits, :impossible_wait, [task]))
     } else {
       faults.append(dead_ends(waits, history, task))
@@ -66,6 +85,7 @@ pub fn find_groups(waits: Waits, history: History) -> List<Group> {
   as_they_are = without_dead_ends(waits, nothing)
   knots = find_knots(as_they_are)
   for at, knot in knots {
+    invariant are_sound(groups, faults, waits, history)
     invariant every task in stuck {
       if is_stranded(waits, task) { is_blamed(task, groups, faults) }
     }
@@ -74,10 +94,16 @@ pub fn find_groups(waits: Waits, history: History) -> List<Group> {
 
     spec earlier_groups = groups
     spec earlier_faults = faults
+    proof knot_holds(knot, as_they_are, waits, nothing)
     isolated = isolate(if_delivered, knot)
     is_open = release(isolated)
     if is_open.has(false) {
-      groups.push(group_with_all_waits(waits, :deadlock, knot.filter(gate => waits.is_task(gate))))
+      tasks = knot.filter(gate => waits.is_task(gate))
+      prove every task in 0..waits.tasks.size { tasks.has(task) == knot.has(task) }
+      prove hold_themselves(tasks, waits) and not tasks.is_empty()
+      deadlock = group_with_all_waits(waits, :deadlock, tasks)
+      prove is_sound(deadlock, waits, history)
+      groups.push(deadlock)
       proof deadlock_is_explained(knot, as_they_are, waits, nothing, groups, faults)
     } else {
       faults.append(missed_in(waits, history, knot))
@@ -92,7 +118,12 @@ pub fn find_groups(waits: Waits, history: History) -> List<Group> {
   }
 
   spec ungrouped = groups
-  groups.append(group_faults(faults))
+  alike = group_faults(faults)
+  prove every group in alike { is_sound(group, waits, history) } by {
+    faults_make_sound_group(group, faults, waits, history)
+  }
+
+  groups.append(alike)
   groups.sort_by(group => (Int(group.cause), group.members[..]))
   prove every task: Size {
     if is_blamed(task, ungrouped, faults) { is_in_group(task, groups) }
@@ -112,7 +143,8 @@ pub fn find_groups(waits: Waits, history: History) -> List<Group> {
 // The task's waits that nobody is left to answer. They're only at fault if it can't do without
 // them, since tasks often listen for something that needn't come, such as a cancellation.
 fn dead_ends(waits: Waits, history: History, task: Size) -> List<Fault> {
-  proved require task < waits.tasks.size
+  proved require task < waits.tasks.size, not waits.is_open[task]
+  claim every fault in result { is_real(fault, waits, history) }
   claim if is_stranded(waits, task) and not waits.gates[task].is_hopeless() {
     has_fault(task, result)
   }
@@ -135,6 +167,8 @@ fn has_missed(waits: Waits, history: History, task: Size, condition: Size) -> Bo
 
 // The wake-ups that the knot's tasks missed, apart from those that a task outside it could repeat.
 fn missed_in(waits: Waits, history: History, knot: [Size]) -> List<Fault> {
+  proved require every number in knot { is_shut(number, waits.is_open) }
+  claim every fault in result { is_real(fault, waits, history) }
   claim every task in knot {
     if task < waits.tasks.size and has_lost_one(task, knot, waits, history) {
       has_fault(task, result)
@@ -147,6 +181,7 @@ fn missed_in(waits: Waits, history: History, knot: [Size]) -> List<Fault> {
   for done, task in tasks {
     unmet = waits.unmet_conditions(task)
     for at, condition in unmet {
+      invariant every fault in faults { is_real(fault, waits, history) }
       invariant every other in tasks[..done] {
         if has_lost_one(other, knot, waits, history) { has_fault(other, faults) }
       }
@@ -206,10 +241,12 @@ fn without_dead_ends(waits: Waits, history: History) -> List<Gate> {
 // thousand replies makes one root and not a thousand.
 fn group_faults(faults: [Fault]) -> List<Group> {
   claim every fault in faults { is_in_group(fault.task, result) }
+  claim every group in result { is_made_of(group, faults) }
 
   var groups = Map<(Cause, List<Size>), Group>()
   by_condition = faults.group_by(fault => (fault.cause, fault.condition))
   for key, alike in by_condition {
+    invariant every _, group in groups { is_made_of(group, faults) }
     invariant every label, group in groups { group.cause == label.0 and group.members == label.1 }
     invariant every fault in faults {
       _rest.has((fault.cause, fault.condition))
@@ -219,6 +256,8 @@ fn group_faults(faults: [Fault]) -> List<Group> {
     (cause, condition) = key
     var members: List<Size> = alike.map(fault => fault.task).sorted()
     members.dedup()
+    prove not members.is_empty()
+      and every task in members { faults.has(Fault { cause, condition, task }) }
     edit group = groups.get_or_insert((cause, members), Group { cause, members, waiters: Map() })
     group.waiters[condition] = members
   }

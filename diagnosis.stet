@@ -3,14 +3,14 @@
 part proofs/chains, proofs/diagnosis
 
 import ./backlog { Backlog, Link }
-import ./causes { Cause, Group, break_every_hold, find_groups }
+import ./causes { Cause, Group, break_every_hold, hold_themselves, is_sound, find_groups }
 import ./gates { is_settled, open_count }
 import ./history { History }
 import ./promise {
-  are_reorderings, are_valid, is_blamed, is_listed, is_real_wait, lead_to, leave_nothing_stuck,
-  might_run, stay_stuck,
+  are_reorderings, are_valid, has_evidence, is_evident, is_rightly_blamed, shows_missed, is_blamed,
+  is_listed, is_real_wait, lead_to, leave_nothing_stuck, might_run, stay_stuck,
 }
-import ./proofs/reordering { same_real_waits, same_stuck_tasks }
+import ./proofs/reordering { same_evidence, same_real_waits, same_stuck_tasks }
 import ./report { Limit }
 import ./snapshot { Condition, Event, Snapshot, Task, is_in_order }
 import ./waits { Waits, are_shut }
@@ -72,6 +72,13 @@ internal fn Diagnosis.of(hung: Snapshot) -> Diagnosis {
   could_progress = waits.names(waits.progressing_tasks())
   proof shut_tasks_are_stuck(waits, hung.ready, stuck, could_progress)
   proof roots_leave_nothing(waits, hung.ready, groups, roots)
+  prove every at, root in roots {
+    is_rightly_blamed(root, hung.tasks, hung.ready, stuck) and has_evidence(root, hung)
+  } by {
+    root_is_rightly_blamed(root, groups[at], waits, history, hung.ready, stuck)
+    root_has_evidence(root, groups[at], waits, history, hung)
+  }
+
   backlog = backlog_of(waits, groups)
   proof links_are_real(waits, hung.ready, groups, roots, stuck, backlog)
   proof links_reach_all(waits, groups, roots, stuck, backlog)
@@ -79,7 +86,7 @@ internal fn Diagnosis.of(hung: Snapshot) -> Diagnosis {
 }
 
 fn describe_root(waits: Waits, history: History, group: Group) -> Root {
-  claim waits.are_names(result.tasks, group.members)
+  claim describes(result, group, waits)
 
   obstacles = group.waiters.entry_list().sorted_by(entry => entry.key).map(entry => Obstacle {
     condition: waits.condition(entry.key),

@@ -6,7 +6,8 @@ import ./backlog
 import ./causes
 import ./diagnosis
 import ./promise {
-  are_valid, has_flaw, lacks_conditions, leave_nothing_stuck, might_run, stay_stuck,
+  are_valid, has_evidence, has_flaw, is_rightly_blamed, lacks_conditions, leave_nothing_stuck,
+  might_run, stay_stuck,
 }
 import ./proofs/reordering { same_validity }
 import ./report
@@ -65,6 +66,19 @@ pub fn explain(hung: Snapshot) -> Diagnosis fails BadSnapshot {
 
   // One problem never hides another.
   claim if succeeds { leave_nothing_stuck(result.roots, hung.tasks, hung.ready) }
+
+  // No task is blamed for a problem that it's only waiting behind.
+  claim if succeeds {
+    every root in result.roots {
+      is_rightly_blamed(root, hung.tasks, hung.ready, result.stuck)
+    }
+  }
+
+  // Nothing is called missed unless the history shows that, or abandoned while a task could provide
+  // it.
+  claim if succeeds {
+    every root in result.roots { has_evidence(root, hung) }
+  }
 
   // proved.stet builds on this, to show that every stuck task is in a root group or behind one.
   claim if succeeds { result.is_true_of(hung) }

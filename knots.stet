@@ -39,11 +39,13 @@ pub spec fn shut_among(inputs: [Size], members: [Size], flags: [Bool]) -> Int {
   inputs.count(input => members.has(input) and is_shut(input, flags))
 }
 
-// Whether the members would all stay shut even if every other gate opened.
+// Whether the members each wait for one of them, and would stay shut even if every other gate
+// opened.
 pub spec fn stay_shut(gates: [Gate], members: [Size]) -> Bool {
   every number in members {
     number < gates.size
       and gates[number].inputs.count(input => not members.has(input)) < gates[number].needed
+      and any input in gates[number].inputs { members.has(input) }
   }
 }
 
@@ -118,7 +120,7 @@ fn shut_cycles(gates: [Gate]) -> List<List<Size>> {
   claim every cycle in result { are_some_of(cycle, gates.size) }
   claim every cycle in result {
     if cycle.size == gates.size {
-      every gate in gates { gate.needed > 0 }
+      every gate in gates { gate.needed > 0 and not gate.inputs.is_empty() }
     }
   }
 

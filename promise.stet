@@ -88,6 +88,35 @@ pub spec fn leave_nothing_stuck(roots: [Root], tasks: [Task], ready: [Condition]
   }
 }
 
+// Whether the root's tasks are stuck, and not merely behind some other task. A missed wake-up's
+// tasks may be in a cycle with tasks that aren't blamed.
+pub spec fn is_rightly_blamed(
+  root: Root,
+  tasks: [Task],
+  ready: [Condition],
+  stuck: [Text],
+) -> Bool {
+  not root.tasks.is_empty()
+    and (every name in root.tasks { stuck.has(name) })
+    and (root.cause == :missed_wake_up or stay_stuck(root.tasks, tasks, ready))
+}
+
+// Whether the snapshot bears out a root that says that something was missed or abandoned.
+pub spec fn has_evidence(root: Root, hung: Snapshot) -> Bool {
+  if root.cause is :deadlock | :impossible_wait { return true }
+  not root.obstacles.is_empty() and every obstacle in root.obstacles {
+    every name in root.tasks {
+      is_evident(root.cause == :missed_wake_up, name, obstacle.condition, hung)
+    }
+  }
+}
+
+pub spec fn is_evident(is_missed: Bool, name: Str, condition: Condition, hung: Snapshot) -> Bool {
+  awaits(name, condition, hung.tasks)
+    and shows_missed(hung.history, condition, name) == is_missed
+    and (is_missed or not might_be_met(condition, hung.tasks, hung.ready, []))
+}
+
 pub spec fn is_blamed(name: Str, roots: [Root]) -> Bool {
   any root in roots { root.tasks.has(name) }
 }

@@ -304,3 +304,108 @@ proof fn some_task_is_blamed(
     prove is_trap(gates, trap) and are_among_shut(trap, waits)
   }
 }
+
+spec fn is_real(fault: Fault, waits: Waits, history: History) -> Bool {
+  fault.task < waits.tasks.size
+    and not waits.is_open[fault.task]
+    and waits.is_unmet_wait(fault.task, fault.condition)
+    and fault.cause is not :deadlock | :impossible_wait
+    and (fault.cause == :missed_wake_up) == shows(waits, history, fault.task, fault.condition)
+    and (fault.cause == :missed_wake_up
+      or (is_stranded(waits, fault.task) and not is_live(waits, fault.condition)))
+}
+
+spec fn has_real_faults(group: Group, waits: Waits, history: History) -> Bool {
+  not group.waiters.is_empty() and every condition, _ in group.waiters {
+    every task in group.members {
+      is_real(Fault { cause: group.cause, condition, task }, waits, history)
+    }
+  }
+}
+
+spec fn are_sound(groups: [Group], faults: [Fault], waits: Waits, history: History) -> Bool {
+  (every group in groups { is_sound(group, waits, history) })
+    and every fault in faults { is_real(fault, waits, history) }
+}
+
+spec fn is_made_of(group: Group, faults: [Fault]) -> Bool {
+  not group.members.is_empty()
+    and not group.waiters.is_empty()
+    and every condition, _ in group.waiters {
+      every task in group.members { faults.has(Fault { cause: group.cause, condition, task }) }
+    }
+}
+
+// Whether the gate is a task or a live condition, and isn't one of the members.
+spec fn is_outside(number: Int, members: [Size], waits: Waits) -> Bool {
+  0 <= number < waits.gates.size
+    and not members.has(number)
+    and (number < waits.tasks.size or is_live(waits, number))
+}
+
+proof fn members_hold(members: [Size], waits: Waits) {
+  require every number in members {
+    number < waits.gates.size
+      and waits.gates[number].inputs.count(input => is_outside(input, members, waits))
+        < waits.gates[number].needed
+  }
+
+  claim hold_themselves(members, waits) and every number in members { not waits.is_open[number] }
+
+  spec flags = range_list(0, waits.gates.size).map(number => is_outside(number, members, waits))
+  prove every number in members {
+    open_count(waits.gates[number].inputs, flags)
+      == waits.gates[number].inputs.count(input => is_outside(input, members, waits))
+  }
+
+  prove is_settled(waits.gates, flags)
+}
+
+proof fn stranded_tasks_hold(members: [Size], waits: Waits) {
+  require every task in members { is_stranded(waits, task) }
+  claim hold_themselves(members, waits)
+
+  prove every task in members {
+    waits.gates[task].inputs.count(input => is_outside(input, members, waits))
+      <= waits.gates[task].inputs.count(condition => is_live(waits, condition))
+  }
+
+  members_hold(members, waits)
+}
+
+proof fn knot_holds(knot: [Size], gates: [Gate], waits: Waits, nothing: History) {
+  require are_spared(gates, waits, nothing),
+    shows_nothing(nothing),
+    stay_shut(gates, knot),
+    not knot.is_empty()
+  claim hold_themselves(knot, waits) and every number in knot { not waits.is_open[number] }
+  claim any number in knot { number < waits.tasks.size }
+
+  prove every number in knot {
+    waits.gates[number].inputs.count(input => is_outside(input, knot, waits))
+      < waits.gates[number].needed
+  } by {
+    if number < waits.tasks.size and not waits.is_open[number] {
+      nothing_is_given(gates[number], number, waits, nothing)
+    }
+
+    prove waits.gates[number].inputs.count(input => is_outside(input, knot, waits))
+      <= gates[number].inputs.count(input => not knot.has(input))
+  }
+
+  members_hold(knot, waits)
+}
+
+proof fn faults_make_sound_group(group: Group, faults: [Fault], waits: Waits, history: History) {
+  require is_made_of(group, faults), every fault in faults { is_real(fault, waits, history) }
+  claim is_sound(group, waits, history)
+
+  prove has_real_faults(group, waits, history)
+
+  spec condition = group.waiters.entry_list()[0].key
+  prove every task in group.members {
+    is_real(Fault { cause: group.cause, condition, task }, waits, history)
+  }
+
+  if group.cause != :missed_wake_up { stranded_tasks_hold(group.members, waits) }
+}

@@ -8,6 +8,9 @@ internal spec fn Diagnosis.is_true_of(self, hung: Snapshot) -> Bool {
     and are_the_others(@could_progress, @stuck, hung.tasks)
     and leave_nothing_stuck(@roots, hung.tasks, hung.ready)
     and are_real_links(@backlog, @roots, @stuck, hung.tasks, hung.ready)
+    and every root in @roots {
+      is_rightly_blamed(root, hung.tasks, hung.ready, @stuck) and has_evidence(root, hung)
+    }
 }
 
 spec fn are_the_stuck(stuck: [Text], tasks: [Task], ready: [Condition]) -> Bool {
@@ -45,6 +48,73 @@ proof fn roots_leave_nothing(waits: Waits, ready: [Condition], groups: [Group], 
   claim leave_nothing_stuck(roots, waits.tasks, ready)
 }
 
+spec fn describes(root: Root, group: Group, waits: Waits) -> Bool {
+  root.cause == group.cause
+    and waits.are_names(root.tasks, group.members)
+    and root.obstacles.size == group.waiters.size
+    and every obstacle in root.obstacles {
+      any condition, _ in group.waiters {
+        waits.tasks.size <= condition < waits.gates.size
+          and obstacle.condition == waits.conditions[condition - waits.tasks.size]
+      }
+    }
+}
+
+proof fn root_is_rightly_blamed(
+  root: Root,
+  group: Group,
+  waits: Waits,
+  history: History,
+  ready: [Condition],
+  stuck: [Text],
+) {
+  require describes(root, group, waits), is_sound(group, waits, history)
+  require waits.stand_for(ready), are_shut(stuck, waits.tasks, waits.is_open)
+  claim is_rightly_blamed(root, waits.tasks, ready, stuck)
+
+  prove every number, task in waits.tasks { root.tasks.has(task.name) == group.members.has(number) }
+  prove every flags: List<Bool> {
+    if is_settled(waits.gates, flags)
+        and every task in 0..waits.tasks.size { flags[task] != group.members.has(task) } {
+      are_shut(root.tasks, waits.tasks, flags)
+    }
+  }
+}
+
+proof fn root_has_evidence(
+  root: Root,
+  group: Group,
+  waits: Waits,
+  history: History,
+  hung: Snapshot,
+) {
+  require describes(root, group, waits), is_sound(group, waits, history)
+  require identical(waits.tasks, hung.tasks),
+    waits.have_real_inputs(),
+    waits.judge_conditions(hung.ready)
+  require every condition: Condition {
+    every name: Text {
+      history.shows(condition, name) == shows_missed(hung.history, condition, name)
+    }
+  }
+
+  claim has_evidence(root, hung)
+
+  if root.cause is not :deadlock | :impossible_wait {
+    prove every condition, _ in group.waiters {
+      every task in group.members {
+        waits.tasks.size <= condition < waits.gates.size
+          and is_evident(
+            root.cause == :missed_wake_up,
+            waits.tasks[task].name,
+            waits.conditions[condition - waits.tasks.size],
+            hung,
+          )
+      }
+    }
+  }
+}
+
 internal proof fn true_in_any_order(found: Diagnosis, hung: Snapshot, sorted: Snapshot) {
   require are_reorderings(hung, sorted), found.is_true_of(sorted)
   claim found.is_true_of(hung)
@@ -60,5 +130,9 @@ internal proof fn true_in_any_order(found: Diagnosis, hung: Snapshot, sorted: Sn
       == is_real_wait(link, sorted.tasks, sorted.ready, found.stuck)
   } by {
     same_real_waits(hung, sorted, link, found.stuck)
+  }
+
+  prove every root in found.roots { has_evidence(root, hung) } by {
+    same_evidence(hung, sorted, root)
   }
 }

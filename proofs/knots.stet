@@ -129,7 +129,8 @@ pub spec fn is_isolation(isolated: [Gate], gates: [Gate], members: [Size]) -> Bo
 }
 
 proof fn isolated_stay_shut(isolated: [Gate], gates: [Gate], members: [Size]) {
-  require is_isolation(isolated, gates, members), every gate in isolated { gate.needed > 0 }
+  require is_isolation(isolated, gates, members),
+    every gate in isolated { gate.needed > 0 and not gate.inputs.is_empty() }
   claim stay_shut(gates, members)
 
   prove every at, number in members {

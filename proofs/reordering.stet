@@ -1,11 +1,13 @@
 // Why nothing that promise.stet defines depends on the order of a snapshot's lists.
 
 import ../backlog { Link }
+import ../diagnosis { Root }
 import ../promise {
-  awaits, provides, is_real_wait, are_reorderings, are_same_tasks, are_valid, can_be_handed_over,
-  conditions_of, has_part_in, is_same_task, lacks_conditions, might_be_met, might_run, stay_stuck,
+  has_evidence, is_evident, is_lost_broadcast, is_lost_signal, shows_missed, awaits, provides,
+  is_real_wait, are_reorderings, are_same_tasks, are_valid, can_be_handed_over, conditions_of,
+  has_part_in, is_same_task, lacks_conditions, might_be_met, might_run, stay_stuck,
 }
-import ../snapshot { Condition, Snapshot, Task }
+import ../snapshot { Condition, Event, Snapshot, Task }
 
 proof fn same_task_chain(a: Task, b: Task, c: Task) {
   require is_same_task(a, b), is_same_task(b, c)
@@ -106,4 +108,34 @@ pub proof fn same_real_waits(a: Snapshot, b: Snapshot, link: Link, stuck: [Text]
   same_prospects(a, b, link.condition, [])
   same_roles(a.tasks, b.tasks, link.condition, link.task)
   same_roles(a.tasks, b.tasks, link.condition, link.blocker)
+}
+
+proof fn same_misses(a: [Event], b: [Event], condition: Condition, name: Str) {
+  require is_permutation(a, b)
+  claim shows_missed(a, condition, name) == shows_missed(b, condition, name)
+
+  prove every sent in a {
+    is_lost_broadcast(sent, a, condition, name) == is_lost_broadcast(sent, b, condition, name)
+  }
+
+  prove every sent in a {
+    is_lost_signal(sent, a, condition, name) == is_lost_signal(sent, b, condition, name)
+  }
+}
+
+pub proof fn same_evidence(a: Snapshot, b: Snapshot, root: Root) {
+  require are_reorderings(a, b), has_evidence(root, b)
+  claim has_evidence(root, a)
+
+  prove every obstacle in root.obstacles {
+    every name in root.tasks {
+      is_missed = root.cause == :missed_wake_up
+      is_evident(is_missed, name, obstacle.condition, a)
+        == is_evident(is_missed, name, obstacle.condition, b)
+    }
+  } by {
+    same_roles(a.tasks, b.tasks, obstacle.condition, name)
+    same_misses(a.history, b.history, obstacle.condition, name)
+    same_prospects(a, b, obstacle.condition, [])
+  }
 }
