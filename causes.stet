@@ -66,13 +66,11 @@ pub fn find_groups(waits: Waits, history: History) -> List<Group> {
   var groups = List<Group>(), faults = List<Fault>()
   stuck = waits.stuck_tasks()
   for at, task in stuck {
-    invariant are_sound(groups, faults, waits, history)
     invariant every other in stuck[..at] {
       if is_stranded(waits, other) { is_blamed(other, groups, faults) }
     }
 
     if waits.gates[task].is_hopeless() {
-      proof stranded_tasks_hold([task], waits)
       groups.push(group_with_all_waits(waits, :impossible_wait, [task]))
     } else {
       faults.append(dead_ends(waits, history, task))
@@ -86,34 +84,21 @@ pub fn find_groups(waits: Waits, history: History) -> List<Group> {
   knots = find_knots(as_they_are)
   for at, knot in knots {
     invariant are_sound(groups, faults, waits, history)
-    invariant every task in stuck {
-      if is_stranded(waits, task) { is_blamed(task, groups, faults) }
-    }
-
     invariant every other in knots[..at] { is_explained(other, as_they_are, waits, groups, faults) }
 
-    spec earlier_groups = groups
-    spec earlier_faults = faults
     proof knot_holds(knot, as_they_are, waits, nothing)
     isolated = isolate(if_delivered, knot)
     is_open = release(isolated)
     if is_open.has(false) {
       tasks = knot.filter(gate => waits.is_task(gate))
       prove every task in 0..waits.tasks.size { tasks.has(task) == knot.has(task) }
-      prove hold_themselves(tasks, waits) and not tasks.is_empty()
-      deadlock = group_with_all_waits(waits, :deadlock, tasks)
-      prove is_sound(deadlock, waits, history)
-      groups.push(deadlock)
+      groups.push(group_with_all_waits(waits, :deadlock, tasks))
       proof deadlock_is_explained(knot, as_they_are, waits, nothing, groups, faults)
     } else {
       faults.append(missed_in(waits, history, knot))
       proof missed_is_explained(
         knot, as_they_are, if_delivered, isolated, is_open, waits, nothing, history, groups, faults,
       )
-    }
-
-    prove every task: Size {
-      if is_blamed(task, earlier_groups, earlier_faults) { is_blamed(task, groups, faults) }
     }
   }
 

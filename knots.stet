@@ -67,8 +67,6 @@ pub fn find_knots(gates: [Gate]) -> List<List<Size>> {
   var knots = List<List<Size>>()
   var candidates = shut_cycles(gates)
   while candidates.pop() is some(members) {
-    invariant every knot in knots { not knot.is_empty() and stay_shut(gates, knot) }
-    invariant every each in candidates { are_some_of(each, gates.size) }
     invariant every flags: List<Bool> {
       if is_trap(gates, flags) {
         is_caught(gates, knots, flags) or is_caught(gates, candidates, flags)
@@ -100,11 +98,7 @@ pub fn isolate(gates: [Gate], members: [Size]) -> List<Gate> {
   claim is_isolation(result, gates, members)
 
   var positions = Map<Size, Size>()
-  for at, number in members {
-    invariant are_positions(positions, members[..at])
-
-    positions[number] = at
-  }
+  for at, number in members { positions[number] = at }
 
   members.map(number => {
     gate = gates[number]

@@ -54,6 +54,7 @@ pub proof fn refusal_ignores_order(a: Snapshot, b: Snapshot) {
     if explain(b) fails second { first == second }
   }
 
+  // Validity carries over in both directions.
   reordering_back(a, b)
   if are_valid(a.tasks) { same_validity(a.tasks, b.tasks) }
   if are_valid(b.tasks) { same_validity(b.tasks, a.tasks) }
@@ -71,6 +72,8 @@ proof fn sorts_agree(a: Snapshot, b: Snapshot) {
   if a.in_order() returns first {
     if b.in_order() returns second {
       same_validity(a.tasks, first.tasks)
+
+      // The sorted snapshots are reorderings of each other, by way of a and b.
       reordering_back(a, first)
       reordering_chain(first, a, b)
       reordering_chain(first, b, second)

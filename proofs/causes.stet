@@ -110,9 +110,6 @@ proof fn nothing_is_given(gate: Gate, task: Size, waits: Waits, nothing: History
   require is_spared(gate, task, waits, nothing), shows_nothing(nothing)
   claim gate.inputs == waits.gates[task].inputs.filter(condition => is_live(waits, condition))
   claim gate.needed == min(waits.gates[task].needed, gate.inputs.size)
-
-  prove waits.gates[task].inputs.filter(condition => not shows(waits, nothing, task, condition))
-    == waits.gates[task].inputs
 }
 
 proof fn deadlock_is_explained(
@@ -126,18 +123,6 @@ proof fn deadlock_is_explained(
   require are_spared(gates, waits, nothing)
   require every task in knot { task >= waits.tasks.size or is_in_group(task, groups) }
   claim is_explained(knot, gates, waits, groups, faults)
-
-  prove every flags: List<Bool> {
-    if has_trap(gates, knot, flags) {
-      any task in knot { task < waits.tasks.size and is_shut(task, flags) }
-    }
-  } by {
-    prove every number in knot {
-      if is_shut(number, flags) {
-        any input in gates[number].inputs { knot.has(input) and is_shut(input, flags) }
-      }
-    }
-  }
 }
 
 // A task that lost nothing is held as firmly once the missed wake-ups are delivered.
@@ -171,7 +156,6 @@ proof fn stays_held(
   prove after.inputs.size == before.inputs.size - given
   prove inputs.filter(condition => not shows(waits, history, task, condition)).size
     == inputs.size - given
-  prove shut_among(after.inputs, knot, flags) == shut_among(before.inputs, knot, flags)
 }
 
 proof fn missed_is_explained(
@@ -216,7 +200,6 @@ proof fn missed_is_explained(
       }
 
       isolation_keeps_trap(isolated, delivered, knot, flags)
-      trap_is_settled(isolated, flags_of(knot, flags))
     }
   }
 }
@@ -289,8 +272,6 @@ proof fn some_task_is_blamed(
   require every knot in knots { is_explained(knot, gates, waits, groups, faults) }
   claim any task in 0..waits.tasks.size { not flags[task] and is_blamed(task, groups, faults) }
 
-  prove are_among_shut(flags, waits)
-
   if every task in 0..waits.tasks.size { flags[task] or not is_stranded(waits, task) } {
     spec trap = without_hopeless(flags, waits)
     prove every number, gate in gates {
@@ -357,18 +338,11 @@ proof fn members_hold(members: [Size], waits: Waits) {
     open_count(waits.gates[number].inputs, flags)
       == waits.gates[number].inputs.count(input => is_outside(input, members, waits))
   }
-
-  prove is_settled(waits.gates, flags)
 }
 
 proof fn stranded_tasks_hold(members: [Size], waits: Waits) {
   require every task in members { is_stranded(waits, task) }
   claim hold_themselves(members, waits)
-
-  prove every task in members {
-    waits.gates[task].inputs.count(input => is_outside(input, members, waits))
-      <= waits.gates[task].inputs.count(condition => is_live(waits, condition))
-  }
 
   members_hold(members, waits)
 }
@@ -385,10 +359,6 @@ proof fn knot_holds(knot: [Size], gates: [Gate], waits: Waits, nothing: History)
     waits.gates[number].inputs.count(input => is_outside(input, knot, waits))
       < waits.gates[number].needed
   } by {
-    if number < waits.tasks.size and not waits.is_open[number] {
-      nothing_is_given(gates[number], number, waits, nothing)
-    }
-
     prove waits.gates[number].inputs.count(input => is_outside(input, knot, waits))
       <= gates[number].inputs.count(input => not knot.has(input))
   }
@@ -399,13 +369,6 @@ proof fn knot_holds(knot: [Size], gates: [Gate], waits: Waits, nothing: History)
 proof fn faults_make_sound_group(group: Group, faults: [Fault], waits: Waits, history: History) {
   require is_made_of(group, faults), every fault in faults { is_real(fault, waits, history) }
   claim is_sound(group, waits, history)
-
-  prove has_real_faults(group, waits, history)
-
-  spec condition = group.waiters.entry_list()[0].key
-  prove every task in group.members {
-    is_real(Fault { cause: group.cause, condition, task }, waits, history)
-  }
 
   if group.cause != :missed_wake_up { stranded_tasks_hold(group.members, waits) }
 }

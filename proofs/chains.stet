@@ -81,14 +81,6 @@ proof fn links_are_real(
     are_shut(stuck, waits.tasks, waits.is_open)
   require are_named(roots, groups, waits), are_links(backlog, waits, groups)
   claim are_real_links(backlog, roots, stuck, waits.tasks, ready)
-
-  prove every link: Link {
-    every condition in 0..waits.gates.size {
-      if is_link(link, condition, waits, groups) {
-        is_real_wait(link, waits.tasks, ready, stuck) and not is_blamed(link.task, roots)
-      }
-    }
-  }
 }
 
 // Whether the gate is open, or is a named task, or is a live condition that a named stuck task has
@@ -177,12 +169,9 @@ proof fn links_reach_all(
       unhelped_stays_shut(number, flags, names, waits, groups, roots, stuck, backlog)
     }
 
-    prove is_settled(waits.gates, flags)
     prove every group in groups {
       every task in group.members { flags[task] }
     }
-
-    prove every task in 0..waits.tasks.size { flags[task] }
   }
 }
 

@@ -73,12 +73,6 @@ proof fn root_is_rightly_blamed(
   claim is_rightly_blamed(root, waits.tasks, ready, stuck)
 
   prove every number, task in waits.tasks { root.tasks.has(task.name) == group.members.has(number) }
-  prove every flags: List<Bool> {
-    if is_settled(waits.gates, flags)
-        and every task in 0..waits.tasks.size { flags[task] != group.members.has(task) } {
-      are_shut(root.tasks, waits.tasks, flags)
-    }
-  }
 }
 
 proof fn root_has_evidence(

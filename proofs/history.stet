@@ -147,16 +147,9 @@ proof fn noting_one_more(
   claim describes(now, events, at, condition, task)
 
   if condition is :wake_up(_) {
-    prove describes_broadcasts(now, events, at, condition, task)
-    prove balance(events[at..], condition, task)
-      == balance(events[at + 1..], condition, task)
-        + Int(is_signal_for(events[at], condition, task))
-        - Int(is_receipt(events[at], condition))
     if is_signal_for(events[at], condition, task) and balance(events[at..], condition, task) > 0 {
       surplus_is_lost(events, at, condition, task)
     }
-
-    prove describes_signals(now, events, at, condition, task)
   }
 }
 
@@ -166,9 +159,7 @@ proof fn surplus_is_lost(events: [Event], at: Int, condition: Condition, task: S
   claim is_lost_signal(events[at], events, condition, task)
 
   spec time = events[at].at
-  prove events[..at].count(event => is_receipt(event, condition) and event.at >= time) == 0
   since_is_suffix(events[at..], time, condition, task)
-  prove events == events[..at] + events[at..]
 }
 
 proof fn since_is_suffix(events: [Event], time: Int, condition: Condition, task: Str) {
@@ -184,10 +175,7 @@ proof fn no_surplus_loses_nothing(events: [Event], sent: Event, condition: Condi
   claim not is_lost_signal(sent, events, condition, task)
 
   spec at = events.find_where(event => event.at >= sent.at) else events.size
-  prove events[..at].count(event => is_signal_for(event, condition, task) and event.at >= sent.at)
-    == 0
   since_is_suffix(events[at..], sent.at, condition, task)
-  prove events == events[..at] + events[at..]
 }
 
 proof fn all_noted(seen: View, events: [Event], condition: Condition, task: Str) {

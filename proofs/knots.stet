@@ -27,11 +27,6 @@ spec fn leads_down(gate: Gate, number: Int, labels: [u32]) -> Bool {
 pub proof fn trap_is_settled(gates: [Gate], flags: [Bool]) {
   require is_trap(gates, flags)
   claim is_settled(gates, flags)
-
-  prove every gate in gates {
-    open_count(gate.inputs, flags) + gate.inputs.count(input => is_shut(input, flags))
-      <= gate.inputs.size
-  }
 }
 
 proof fn lowest_shut(labels: [u32], flags: [Bool]) {
@@ -132,11 +127,6 @@ proof fn isolated_stay_shut(isolated: [Gate], gates: [Gate], members: [Size]) {
   require is_isolation(isolated, gates, members),
     every gate in isolated { gate.needed > 0 and not gate.inputs.is_empty() }
   claim stay_shut(gates, members)
-
-  prove every at, number in members {
-    gates[number].inputs.count(input => not members.has(input))
-      == gates[number].inputs.size - isolated[at].inputs.size
-  }
 }
 
 pub spec fn flags_of(members: [Size], flags: [Bool]) -> [Bool] {
@@ -224,7 +214,6 @@ proof fn parts_keep_trap(
   claim is_caught(gates, parts, flags)
 
   isolation_keeps_trap(isolated, gates, members, flags)
-  prove is_caught(isolated, cycles, flags_of(members, flags))
   prove every number, cycle in cycles {
     if has_trap(isolated, cycle, flags_of(members, flags)) { has_trap(gates, parts[number], flags) }
   } by {

@@ -66,8 +66,6 @@ proof fn same_lack(a: Snapshot, b: Snapshot, x: Task, y: Task, names: [Text]) {
   } by {
     same_prospects(a, b, each, names)
   }
-
-  prove lacks_conditions(x, a.tasks, a.ready, names) == lacks_conditions(x, b.tasks, b.ready, names)
 }
 
 pub proof fn same_stuck_tasks(a: Snapshot, b: Snapshot, names: [Text]) {
@@ -105,7 +103,6 @@ pub proof fn same_real_waits(a: Snapshot, b: Snapshot, link: Link, stuck: [Text]
   claim is_real_wait(link, a.tasks, a.ready, stuck) == is_real_wait(link, b.tasks, b.ready, stuck)
 
   same_prospects(a, b, link.condition, stuck)
-  same_prospects(a, b, link.condition, [])
   same_roles(a.tasks, b.tasks, link.condition, link.task)
   same_roles(a.tasks, b.tasks, link.condition, link.blocker)
 }
@@ -113,14 +110,6 @@ pub proof fn same_real_waits(a: Snapshot, b: Snapshot, link: Link, stuck: [Text]
 proof fn same_misses(a: [Event], b: [Event], condition: Condition, name: Str) {
   require is_permutation(a, b)
   claim shows_missed(a, condition, name) == shows_missed(b, condition, name)
-
-  prove every sent in a {
-    is_lost_broadcast(sent, a, condition, name) == is_lost_broadcast(sent, b, condition, name)
-  }
-
-  prove every sent in a {
-    is_lost_signal(sent, a, condition, name) == is_lost_signal(sent, b, condition, name)
-  }
 }
 
 pub proof fn same_evidence(a: Snapshot, b: Snapshot, root: Root) {

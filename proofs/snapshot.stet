@@ -61,12 +61,9 @@ pub proof fn snapshot_has_one_order(a: Snapshot, b: Snapshot) {
     b.tasks.map(task => task.name),
     (x, y) => x < y,
   )
-  prove every at, task in a.tasks { is_same_task(task, b.tasks[at]) }
   prove every at, task in a.tasks { identical(task, b.tasks[at]) } by {
     task_has_one_order(task, b.tasks[at])
   }
-
-  prove identical(a.tasks, b.tasks)
 }
 
 // Whether the tasks have this flaw, and none that comes before it by kind and then by name.
@@ -98,5 +95,4 @@ pub proof fn one_flaw_is_first(a: [Task], b: [Task], first: BadSnapshot, second:
   claim first == second
 
   same_flaws(a, b, first)
-  same_flaws(a, b, second)
 }

@@ -209,20 +209,6 @@ spec fn flags_without(
     + conditions.map(each => might_be_met(each, tasks, ready, names))
 }
 
-proof fn unmet_stays_shut(
-  gate: Gate,
-  condition: Condition,
-  tasks: [Task],
-  ready: [Condition],
-  names: [Text],
-  flags: [Bool],
-) {
-  require is_gate_for(gate, condition, tasks, ready), stay_stuck(names, tasks, ready)
-  require not might_be_met(condition, tasks, ready, names), tasks.size <= flags.size
-  require every number, task in tasks { flags[number] == not names.has(task.name) }
-  claim open_count(gate.inputs, flags) < gate.needed
-}
-
 proof fn lacking_stays_shut(
   gate: Gate,
   task: Task,
@@ -239,11 +225,6 @@ proof fn lacking_stays_shut(
   }
 
   claim open_count(gate.inputs, flags) < gate.needed
-
-  prove open_count(gate.inputs, flags)
-    == open_count(conditions_of(task).map(each => number_of(each, numbers)), flags)
-  prove open_count(conditions_of(task).map(each => number_of(each, numbers)), flags)
-    == conditions_of(task).count(each => might_be_met(each, tasks, ready, names))
 }
 
 proof fn stuck_tasks_settle(
@@ -260,13 +241,6 @@ proof fn stuck_tasks_settle(
   claim is_settled(gates, flags_without(names, tasks, conditions, ready))
 
   spec flags = flags_without(names, tasks, conditions, ready)
-  prove every at, condition in conditions {
-    if not flags[tasks.size + at] {
-      open_count(gates[tasks.size + at].inputs, flags) < gates[tasks.size + at].needed
-    }
-  } by {
-    unmet_stays_shut(gates[tasks.size + at], condition, tasks, ready, names, flags)
-  }
 
   prove every number, task in tasks {
     if not flags[number] {
