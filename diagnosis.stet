@@ -60,12 +60,13 @@ pub fn Diagnosis.behind(self, root: Root) -> List<Link> {
 // The diagnosis in words, with up to `limit` items of each list.
 pub fn Diagnosis.report(self, limit: Limit = 10) -> Text { report.write(self, limit) }
 
-internal fn Diagnosis.of(hung: Snapshot) -> Diagnosis {
-  proved require are_valid(hung.tasks), is_in_order(hung)
-  claim result.is_true_of(hung)
+internal fn Diagnosis.of(take sorted: Snapshot) -> Diagnosis {
+  proved require are_valid(sorted.tasks), is_in_order(sorted)
+  claim result.is_true_of(old sorted)
 
-  waits = Waits(hung.tasks, hung.ready)
-  history = History(hung.history)
+  spec hung = sorted
+  history = History(sorted.history)
+  waits = Waits(take sorted.tasks, sorted.ready)
   groups = find_groups(waits, history)
   roots = groups.map(group => describe_root(waits, history, group))
   stuck = waits.names(waits.stuck_tasks())

@@ -86,7 +86,8 @@ pub fn explain(hung: Snapshot) -> Diagnosis fails BadSnapshot {
   hung.validate()
   sorted = hung.in_order()
   proof same_validity(hung.tasks, sorted.tasks)
+  spec diagnosed = sorted
   found = Diagnosis.of(sorted)
-  proof diagnosis.true_in_any_order(found, hung, sorted)
+  proof diagnosis.true_in_any_order(found, hung, diagnosed)
   found
 }

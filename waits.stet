@@ -81,9 +81,9 @@ pub spec fn Waits.judge_conditions(self, ready: [Condition]) -> Bool {
 }
 
 // The tasks have to be in order of their names.
-pub fn Waits.new(tasks: [Task], ready: [Condition]) -> Waits {
+pub fn Waits.new(take tasks: List<Task>, ready: [Condition]) -> Waits {
   proved require has_only_signals(tasks), tasks.all_distinct(task => task.name)
-  claim identical(result.tasks, tasks)
+  claim identical(result.tasks, old tasks)
   claim result.stand_for(ready) and result.have_real_inputs() and result.judge_conditions(ready)
 
   var conditions = tasks.flat_map(task => copy task.state.awaited())
