@@ -36,4 +36,6 @@
 - `behind` leaves out the tasks of other root groups, and doesn't follow chains through them. A task
   can be behind several roots.
 - The history never changes which tasks are stuck, and may name tasks that aren't in the snapshot.
+- A snapshot with several flaws is refused for a shared name first, then an unknown task, and then a
+  false signal (a lock before a task's end). Among those of one kind, the first name is reported.
 - A report shows up to its limit of roots for each cause, and the latest signals of each root.

@@ -81,20 +81,41 @@ Thousands of deadlocks that are nested in one larger cycle take 2 s at 10,000 ta
 has its own copy of the signals and the tasks' names for a condition that several roots await.
 
 ## What's proved
-These hold for every call that returns. promise.stet defines their terms.
-- A task is never called stuck while enough of its conditions could still be met, even if every
-  unfinished task that isn't called stuck did all that it could.
-- Listing the tasks in another order doesn't change the diagnosis.
-- A snapshot is refused for the three reasons above, and for no others.
+These hold for every call that returns. They're claimed in hungtest.stet and proved.stet, and
+promise.stet defines their terms. All take the snapshot at its word, and suppose that a task that can
+go on lets go of all that it holds and signals all that it could.
+- **Who is stuck.** A task is never called stuck while enough of its conditions could still be met,
+  even if every unfinished task that isn't called stuck did all that it could. Every task that can
+  never go on is called stuck, and `could_progress` has just the other unfinished tasks.
+- **No stuck task is left out.** Each is in a root group or `behind` one, and not both. Each link
+  behind a root is a real wait on a stuck task, and its chain ends at that root. Setting the root
+  groups' tasks going would leave nothing stuck. Having no task left out rests on one fact that's
+  checked on every call and not proved: the order in which the graph library numbers its components.
+  If that were wrong, `explain` would panic.
+- **Roots are stuck by themselves.** A root's tasks are all stuck. Unless it's a missed wake-up, they
+  would stay so even if every task outside the group could run.
+- **Missed and abandoned.** Each task of such a root awaits each of its obstacles. It's called missed
+  only if the history shows that each task missed each one. It's called abandoned only if the history
+  shows no such miss, and the conditions would go unmet even if every unfinished task could run.
+- **Order.** Reordering the tasks, their conditions, holds or signals, `ready` or `history` doesn't
+  change the diagnosis, whether the snapshot is refused, or what for.
+- **Refusals.** A snapshot is refused for the three reasons above and for no others, and the flaw
+  that's named is really there.
 
 ## What's only tested
-These are tested on examples and on random snapshots, mostly against a slow model in tests/model.tests.
-- Every task that can never go on is called stuck. The loop that releases tasks is proved to release
-  no more than it has to, but not that it's given every wait.
-- Every stuck task is in a root group or has a chain of real waits to one, and setting the root
-  groups going leaves nothing stuck.
-- The groups, their causes, their obstacles and their signals are right.
-- The order of the other lists (conditions, holds, signals, `ready` and `history`) doesn't matter.
+These are tested on examples, and on random snapshots of up to 24 tasks, mostly against a slow model
+in tests/model.tests.
+- A deadlock's tasks all wait for each other, so it has no task that's merely behind it, and it's the
+  largest such set.
+- A group that's called a deadlock or an impossible wait really is one, a cycle is put
+  down to a missed wake-up just when that would have broken it, and an abandoned condition is called
+  the right kind.
+- Which conditions share a group, that a root lists all its obstacles, and that an alternative which
+  a task could do without isn't blamed.
+- The obstacles of a deadlock or an impossible wait, the tasks that each obstacle names, and each
+  root's signals.
+- Each chain is the shortest, a task is listed behind every root that it leads to, and the lists are
+  in the order that's promised.
 
 The report's wording is tested on examples, and test/large.stet runs snapshots of 100,000 tasks.
 Indexes and sums are checked at run time, and it isn't proved that a call never panics or always ends.

@@ -7,7 +7,7 @@ import ./causes { Cause, Group, break_every_hold, hold_themselves, is_sound, fin
 import ./gates { is_settled, open_count }
 import ./history { History }
 import ./promise {
-  are_reorderings, are_valid, has_evidence, is_evident, is_rightly_blamed, shows_missed, is_blamed,
+  are_reorderings, are_valid, has_evidence, is_evident, is_stuck_by_itself, shows_missed, is_blamed,
   is_listed, is_real_wait, lead_to, leave_nothing_stuck, might_run, stay_stuck,
 }
 import ./proofs/reordering { same_evidence, same_real_waits, same_stuck_tasks }
@@ -74,9 +74,9 @@ internal fn Diagnosis.of(take sorted: Snapshot) -> Diagnosis {
   proof shut_tasks_are_stuck(waits, hung.ready, stuck, could_progress)
   proof roots_leave_nothing(waits, hung.ready, groups, roots)
   prove every at, root in roots {
-    is_rightly_blamed(root, hung.tasks, hung.ready, stuck) and has_evidence(root, hung)
+    is_stuck_by_itself(root, hung.tasks, hung.ready, stuck) and has_evidence(root, hung)
   } by {
-    root_is_rightly_blamed(root, groups[at], waits, history, hung.ready, stuck)
+    root_is_stuck_by_itself(root, groups[at], waits, history, hung.ready, stuck)
     root_has_evidence(root, groups[at], waits, history, hung)
   }
 

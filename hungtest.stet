@@ -6,7 +6,7 @@ import ./backlog
 import ./causes
 import ./diagnosis
 import ./promise {
-  are_valid, has_evidence, has_flaw, is_rightly_blamed, lacks_conditions, leave_nothing_stuck,
+  are_valid, has_evidence, has_flaw, is_stuck_by_itself, lacks_conditions, leave_nothing_stuck,
   might_run, stay_stuck,
 }
 import ./proofs/reordering { same_validity }
@@ -67,15 +67,14 @@ pub fn explain(hung: Snapshot) -> Diagnosis fails BadSnapshot {
   // One problem never hides another.
   claim if succeeds { leave_nothing_stuck(result.roots, hung.tasks, hung.ready) }
 
-  // No task is blamed for a problem that it's only waiting behind.
+  // No group is blamed that's only waiting behind the tasks outside it.
   claim if succeeds {
     every root in result.roots {
-      is_rightly_blamed(root, hung.tasks, hung.ready, result.stuck)
+      is_stuck_by_itself(root, hung.tasks, hung.ready, result.stuck)
     }
   }
 
-  // Nothing is called missed unless the history shows that, or abandoned while a task could provide
-  // it.
+  // Nothing is called missed unless the history shows it, or abandoned while it could be provided.
   claim if succeeds {
     every root in result.roots { has_evidence(root, hung) }
   }

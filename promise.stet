@@ -88,9 +88,9 @@ pub spec fn leave_nothing_stuck(roots: [Root], tasks: [Task], ready: [Condition]
   }
 }
 
-// Whether the root's tasks are stuck, and not merely behind some other task. A missed wake-up's
-// tasks may be in a cycle with tasks that aren't blamed.
-pub spec fn is_rightly_blamed(
+// Whether the root's tasks are stuck, and would be even if every other task could run. That isn't
+// asked of a missed wake-up's tasks, which may be in a cycle with tasks that aren't blamed.
+pub spec fn is_stuck_by_itself(
   root: Root,
   tasks: [Task],
   ready: [Condition],

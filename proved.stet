@@ -45,8 +45,7 @@ pub proof fn order_is_ignored(a: Snapshot, b: Snapshot) {
   if are_valid(a.tasks) { sorts_agree(a, b) }
 }
 
-// Nor does it change what a snapshot is refused for, or whether: `explain` takes just the valid
-// ones.
+// Nor does it change whether a snapshot is valid, and so accepted, or what it's refused for.
 pub proof fn refusal_ignores_order(a: Snapshot, b: Snapshot) {
   require are_reorderings(a, b)
   claim are_valid(a.tasks) == are_valid(b.tasks)

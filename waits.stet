@@ -66,8 +66,7 @@ pub spec fn Waits.have_real_inputs(self) -> Bool {
     }
 }
 
-// Whether a condition's gate is shut only if it's never met, and hopeless just if nobody could meet
-// it.
+// Whether a condition's gate is shut only if it's never met, and hopeless just if none can meet it.
 pub spec fn Waits.judge_conditions(self, ready: [Condition]) -> Bool {
   every at, condition in @conditions {
     gate = @gates[@tasks.size + at]

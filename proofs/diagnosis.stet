@@ -9,7 +9,7 @@ internal spec fn Diagnosis.is_true_of(self, hung: Snapshot) -> Bool {
     and leave_nothing_stuck(@roots, hung.tasks, hung.ready)
     and are_real_links(@backlog, @roots, @stuck, hung.tasks, hung.ready)
     and every root in @roots {
-      is_rightly_blamed(root, hung.tasks, hung.ready, @stuck) and has_evidence(root, hung)
+      is_stuck_by_itself(root, hung.tasks, hung.ready, @stuck) and has_evidence(root, hung)
     }
 }
 
@@ -60,7 +60,7 @@ spec fn describes(root: Root, group: Group, waits: Waits) -> Bool {
     }
 }
 
-proof fn root_is_rightly_blamed(
+proof fn root_is_stuck_by_itself(
   root: Root,
   group: Group,
   waits: Waits,
@@ -70,7 +70,7 @@ proof fn root_is_rightly_blamed(
 ) {
   require describes(root, group, waits), is_sound(group, waits, history)
   require waits.stand_for(ready), are_shut(stuck, waits.tasks, waits.is_open)
-  claim is_rightly_blamed(root, waits.tasks, ready, stuck)
+  claim is_stuck_by_itself(root, waits.tasks, ready, stuck)
 
   prove every number, task in waits.tasks { root.tasks.has(task.name) == group.members.has(number) }
 }
