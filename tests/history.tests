@@ -112,6 +112,17 @@ test "a missed wake-up doesn't hide a deadlock that would outlast it" {
   expect groups_after([event(1, "b", :signaled, go)], tasks) == [(:deadlock, ["a", "b"])]
 }
 
+test "an abandoned lock doesn't hide a wake-up that another of its holders missed" {
+  tasks = [
+    task("main", awaits(:lock("group")), could_signal: [go]),
+    task("worker", awaits(go), holds: ["group"]),
+    task("crashed", :finished, holds: ["group"]),
+  ]
+
+  expect groups_after([event(1, "main", :broadcast, go)], tasks)
+    == [(:missed_wake_up, ["worker"]), (:abandoned_lock, ["main"])]
+}
+
 test "a task is only behind a deadlock that could repeat its missed wake-up" {
   tasks = [
     task("a", awaits(:lock("x")), holds: ["x"], could_signal: [go]),

@@ -98,6 +98,16 @@ test "an abandoned channel doesn't hide a deadlock that would outlast it" {
   expect groups(found) == [(:deadlock, ["a", "b"]), (:abandoned_channel, ["a"])]
 }
 
+test "an abandoned lock doesn't hide a deadlock with its other holders" {
+  found = diagnose([
+    task("main", awaits(:lock("group")), could_signal: [:room("results")]),
+    task("worker", awaits(:room("results")), holds: ["group"]),
+    task("crashed", :finished, holds: ["group"]),
+  ])
+
+  expect groups(found) == [(:deadlock, ["main", "worker"]), (:abandoned_lock, ["main"])]
+}
+
 test "a deadlock lists its alternatives that nobody can signal" {
   found = diagnose([
     task("a", :any_of([:lock("y"), :wake_up("cancel")]), holds: ["x"]),
