@@ -20,7 +20,8 @@
 2. A task that can never go on is always called stuck.
 3. Every stuck task belongs to a root group, or has a chain of real waits that leads to one.
 4. A task that's only waiting behind a problem is never blamed for it, and one problem never hides
-   another: if the root groups' tasks were set going, nothing would be left stuck.
+   another: if what the roots name as abandoned or missed were provided, and the tasks of each
+   deadlock and impossible wait were set going, nothing would be left stuck.
 5. A wake-up is never called missed unless the history shows a signal that its waiter didn't get.
 6. The order of the snapshot never changes the diagnosis.
 
@@ -30,6 +31,8 @@
 - A condition that a wait lists twice counts twice.
 - An alternative that nobody can signal, such as an unused cancellation, is no root cause if the
   task could do without it. In a deadlock it's listed among the obstacles.
+- A task that's blamed for an abandoned lock still waits for that lock's other holders, so it can be
+  in a deadlock with them too.
 - A task that awaits what only it could provide is a deadlock of one.
 - Abandoned or missed conditions share a root group if they have the same cause and stop the same
   tasks.

@@ -105,6 +105,8 @@ go on lets go of all that it holds and signals all that it could.
 ## What's only tested
 These are tested on examples, and on random snapshots of up to 24 tasks, mostly against a slow model
 in tests/model.tests.
+- One problem never hides another: providing just what was abandoned or missed, and setting the
+  tasks of each deadlock and impossible wait going, leaves nothing stuck.
 - A deadlock's tasks all wait for each other, so it has no task that's merely behind it, and it's the
   largest such set.
 - A group that's called a deadlock or an impossible wait really is one, a cycle is put

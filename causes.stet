@@ -194,32 +194,37 @@ fn abandonment(condition: Condition) -> Cause {
   }
 }
 
-// The gates as they'd be if each task were spared just the waits that it needs and nobody can
-// answer. Those have groups of their own, and mustn't make a harmless cycle look like a deadlock.
-// Before that, the wake-ups that the history shows were missed are counted as delivered.
+// The gates as they'd be if each were spared just what it needs and nobody can give. That has a
+// group of its own, and mustn't hide a deadlock or make a harmless cycle look like one.
 fn without_dead_ends(waits: Waits, history: History) -> List<Gate> {
   claim are_spared(result, waits, history)
 
-  var gates = copy waits.gates
-  stuck = waits.stuck_tasks()
-  for at, task in stuck {
-    invariant gates.size == waits.gates.size and every number, gate in gates {
-      if stuck[..at].has(number) {
-        is_spared(gate, number, waits, history)
-      } else {
-        gate == waits.gates[number]
-      }
+  List.filled_by(waits.gates.size, number => {
+    gate = waits.gates[number]
+    if waits.is_open[number] {
+      gate
+    } else if waits.is_task(number) {
+      spared_task(waits, history, number)
+    } else {
+      // An abandoned lock still needs the holders that haven't finished.
+      Gate { needed: min(gate.needed, gate.inputs.size), inputs: gate.inputs }
     }
+  })
+}
 
-    gate = waits.gates[task]
-    rest = gate.with_remaining(
-      gate.inputs.filter(condition => not has_missed(waits, history, task, condition))
-    )
-    live = rest.inputs.filter(condition => waits.is_live(condition))
-    gates[task] = Gate { needed: min(rest.needed, live.size), inputs: live }
-  }
+// The wake-ups that the history shows were missed count as delivered. If the task can then do
+// without its dead ends, they're dropped. If not, it needs what's left of all its conditions.
+fn spared_task(waits: Waits, history: History, task: Size) -> Gate {
+  proved require task < waits.tasks.size
+  claim is_spared(result, task, waits, history)
 
-  gates
+  gate = waits.gates[task]
+  rest = gate.with_remaining(
+    gate.inputs.filter(condition => not has_missed(waits, history, task, condition))
+  )
+  live = rest.inputs.filter(condition => waits.is_live(condition))
+  if rest.needed <= live.size { return Gate { needed: rest.needed, inputs: live } }
+  Gate { needed: rest.inputs.size, inputs: rest.inputs }
 }
 
 // Conditions that stop the same tasks in the same way share a group, so a task that awaits a

@@ -64,7 +64,8 @@ pub fn explain(hung: Snapshot) -> Diagnosis fails BadSnapshot {
     }
   }
 
-  // One problem never hides another.
+  // Setting the roots' tasks going leaves nothing stuck. That ends all their waits, so it doesn't
+  // show that each of a task's problems is named. tests/mending.tests checks that.
   claim if succeeds { leave_nothing_stuck(result.roots, hung.tasks, hung.ready) }
 
   // No group is blamed that's only waiting behind the tasks outside it.

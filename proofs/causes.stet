@@ -62,16 +62,24 @@ spec fn is_spared(gate: Gate, task: Size, waits: Waits, history: History) -> Boo
   if task >= waits.tasks.size { return false }
   whole = waits.gates[task]
   rest = whole.inputs.filter(condition => not shows(waits, history, task, condition))
-  gate.inputs == rest.filter(condition => is_live(waits, condition))
-    and gate.needed == min(max(whole.needed - (whole.inputs.size - rest.size), 0), gate.inputs.size)
+  live = rest.filter(condition => is_live(waits, condition))
+  needed = max(whole.needed - (whole.inputs.size - rest.size), 0)
+  if needed <= live.size {
+    gate.inputs == live and gate.needed == needed
+  } else {
+    gate.inputs == rest and gate.needed == rest.size
+  }
 }
 
 spec fn are_spared(gates: [Gate], waits: Waits, history: History) -> Bool {
   gates.size == waits.gates.size and every number, gate in gates {
-    if number < waits.tasks.size and not waits.is_open[number] {
+    whole = waits.gates[number]
+    if waits.is_open[number] {
+      gate == whole
+    } else if number < waits.tasks.size {
       is_spared(gate, number, waits, history)
     } else {
-      gate == waits.gates[number]
+      gate.inputs == whole.inputs and gate.needed == min(whole.needed, whole.inputs.size)
     }
   }
 }
@@ -108,8 +116,12 @@ proof fn hopeless_gates_are_shut(waits: Waits) {
 
 proof fn nothing_is_given(gate: Gate, task: Size, waits: Waits, nothing: History) {
   require is_spared(gate, task, waits, nothing), shows_nothing(nothing)
-  claim gate.inputs == waits.gates[task].inputs.filter(condition => is_live(waits, condition))
-  claim gate.needed == min(waits.gates[task].needed, gate.inputs.size)
+  claim if is_stranded(waits, task) {
+    gate.inputs == waits.gates[task].inputs and gate.needed == gate.inputs.size
+  } else {
+    gate.inputs == waits.gates[task].inputs.filter(condition => is_live(waits, condition))
+      and gate.needed == waits.gates[task].needed
+  }
 }
 
 proof fn deadlock_is_explained(
@@ -153,7 +165,10 @@ proof fn stays_held(
     }
   }
 
-  prove after.inputs.size == before.inputs.size - given
+  prove inputs
+      .filter(condition => not shows(waits, history, task, condition))
+      .count(condition => is_live(waits, condition))
+    == inputs.count(condition => is_live(waits, condition)) - given
   prove inputs.filter(condition => not shows(waits, history, task, condition)).size
     == inputs.size - given
 }

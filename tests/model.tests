@@ -73,12 +73,13 @@ pub fn has_part_in(task: Task, condition: Condition) -> Bool {
   }
 }
 
-// Whether the waiter awaits something that needs the blocker's help, when just `going` can run.
+// Whether the waiter awaits something that needs the blocker's help, when just `going` can run. An
+// abandoned lock counts only if the waiter needs something that's abandoned.
 pub fn waits_on(snapshot: Snapshot, waiter: Str, blocker: Str, going: [Text]) -> Bool {
   conditions_of(named(snapshot, waiter)).any(condition => {
     has_part_in(named(snapshot, blocker), condition)
       and not can_be_met(snapshot, condition, going)
-      and not is_abandoned(snapshot, condition)
+      and (not is_abandoned(snapshot, condition) or is_stranded(snapshot, named(snapshot, waiter)))
   })
 }
 
@@ -97,7 +98,14 @@ pub fn is_impossible(task: Task) -> Bool { conditions_of(task).size < needed_by(
 fn is_held_up(snapshot: Snapshot, name: Str, going: [Text]) -> Bool {
   task = named(snapshot, name)
   met = conditions_of(task).count(condition => can_be_met(snapshot, condition, going))
-  met < needed_by(task) and met < live_count(snapshot, task)
+  met < needed_by(task) and conditions_of(task).any(each => is_held_back(snapshot, each, going))
+}
+
+// Whether the condition goes unmet, and an unfinished task that isn't in `going` has a part in it.
+fn is_held_back(snapshot: Snapshot, condition: Condition, going: [Text]) -> Bool {
+  not can_be_met(snapshot, condition, going) and snapshot.tasks.any(task => {
+    task.state != :finished and not going.has(task.name) and has_part_in(task, condition)
+  })
 }
 
 // The members that one or more steps lead to from the start.
@@ -189,7 +197,8 @@ pub fn is_broken_by_missed(snapshot: Snapshot, cycle: [Text]) -> Bool {
       })
 
       has_enough = conditions_of(task).size - open.size >= needed_by(task)
-      if has_enough or open.all(condition => is_abandoned(snapshot, condition)) { going.push(name) }
+      is_waiting = open.any(condition => is_held_back(snapshot, condition, going))
+      if has_enough or not is_waiting { going.push(name) }
     }
   }
 

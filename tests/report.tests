@@ -22,7 +22,7 @@ test "a report says who each wait depends on" {
   ])
 
   expect found.report() == """
-    7 tasks are stuck, with 5 root causes.
+    7 tasks are stuck, with 6 root causes.
 
     Deadlock: a
       a waits for the lock x, which depends on a
@@ -31,6 +31,9 @@ test "a report says who each wait depends on" {
 
     Deadlock: f
       f waits for the end of f
+
+    Deadlock: h
+      h waits for the lock y, which depends on h and was abandoned by gone
 
     Abandoned channel: c, d
       c, d wait for room on results, which no task can provide
