@@ -14,7 +14,7 @@ pub fn write(found: Diagnosis, limit: Limit) -> Text {
   }
 
   // The limit is for each cause, so that many roots of one kind can't push out another kind.
-  for _, roots in found.roots.group_by(root => root.cause) {
+  for roots in found.roots.chunks_by(root => root.cause) {
     for root in roots.first_items(limit) {
       lines.push("")
       lines.append(root_lines(root, found.behind(root), limit))
