@@ -45,4 +45,24 @@ fn check_report() {
   expect_within("a short report of many roots", time_of(() => found.report().size), explaining / 10)
 }
 
-fn main() { check_report() }
+// Every root awaits a wait group that has one stuck member, and perhaps a crowd of running ones.
+fn busy_group(crowd_holds: Str) -> Snapshot {
+  lost = Task { name: "lost", state: :all_of([:message("never")]), holds: ["group"] }
+  crowd = List.filled_by(30_000, n => Task { name: "c{n}", state: :running, holds: [crowd_holds] })
+  Snapshot { tasks: pairs_awaiting(30_000, :lock("group")) + crowd + [lost] }
+}
+
+fn check_crowd() {
+  near = busy_group("group")
+  apart = busy_group("another")
+  expect_within(
+    "a lock with many running holders",
+    time_of(() => explain(near).roots.size),
+    time_of(() => explain(apart).roots.size) * 3,
+  )
+}
+
+fn main() {
+  check_report()
+  check_crowd()
+}
