@@ -45,24 +45,48 @@ fn check_report() {
   expect_within("a short report of many roots", time_of(() => found.report().size), explaining / 10)
 }
 
-// Every root awaits a wait group that has one stuck member, and perhaps a crowd of running ones.
-fn busy_group(crowd_holds: Str) -> Snapshot {
-  lost = Task { name: "lost", state: :all_of([:message("never")]), holds: ["group"] }
-  crowd = List.filled_by(30_000, n => Task { name: "c{n}", state: :running, holds: [crowd_holds] })
-  Snapshot { tasks: pairs_awaiting(30_000, :lock("group")) + crowd + [lost] }
+const crowd_size = 30_000
+
+fn conditions_named(name: Str) -> List<Condition> {
+  [:lock(name), :permit(name), :message(name), :room(name), :wake_up(name), :end_of(name)]
 }
 
-fn check_crowd() {
-  near = busy_group("group")
-  apart = busy_group("another")
-  expect_within(
-    "a lock with many running holders",
-    time_of(() => explain(near).roots.size),
-    time_of(() => explain(apart).roots.size) * 3,
-  )
+// A stuck task, which has a part in meeting each condition of its own name.
+fn provider(name: Str) -> Task {
+  could_signal = conditions_named(name).filter(each => each is not :lock(_) | :end_of(_))
+  Task { name, state: :all_of([:message("never")]), holds: [name], could_signal }
+}
+
+// Many roots await one condition. Beside them are crowds of all that a root doesn't list: running
+// holders, other waiters and receipts. Those are for the condition of that kind with this name.
+fn crowded(kind: Size, name: Str) -> Snapshot {
+  condition = conditions_named(name)[kind]
+  var tasks = pairs_awaiting(crowd_size, conditions_named("shared")[kind])
+  tasks.extend([provider("shared"), provider("apart")])
+  var history = List<Event>()
+  for n in 0..crowd_size {
+    tasks.push(Task { name: "holder {n}", state: :running, holds: [name] })
+    tasks.push(Task { name: "waiter {n}", state: :all_of([condition]) })
+    history.push(Event { at: n, task: "waiter {n}", action: :received, condition })
+  }
+
+  Snapshot { tasks, history }
+}
+
+// The crowds should cost about the same, whether or not they're about what the roots await.
+fn check_crowds() {
+  for kind, condition in conditions_named("shared") {
+    near = crowded(kind, "shared")
+    apart = crowded(kind, "apart")
+    expect_within(
+      "crowds around {condition}",
+      time_of(() => explain(near).roots.size),
+      time_of(() => explain(apart).roots.size) * 3,
+    )
+  }
 }
 
 fn main() {
   check_report()
-  check_crowd()
+  check_crowds()
 }
