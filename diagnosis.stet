@@ -68,7 +68,8 @@ internal fn Diagnosis.of(take sorted: Snapshot) -> Diagnosis {
   history = History(sorted.history)
   waits = Waits(take sorted.tasks, sorted.ready)
   groups = find_groups(waits, history)
-  roots = groups.map(group => describe_root(waits, history, group))
+  providers = providers_for(waits, groups)
+  roots = groups.map(group => describe_root(waits, history, providers, group))
   stuck = waits.names(waits.stuck_tasks())
   could_progress = waits.names(waits.progressing_tasks())
   proof shut_tasks_are_stuck(waits, hung.ready, stuck, could_progress)
@@ -86,14 +87,38 @@ internal fn Diagnosis.of(take sorted: Snapshot) -> Diagnosis {
   Diagnosis { roots, stuck, could_progress, backlog }
 }
 
-fn describe_root(waits: Waits, history: History, group: Group) -> Root {
+// The tasks that have a part in meeting a condition, and will never play it.
+data Providers { stuck: List<Size>, finished: List<Size> }
+
+// Many groups can await one condition, so its providers are gone through just once.
+fn providers_for(waits: Waits, groups: [Group]) -> Map<Size, Providers> {
+  var providers = Map<Size, Providers>()
+  for group in groups {
+    for condition, _ in group.waiters {
+      if providers.has(condition) { continue }
+      providers[condition] = Providers {
+        stuck: waits.blockers(condition),
+        finished: waits.finished_providers(condition),
+      }
+    }
+  }
+
+  providers
+}
+
+fn describe_root(
+  waits: Waits,
+  history: History,
+  providers: Map<Size, Providers>,
+  group: Group,
+) -> Root {
   claim describes(result, group, waits)
 
   obstacles = group.waiters.entry_list().sorted_by(entry => entry.key).map(entry => Obstacle {
     condition: waits.condition(entry.key),
     waiters: waits.names(entry.value),
-    blockers: waits.names(waits.blockers(entry.key)),
-    abandoned_by: waits.names(waits.finished_providers(entry.key)),
+    blockers: waits.names(providers[entry.key].stuck),
+    abandoned_by: waits.names(providers[entry.key].finished),
   })
 
   signals = history.signals_of(obstacles.map(obstacle => obstacle.condition))
