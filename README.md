@@ -93,7 +93,8 @@ go on lets go of all that it holds and signals all that it could.
   checked on every call and not proved: the order in which the graph library numbers its components.
   If that were wrong, `explain` would panic.
 - **Roots are stuck by themselves.** A root's tasks are all stuck. Unless it's a missed wake-up, they
-  would stay so even if every task outside the group could run.
+  would stay so even if every task outside the group could run. That doesn't keep a task that's
+  merely behind a deadlock out of its group, which is only tested.
 - **Missed and abandoned.** Each task of such a root awaits each of its obstacles. It's called missed
   only if the history shows that each task missed each one. It's called abandoned only if the history
   shows no such miss, and the conditions would go unmet even if every unfinished task could run.
@@ -112,6 +113,8 @@ in tests/model.tests.
 - A group that's called a deadlock or an impossible wait really is one, a cycle is put
   down to a missed wake-up just when that would have broken it, and an abandoned condition is called
   the right kind.
+- No task that can go on could send a missed wake-up again, and a task is only behind a deadlock that
+  could.
 - Which conditions share a group, that a root lists all its obstacles, and that an alternative which
   a task could do without isn't blamed.
 - The obstacles of a deadlock or an impossible wait, the tasks that each obstacle names, and each
@@ -119,5 +122,6 @@ in tests/model.tests.
 - Each chain is the shortest, a task is listed behind every root that it leads to, and the lists are
   in the order that's promised.
 
-The report's wording is tested on examples, and test/large.stet runs snapshots of 100,000 tasks.
+The report's wording is tested on examples. test/large.stet runs snapshots of 100,000 tasks, and
+test/growth.stet checks that work isn't repeated for each root.
 Indexes and sums are checked at run time, and it isn't proved that a call never panics or always ends.

@@ -68,7 +68,7 @@ pub fn explain(hung: Snapshot) -> Diagnosis fails BadSnapshot {
   // show that each of a task's problems is named. tests/mending.tests checks that.
   claim if succeeds { leave_nothing_stuck(result.roots, hung.tasks, hung.ready) }
 
-  // No group is blamed that's only waiting behind the tasks outside it.
+  // No group but a missed wake-up could be freed by the tasks outside it.
   claim if succeeds {
     every root in result.roots {
       is_stuck_by_itself(root, hung.tasks, hung.ready, result.stuck)
