@@ -10,9 +10,23 @@
   that received it, from the same time or earlier. So with signals at 1 and 2 and one receipt at 3,
   one signal was missed, whoever is waiting now. The history can't show that a signal was harmless
   because nobody needed it then, so leave such signals out. The waiter's own signals are ignored.
+  A waiter's own receipt could answer every earlier signal instead. Then an old notify wouldn't make
+  a deadlock look like a miss, but two signals that woke it just once wouldn't be a miss either.
 - **Is a cycle with a missed wake-up in it a deadlock?** Here it's a missed wake-up if delivering
   what was missed would free the whole cycle, and the cycle's other tasks are behind that.
-  Otherwise it's a deadlock, with the signals listed.
+  Otherwise it's a deadlock, with the signals listed. Every miss in the cycle is blamed, even one
+  that would be sent again once another was delivered. Blaming fewer would hide real misses.
+- **Is a missed alternative a root cause?** Say that a worker awaits a job or a cancellation, and
+  missed the cancellation. Outside a cycle it's only behind the stuck producer, and the miss isn't
+  shown. It could be a root as well.
+- **Can a task that needs both ends of a channel meet itself,** as in a join of a send and a receive?
+  Here it can't, so alone it's called stuck. But any other waiter on that channel makes both ends
+  count as met, even one that's stuck on something else. It could be allowed to meet itself.
+- **Should `ready` excuse the end of a task that isn't listed,** such as a child process? Here the
+  snapshot is refused all the same, so list that task as running.
+- **May the interface change to save memory?** Each root owns its `signals`, and each obstacle its
+  names, which takes gigabytes if thousands of roots share a condition. Working them out on request,
+  as `behind` does, would cure that, and break callers that read those fields.
 - **Can a task have two causes?** Here it can, and is then in both root groups.
 
 ## Rules that must always hold

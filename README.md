@@ -55,6 +55,7 @@ some conditions.
 - `history` is optional. Its events say that a task `:signaled` a condition for one waiter,
   `:broadcast` it for all, or `:received` it. Record the receipts too, or a wake-up that arrived
   will look missed. Each receipt answers one signal, so two signals and one receipt are a miss.
+  Leave out a signal that nobody needed, or it can make a deadlock look like a missed wake-up.
 - `explain` fails with a `BadSnapshot` if two tasks share a name, a task awaits the end of one that
   isn't listed, or `could_signal` has a lock or a task's end.
 
@@ -78,12 +79,14 @@ some conditions.
 
 Explaining 100,000 tasks takes about 0.2 s, and a million about 3 s. Two shapes are quadratic.
 Thousands of deadlocks that are nested in one larger cycle take 2 s at 10,000 tasks. And each root
-has its own copy of the signals and the tasks' names for a condition that several roots await.
+has its own copy of the signals and the tasks' names for a condition that several roots await, so
+4,000 deadlocks that share 8,000 signals take 3 GB. With that many roots, pass a shorter history.
 
 ## What's proved
 These hold for every call that returns. They're claimed in hungtest.stet and proved.stet, and
 promise.stet defines their terms. All take the snapshot at its word, and suppose that a task that can
-go on lets go of all that it holds and signals all that it could.
+go on lets go of all that it holds and signals all that it could. They also count both ends of a
+channel as met for every task, once two tasks wait at its opposite ends.
 - **Who is stuck.** A task is never called stuck while enough of its conditions could still be met,
   even if every unfinished task that isn't called stuck did all that it could. Every task that can
   never go on is called stuck, and `could_progress` has just the other unfinished tasks.
