@@ -56,7 +56,7 @@ pub proof fn refusal_ignores_order(a: Snapshot, b: Snapshot) {
   // Validity carries over in both directions.
   reordering_back(a, b)
   if are_valid(a.tasks) { same_validity(a.tasks, b.tasks) }
-  if are_valid(b.tasks) { same_validity(b.tasks, a.tasks) }
+  if are_valid(b.tasks) { same_validity(b.tasks, a.tasks) }  // This is the way back.
   if explain(a) fails first {
     if explain(b) fails second { one_flaw_is_first(a.tasks, b.tasks, first, second) }
   }
@@ -75,7 +75,7 @@ proof fn sorts_agree(a: Snapshot, b: Snapshot) {
       // The sorted snapshots are reorderings of each other, by way of a and b.
       reordering_back(a, first)
       reordering_chain(first, a, b)
-      reordering_chain(first, b, second)
+      reordering_chain(first, b, second)  // This completes the chain.
       snapshot_has_one_order(first, second)
     }
   }

@@ -255,10 +255,6 @@ proof fn shut_gate_is_held(
   spec inputs = gates[number].inputs
   if number < waits.tasks.size { nothing_is_given(gates[number], number, waits, nothing) }
   prove open_count(inputs, flags) <= open_count(waits.gates[number].inputs, flags)
-  prove every input in inputs {
-    input < flags.size and is_shut(input, without_hopeless(flags, waits)) == not flags[input]
-  }
-
   prove inputs.count(input => is_shut(input, without_hopeless(flags, waits)))
     == inputs.size - open_count(inputs, flags)
 }
