@@ -1,33 +1,7 @@
 # Notes
 
 ## Open questions
-- **Is a cycle of waits always a deadlock?** The spec doesn't say. Here it's one only if it would
-  stay stuck even if every task outside it could run. Otherwise its tasks are behind something else.
-- **What makes a wake-up "missed"?** Here it takes evidence: the history has another task's broadcast
-  that the waiter didn't receive, or its signal that nobody received. With no such evidence, a
-  wake-up that nobody can signal is "abandoned".
-- **Which wake-ups does a receipt answer?** Here it's any one signal, and every broadcast for the task
-  that received it, from the same time or earlier. So with signals at 1 and 2 and one receipt at 3,
-  one signal was missed, whoever is waiting now. The history can't show that a signal was harmless
-  because nobody needed it then, so leave such signals out. The waiter's own signals are ignored.
-  A waiter's own receipt could answer every earlier signal instead. Then an old notify wouldn't make
-  a deadlock look like a miss, but two signals that woke it just once wouldn't be a miss either.
-- **Is a cycle with a missed wake-up in it a deadlock?** Here it's a missed wake-up if delivering
-  what was missed would free the whole cycle, and the cycle's other tasks are behind that.
-  Otherwise it's a deadlock, with the signals listed. Every miss in the cycle is blamed, even one
-  that would be sent again once another was delivered. Blaming fewer would hide real misses.
-- **Is a missed alternative a root cause?** Say that a worker awaits a job or a cancellation, and
-  missed the cancellation. Outside a cycle it's only behind the stuck producer, and the miss isn't
-  shown. It could be a root as well.
-- **Can a task that needs both ends of a channel meet itself,** as in a join of a send and a receive?
-  Here it can't, so alone it's called stuck. But any other waiter on that channel makes both ends
-  count as met, even one that's stuck on something else. It could be allowed to meet itself.
-- **Should `ready` excuse the end of a task that isn't listed,** such as a child process? Here the
-  snapshot is refused all the same, so list that task as running.
-- **May the interface change to save memory?** Each root owns its `signals`, and each obstacle its
-  names, which takes gigabytes if thousands of roots share a condition. Working them out on request,
-  as `behind` does, would cure that, and break callers that read those fields.
-- **Can a task have two causes?** Here it can, and is then in both root groups.
+None.
 
 ## Rules that must always hold
 1. A task is never called stuck while enough of its alternatives could still be satisfied.
@@ -38,13 +12,40 @@
    deadlock and impossible wait were set going, nothing would be left stuck.
 5. A wake-up is never called missed unless the history shows a signal that its waiter didn't get.
 6. The order of the snapshot never changes the diagnosis.
+7. A wake-up is never called missed for a signal that came no later than the waiter's own last
+   receipt of it.
+8. If a stuck task awaits a wake-up that it missed, and nothing is left that could provide it, a
+   missed wake-up root says so, unless its wait is impossible.
 
 ## Other rules
 - A task that can go on is taken to let go of all that it holds, and to signal all that it could, as
   often as anyone needs. So three waiters on one sender's channel all count as able to progress.
 - A condition that a wait lists twice counts twice.
+- A cycle of waits is a deadlock only if it would stay stuck even if every task outside it could
+  run. Otherwise its tasks are behind something else.
+- "Missed" takes evidence, and only the events that are later than the waiter's own last receipt of
+  that wake-up count, or all of them if it has none. An event at the time of the receipt isn't later.
+  With no evidence, a wake-up that a task needs and nobody can signal is "abandoned".
+- Among those events, the evidence is another task's broadcast, or its signal that no receipt
+  answers. Another task's receipt answers one signal from the same time or earlier, and no
+  broadcast. The waiter's own signals are no evidence. A root still lists all its earlier signals.
+- A missed wake-up that isn't ready, and that no unfinished task could signal, is a root cause for
+  each stuck task that awaits it and missed it. That's so whatever other alternatives the task has,
+  however many it needs, and even if it's in a deadlock too, which keeps all its tasks. A task whose
+  wait is impossible is blamed for a miss only by the rule for cycles.
+- A cycle is put down to its missed wake-ups if delivering them would free all of it, and its other
+  tasks are then behind those. Every miss in it is blamed, even one that would be sent again once
+  another was delivered, unless a task outside the cycle could send it again. Any other cycle is
+  judged as if nothing was missed, and a deadlock lists the signals.
 - An alternative that nobody can signal, such as an unused cancellation, is no root cause if the
-  task could do without it. In a deadlock it's listed among the obstacles.
+  task could do without it and didn't miss it. In a deadlock it's listed among the obstacles.
+- A task can have two causes, and is then in both root groups.
+- A task doesn't meet itself at the two ends of a channel. But once two tasks wait at its opposite
+  ends, both ends count as met for every task.
+- Awaiting the end of a task that isn't listed is refused, even if `ready` has it. So list such a
+  task, say a child process, as running.
+- The interface stays: each root owns its `signals`, and each obstacle its names. README.md gives
+  what that can cost as a limit, beside the time that nested deadlocks take.
 - A task that's blamed for an abandoned lock still waits for that lock's other holders, so it can be
   in a deadlock with them too.
 - A task that awaits what only it could provide is a deadlock of one.
