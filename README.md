@@ -54,8 +54,11 @@ some conditions.
   outside the tasks could meet, such as a timer or a socket.
 - `history` is optional. Its events say that a task `:signaled` a condition for one waiter,
   `:broadcast` it for all, or `:received` it. Record the receipts too, or a wake-up that arrived
-  will look missed. Each receipt answers one signal, so two signals and one receipt are a miss.
-  Leave out a signal that nobody needed, or it can make a deadlock look like a missed wake-up.
+  will look missed. A task can only have missed what came later than its own last receipt of that
+  wake-up, and there another task's receipt answers one signal and no broadcast. That has two limits:
+  - Two signals that woke a task once aren't a miss for it, even if it needed both.
+  - A harmless signal after its last receipt still counts as a miss, since the history can't tell.
+    That can make a deadlock look like a missed wake-up.
 - `explain` fails with a `BadSnapshot` if two tasks share a name, a task awaits the end of one that
   isn't listed, or `could_signal` has a lock or a task's end.
 

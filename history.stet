@@ -2,7 +2,9 @@
 
 part proofs/history
 
-import ./promise { is_lost_broadcast, is_lost_signal, is_receipt, is_signal_for, shows_missed }
+import ./promise {
+  is_after_receipts, is_broadcast_for, is_lost_signal, is_receipt, is_signal_for, shows_missed,
+}
 import ./snapshot { Condition, Event }
 
 pub type History { signals: Map<Condition, List<Event>>, wake_ups: Map<Condition, WakeUp> }
@@ -52,21 +54,22 @@ pub fn History.new(events: [Event]) -> History {
   History { signals: signals.group_by(event => event.condition), wake_ups }
 }
 
-// Whether another task sent a wake-up that should have reached this one. That's a broadcast that
-// this task hasn't received, or a signal that no task has. A receipt answers just one signal, which
-// can't be later than it.
+// Whether another task sent a wake-up that should have reached this one, later than this one last
+// received it. That's any broadcast, or a signal that no task has received. Another task's receipt
+// answers just one signal, which can't be later than it.
 pub fn History.was_missed(self, condition: Condition, task: Str) -> Bool {
   claim result == @shows(condition, task)
 
   wake_up = @wake_ups.get(condition) else return false
-  wake_up.has_lost_broadcast(task) or wake_up.has_lost_signal(task)
+  wake_up.was_missed_by(task)
 }
 
 // What has become of one wake-up. Its events are noted latest first, so that each receipt comes
 // before all that it could answer.
 type WakeUp {
   broadcasters: Set<Text> = Set(),
-  // The tasks that received it after the last broadcast from any other task.
+  // The tasks that have missed nothing since they last received it. No earlier event counts for
+  // them.
   woken: Set<Text> = Set(),
   // The signals less the receipts, and the most that this has been.
   surplus: Int = 0,
@@ -89,14 +92,14 @@ fn WakeUp.note(edit self, event: Event) {
       @most_surplus = max(@most_surplus, @surplus)
     }
     :received => {
-      if not @has_lost_broadcast(event.task) { _ = @woken.add(event.task) }
+      if not @was_missed_by(event.task) { _ = @woken.add(event.task) }
       @surplus -= 1
     }
   }
 }
 
-fn WakeUp.has_lost_broadcast(self, task: Str) -> Bool {
-  not @woken.has(task) and @broadcasters.any(sender => sender != task)
+fn WakeUp.was_missed_by(self, task: Str) -> Bool {
+  not @woken.has(task) and (@broadcasters.any(sender => sender != task) or @has_lost_signal(task))
 }
 
 fn WakeUp.has_lost_signal(self, task: Str) -> Bool {

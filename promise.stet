@@ -152,27 +152,30 @@ pub spec fn provides(name: Str, condition: Condition, tasks: [Task]) -> Bool {
   any task in tasks { task.name == name and has_part_in(task, condition) }
 }
 
-// Whether the history has a wake-up from another task that should have reached this one. That's a
-// broadcast that it hasn't received since, or a signal since which there are too few receipts.
+// Whether the history has a wake-up from another task that should have reached this one, later than
+// its own last receipt. That's a broadcast, or a signal since which there are too few receipts.
 pub spec fn shows_missed(history: [Event], condition: Condition, name: Str) -> Bool {
   condition is :wake_up(_) and any sent in history {
-    is_lost_broadcast(sent, history, condition, name)
-      or is_lost_signal(sent, history, condition, name)
+    is_after_receipts(sent, history, condition, name)
+      and (is_broadcast_for(sent, condition, name)
+        or is_lost_signal(sent, history, condition, name))
   }
 }
 
-pub spec fn is_lost_broadcast(
+// Whether the event is later than each of the task's own receipts.
+pub spec fn is_after_receipts(
   sent: Event,
   history: [Event],
   condition: Condition,
   name: Str,
 ) -> Bool {
-  sent.condition == condition
-    and sent.action == :broadcast
-    and sent.task != name
-    and not any event in history {
-      is_receipt(event, condition) and event.task == name and event.at >= sent.at
-    }
+  every event in history {
+    if is_receipt(event, condition) and event.task == name { event.at < sent.at }
+  }
+}
+
+pub spec fn is_broadcast_for(event: Event, condition: Condition, name: Str) -> Bool {
+  event.condition == condition and event.action == :broadcast and event.task != name
 }
 
 pub spec fn is_lost_signal(sent: Event, history: [Event], condition: Condition, name: Str) -> Bool {

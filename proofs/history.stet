@@ -43,7 +43,7 @@ spec fn view(wake_ups: Map<Condition, WakeUp>, condition: Condition, task: Str) 
 }
 
 spec fn has_lost(seen: View) -> Bool {
-  (seen.has_broadcast and not seen.is_woken) or seen.own_signals < seen.most_surplus
+  not seen.is_woken and (seen.has_broadcast or seen.own_signals < seen.most_surplus)
 }
 
 spec fn is_step(was: View, now: View, event: Event, task: Str) -> Bool {
@@ -59,7 +59,7 @@ spec fn is_step(was: View, now: View, event: Event, task: Str) -> Bool {
     :received => View {
       ..was,
       surplus: was.surplus - 1,
-      is_woken: was.is_woken or (is_own and not was.has_broadcast),
+      is_woken: was.is_woken or (is_own and not has_lost(was)),
     }
   }
 }
@@ -100,7 +100,11 @@ spec fn describes_broadcasts(
 ) -> Bool {
   require 0 <= from <= events.size
 
-  is_lost = any at in from..events.size { is_lost_broadcast(events[at], events, condition, task) }
+  is_lost = any at in from..events.size {
+    is_broadcast_for(events[at], condition, task)
+      and is_after_receipts(events[at], events, condition, task)
+  }
+
   has_receipt = any at in from..events.size {
     is_receipt(events[at], condition) and events[at].task == task
   }

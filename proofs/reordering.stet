@@ -3,9 +3,9 @@
 import ../backlog { Link }
 import ../diagnosis { Root }
 import ../promise {
-  has_evidence, is_evident, is_lost_broadcast, is_lost_signal, shows_missed, awaits, provides,
-  is_real_wait, are_reorderings, are_same_tasks, are_valid, can_be_handed_over, conditions_of,
-  has_part_in, is_same_task, lacks_conditions, might_be_met, might_run, stay_stuck,
+  has_evidence, is_evident, shows_missed, awaits, provides, is_real_wait, are_reorderings,
+  are_same_tasks, are_valid, can_be_handed_over, conditions_of, has_part_in, is_same_task,
+  lacks_conditions, might_be_met, might_run, stay_stuck,
 }
 import ../snapshot { Condition, Event, Snapshot, Task }
 

@@ -1,6 +1,6 @@
 // What a history adds to a diagnosis.
 
-import hungtest { Action, Cause, Condition, Event, Snapshot, Task, explain }
+import hungtest { Action, Cause, Condition, Diagnosis, Event, Snapshot, Task, explain }
 import ./helpers { awaits, groups, task }
 import ./model
 
@@ -50,11 +50,77 @@ test "a signal that any task received wasn't missed, even at the same time" {
   expect cause_after([receipt, event(time, "main", :signaled, go)]) == :abandoned_wake_up
 }
 
-test "one receipt answers just one signal" {
+test "another task's receipt answers just one signal" {
   twice = [event(1, "main", :signaled, go), event(2, "main", :signaled, go)]
-  receipt = event(3, each("first", "worker"), :received, go)
+  receipt = event(3, "first", :received, go)
   expect cause_after(twice + [receipt]) == :missed_wake_up
   expect cause_after(twice + [receipt, event(3, "second", :received, go)]) == :abandoned_wake_up
+}
+
+test "a task's own receipt answers every signal up to its time, and no later one" {
+  twice = [event(1, "main", :signaled, go), event(3, "main", :signaled, go)]
+  expect cause_after(twice + [event(each(3, 4), "worker", :received, go)]) == :abandoned_wake_up
+  expect cause_after(twice + [event(2, "worker", :received, go)]) == :missed_wake_up
+}
+
+test "it's a task's last receipt of that same wake-up that counts" {
+  history = [
+    event(1, "worker", :received, go),
+    event(2, "main", :signaled, go),
+    event(3, "main", :signaled, go),
+  ]
+
+  expect cause_after(history + [event(4, "worker", :received, go)]) == :abandoned_wake_up
+  expect cause_after(history + [event(4, "worker", :received, :wake_up("other"))])
+    == :missed_wake_up
+}
+
+test "signals from before one task woke were still missed by another" {
+  history = [
+    event(1, "main", :signaled, go),
+    event(2, "main", :signaled, go),
+    event(3, "early", :received, go),
+  ]
+
+  expect groups_after(history, [task("early", awaits(go)), task("late", awaits(go))])
+    == [(:missed_wake_up, ["late"]), (:abandoned_wake_up, ["early"])]
+}
+
+const cv: Condition = :wake_up("cv")
+
+// The consumer sleeps with a lock that the producer needs. It was signaled twice, and woke once.
+fn nested_monitor(later: [Event]) -> Diagnosis {
+  tasks = [
+    task("consumer", awaits(cv), holds: ["outer"]),
+    task("producer", awaits(:lock("outer")), could_signal: [cv]),
+  ]
+
+  history = [
+    event(1, "producer", :signaled, cv),
+    event(2, "producer", :signaled, cv),
+    event(3, "consumer", :received, cv),
+  ]
+
+  explain(Snapshot { tasks, history: history + later })
+}
+
+test "signals from before a task last woke don't hide its deadlock, which still lists them" {
+  found = nested_monitor([])
+  expect groups(found) == [(:deadlock, ["consumer", "producer"])]
+  expect found.roots[0].signals
+    == [event(1, "producer", :signaled, cv), event(2, "producer", :signaled, cv)]
+}
+
+test "a signal is missed only if it's later than the last receipt, and no other task got it" {
+  expect groups(nested_monitor([event(3, "producer", :signaled, cv)]))
+    == [(:deadlock, ["consumer", "producer"])]
+
+  later = event(4, "producer", :signaled, cv)
+  found = nested_monitor([later])
+  expect groups(found) == [(:missed_wake_up, ["consumer"])]
+  expect found.behind(found.roots[0]).map(link => link.task) == ["producer"]
+  expect groups(nested_monitor([later, event(5, "other", :received, cv)]))
+    == [(:deadlock, ["consumer", "producer"])]
 }
 
 test "a spare receipt doesn't answer a later signal" {

@@ -161,24 +161,22 @@ fn cycle_around(snapshot: Snapshot, start: Str, take members: List<Text>) -> Lis
   none
 }
 
-// Each signal uses up the first receipt that's left and could be its own.
+// Only the events after the task's own last receipt count. Of those, each signal uses up the first
+// receipt that's left and could be its own.
 pub fn has_missed(snapshot: Snapshot, name: Str, condition: Condition) -> Bool {
   if condition is not :wake_up(_) { return false }
-  events =
+  var events =
     snapshot.history.filter(event => event.condition == condition).sorted_by(event => event.at)
-  receipts = events.filter(event => event.action == :received)
-  var unused = copy receipts
+  own_receipts = events.filter(event => event.action == :received and event.task == name)
+  if own_receipts.last() is some(last) { events.retain(event => event.at > last.at) }
+  var unused = events.filter(event => event.action == :received)
   for sent in events.filter(event => event.task != name) {
     match sent.action {
       :signaled => {
         at = unused.find_where(receipt => receipt.at >= sent.at) else return true
         _ = unused.remove(at)
       }
-      :broadcast => {
-        if not receipts.any(receipt => receipt.task == name and receipt.at >= sent.at) {
-          return true
-        }
-      }
+      :broadcast => return true
       :received => {}
     }
   }
