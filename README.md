@@ -74,7 +74,7 @@ some conditions.
 | Cause | Its tasks |
 |-|-|
 | `:deadlock` | Wait for each other, and would stay stuck even if every other task could run. |
-| `:missed_wake_up` | Didn't get a wake-up that the history shows, and nobody can send it again. |
+| `:missed_wake_up` | Didn't get a wake-up that the history shows, and nobody can send it again. It may be just one of their alternatives, such as a cancellation. |
 | `:abandoned_channel` | Need a send or a receive that no task is left to make. |
 | `:abandoned_lock` | Need a lock that a finished task holds, or a permit that no task is left to give. |
 | `:abandoned_wake_up` | Need a wake-up that no task is left to send, with no sign that it was missed. |
@@ -122,7 +122,7 @@ in tests/model.tests.
 - No task that can go on could send a missed wake-up again, and a task is only behind a deadlock that
   could.
 - Which conditions share a group, that a root lists all its obstacles, and that an alternative which
-  a task could do without isn't blamed.
+  a task could do without, and didn't miss, isn't blamed.
 - The obstacles of a deadlock or an impossible wait, the tasks that each obstacle names, and each
   root's signals.
 - Each chain is the shortest, a task is listed behind every root that it leads to, and the lists are

@@ -125,8 +125,9 @@ pub fn find_groups(waits: Waits, history: History) -> List<Group> {
   groups
 }
 
-// The task's waits that nobody is left to answer. They're only at fault if it can't do without
-// them, since tasks often listen for something that needn't come, such as a cancellation.
+// The task's waits that nobody is left to answer. One that it missed is always at fault. The others
+// are only if it can't do without them, since tasks often listen for something that needn't come,
+// such as a cancellation.
 fn dead_ends(waits: Waits, history: History, task: Size) -> List<Fault> {
   proved require task < waits.tasks.size, not waits.is_open[task]
   claim every fault in result { is_real(fault, waits, history) }
@@ -136,8 +137,12 @@ fn dead_ends(waits: Waits, history: History, task: Size) -> List<Fault> {
 
   gate = waits.gates[task]
   proof hopeless_gates_are_shut(waits)
-  if gate.inputs.count(condition => waits.is_live(condition)) >= gate.needed { return [] }
-  waits.unmet_conditions(task).filter(condition => not waits.is_live(condition)).map(condition => {
+  needs_them = gate.inputs.count(condition => waits.is_live(condition)) < gate.needed
+  at_fault = waits.unmet_conditions(task).filter(condition => {
+    not waits.is_live(condition) and (needs_them or has_missed(waits, history, task, condition))
+  })
+
+  at_fault.map(condition => {
     is_missed = has_missed(waits, history, task, condition)
     cause = if is_missed { Cause.missed_wake_up } else { abandonment(waits.condition(condition)) }
     Fault { cause, condition, task }

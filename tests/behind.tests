@@ -1,11 +1,7 @@
 // Which tasks are merely behind each root group.
 
-import hungtest { Diagnosis, Link }
-import ./helpers { awaits, diagnose, task }
-
-fn names_behind(found: Diagnosis) -> List<List<Text>> {
-  found.roots.map(root => found.behind(root).map(link => link.task))
-}
+import hungtest { Link }
+import ./helpers { awaits, diagnose, names_behind, task }
 
 test "the tasks behind a root come nearest first, each by its shortest chain" {
   found = diagnose([

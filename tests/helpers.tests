@@ -16,3 +16,7 @@ pub fn diagnose(take tasks: List<Task>) -> Diagnosis { explain(Snapshot { tasks 
 pub fn groups(found: Diagnosis) -> List<(Cause, List<Text>)> {
   found.roots.map(root => (root.cause, root.tasks))
 }
+
+pub fn names_behind(found: Diagnosis) -> List<List<Text>> {
+  found.roots.map(root => found.behind(root).map(link => link.task))
+}

@@ -206,8 +206,8 @@ pub fn is_broken_by_missed(snapshot: Snapshot, cycle: [Text]) -> Bool {
 // A task's wait that's to blame for a hang, outside any deadlock.
 pub data Fault { cause: Cause, task: Text, condition: Condition }
 
-// The waits that a task can't do without and nobody can answer, and those that a task missed in a
-// cycle that they would have broken.
+// The waits that a task can't do without and nobody can answer, those that a stuck task missed and
+// nobody can answer, and those that a task missed in a cycle that they would have broken.
 pub fn faults(snapshot: Snapshot) -> List<Fault> {
   var found = List<Fault>()
   for task in snapshot.tasks.filter(
@@ -222,6 +222,14 @@ pub fn faults(snapshot: Snapshot) -> List<Fault> {
       }
 
       found.push_unique(Fault { cause, task: task.name, condition })
+    }
+  }
+
+  for name in stuck_despite(snapshot, []).filter(name => not is_impossible(named(snapshot, name))) {
+    for condition in conditions_of(named(snapshot, name)) {
+      if has_missed(snapshot, name, condition) and is_abandoned(snapshot, condition) {
+        found.push_unique(Fault { cause: :missed_wake_up, task: name, condition })
+      }
     }
   }
 

@@ -36,7 +36,7 @@ test "the model's quick search for cycles agrees with trying every set" (seed: u
   }
 }
 
-test "a task is blamed just for what it can't do without, or missed in a cycle" (seed: u64) {
+test "a task is blamed just for what it can't do without, or missed for good" (seed: u64) {
   for snapshot in samples(seed) {
     roots = explain(snapshot).roots
     faults = model.faults(snapshot)
