@@ -68,6 +68,22 @@ fn shared_cancel(size: Size) -> Snapshot {
   }
 }
 
+// The first task has missed its start. The others await a job from it, and have missed a
+// cancellation since they last woke.
+fn missed_cancel(size: Size) -> Snapshot {
+  start = Condition.wake_up("start")
+  cancel = Condition.wake_up("cancel")
+  var tasks: List<Task> = [Task { ..waiter("t0", start), could_signal: [:message("jobs")] }]
+  var history: List<Event> = [Event { at: 0, task: "main", action: :signaled, condition: start }]
+  for n in 1..size {
+    tasks.push(Task { name: "t{n}", state: :any_of([:message("jobs"), cancel]) })
+    history.push(Event { at: n, task: "t{n}", action: :received, condition: cancel })
+    history.push(Event { at: n + 1, task: "main", action: :broadcast, condition: cancel })
+  }
+
+  Snapshot { tasks, history }
+}
+
 // The worst case that's known. A hub ties all the deadlocks into one cycle, and each only comes
 // loose once the one before it has, so the time is quadratic.
 fn nested_deadlocks(count: Size) -> Snapshot {
@@ -104,6 +120,7 @@ fn main() {
   run("shared crowd", shared_crowd(size), :abandoned_channel, pairs, pairs)
   run("sleeping pool", sleeping_pool(size), :missed_wake_up, 1, 0)
   run("shared cancel", shared_cancel(size), :abandoned_channel, size + 1, 0)
+  run("missed cancel", missed_cancel(size), :missed_wake_up, 2, 0)
 
   count = size / 100
   run(

@@ -1,6 +1,6 @@
 // The rules in NOTES.md, on random snapshots.
 
-import hungtest { Cause, Link, Root, explain }
+import hungtest { Cause, Link, Root, Snapshot, explain }
 import ./model
 import ./samples { samples, shuffled, small_samples }
 
@@ -186,10 +186,37 @@ test "a wake-up is called missed just when the history shows that it was" (seed:
   }
 }
 
+test "no task has missed a wake-up that it has received since the latest signal" (seed: u64) {
+  for snapshot in samples(seed) {
+    for root in explain(snapshot).roots.filter(root => root.cause == :missed_wake_up) {
+      for obstacle in root.obstacles {
+        latest = root.signals.last_where(signal => signal.condition == obstacle.condition)
+          else panic("a missed wake-up has been signaled")
+        expect not snapshot.history.any(event => {
+          event.action == :received
+            and event.condition == obstacle.condition
+            and root.tasks.has(event.task)
+            and event.at >= latest.at
+        })
+      }
+    }
+  }
+}
+
 test "the order of the snapshot never changes the diagnosis" (seed: u64, order: u64) {
   for snapshot in samples(seed) {
     expect explain(shuffled(snapshot, order)) == explain(snapshot)
   }
+}
+
+// Whether a task is blamed for a miss that it could do without, and is in no cycle.
+fn has_missed_alternative(snapshot: Snapshot) -> Bool {
+  explain(snapshot).roots.any(
+    root => root.cause == :missed_wake_up and root.tasks.any(name => {
+      not model.is_stranded(snapshot, model.named(snapshot, name))
+        and not model.cycles(snapshot).any(cycle => cycle.has(name))
+    })
+  )
 }
 
 test "the samples have all that the tests above are about" {
@@ -200,6 +227,7 @@ test "the samples have all that the tests above are about" {
   expect snapshots.any(snapshot => snapshot.tasks.size > 20)
   expect snapshots.any(snapshot => snapshot.tasks.any(task => Set.of(task.holds).size == 3))
   expect Cause.all.all(cause => roots.any(root => root.cause == cause and root.obstacles.size > 1))
+  expect snapshots.count(has_missed_alternative) > 10
   expect roots.any(root => root.cause == :deadlock and root.tasks.size > 6)
   expect diagnoses.any(found => found.roots.count(root => root.cause == :deadlock) > 2)
   expect diagnoses.any(found => found.roots.any(root => found.behind(root).size > 6))

@@ -6,10 +6,13 @@ import random { Rng }
 // The names that a snapshot draws on, for its tasks and for its locks, channels and so on.
 data Cast { tasks: List<Text>, things: List<Text> }
 
-// Small and crowded snapshots, and then a few that are large enough for long chains and many roots.
+// Small and crowded snapshots, a few that are large enough for long chains and many roots, and some
+// with wake-ups that could be missed.
 pub fn samples(seed: u64) -> List<Snapshot> {
   var rng = random.new(seed)
-  small_samples(seed) + List.filled_by(3, _ => sample(edit rng, 7 + rng.below(18)))
+  small_samples(seed)
+    + List.filled_by(3, _ => sample(edit rng, 7 + rng.below(18)))
+    + List.filled_by(10, _ => sample_with_cancellations(edit rng, 2 + rng.below(6)))
 }
 
 // These have up to six tasks, so a model can try every set of them.
@@ -62,6 +65,31 @@ fn sample(edit rng: Rng, size: Size) -> Snapshot {
   })
 
   Snapshot { tasks, ready, history }
+}
+
+// Many of the tasks also await a cancellation that has a busy history, and few could signal it.
+fn sample_with_cancellations(edit rng: Rng, size: Size) -> Snapshot {
+  var snapshot = sample(edit rng, size)
+  cancels: List<Text> = ["cancel", "stop"]
+  for edit task in snapshot.tasks {
+    if rng.below(10) == 0 { task.could_signal.push(:wake_up(pick(edit rng, cancels))) }
+    match edit task.state {
+      :running | :finished => {}
+      :all_of(list) | :any_of(list) | :at_least(_, list) => for _ in 0..rng.below(3) {
+        list.push(:wake_up(pick(edit rng, cancels)))
+      }
+    }
+  }
+
+  names = snapshot.tasks.map(task => task.name)
+  snapshot.history.append(List.filled_by(rng.below(16), _ => Event {
+    at: rng.below(4),
+    task: pick(edit rng, names),
+    action: Action.all[rng.below(Action.all.size)],
+    condition: :wake_up(pick(edit rng, cancels)),
+  }))
+
+  snapshot
 }
 
 fn some_state(edit rng: Rng, cast: Cast) -> State {
