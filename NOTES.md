@@ -35,8 +35,8 @@ None.
   wait is impossible is blamed for a miss only by the rule for cycles.
 - A cycle is put down to its missed wake-ups if delivering them would free all of it, and its other
   tasks are then behind those. Every miss in it is blamed, even one that would be sent again once
-  another was delivered, unless a task outside the cycle could send it again. Any other cycle is
-  judged as if nothing was missed, and a deadlock lists the signals.
+  another was delivered, unless a task outside the cycle could send it again. If the cycle would
+  outlast them, it's a deadlock, with the signals listed.
 - An alternative that nobody can signal, such as an unused cancellation, is no root cause if the
   task could do without it and didn't miss it. In a deadlock it's listed among the obstacles.
 - A task can have two causes, and is then in both root groups.

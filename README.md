@@ -52,6 +52,8 @@ some conditions.
   can make another task look stuck.
 - `ready` lists the conditions that are met already, such as a spare permit, or that something
   outside the tasks could meet, such as a timer or a socket.
+- A task doesn't meet itself at the two ends of a channel. If one can, as in a join of a send and a
+  receive, list both `:room(channel)` and `:message(channel)` in `ready`.
 - `history` is optional. Its events say that a task `:signaled` a condition for one waiter,
   `:broadcast` it for all, or `:received` it. Record the receipts too, or a wake-up that arrived
   will look missed. A task can only have missed what came later than its own last receipt of that
@@ -60,7 +62,7 @@ some conditions.
   - A harmless signal after its last receipt still counts as a miss, since the history can't tell.
     That can make a deadlock look like a missed wake-up.
 - `explain` fails with a `BadSnapshot` if two tasks share a name, a task awaits the end of one that
-  isn't listed, or `could_signal` has a lock or a task's end.
+  isn't listed (even if `ready` has it), or `could_signal` has a lock or a task's end.
 
 ## What you get
 | A `Diagnosis` has | Which is |

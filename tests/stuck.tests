@@ -68,6 +68,18 @@ test "a waiting sender and a waiting receiver can meet, unless they're the same 
   expect diagnose([task("a", :any_of([:room("jobs"), :message("jobs")]))]).stuck == ["a"]
 }
 
+test "a task that can meet itself on a channel needs both ends to be ready" {
+  ends: List<Condition> = [:room("jobs"), :message("jobs")]
+  tasks = [task("a", :all_of(ends))]
+  expect explain(Snapshot { tasks, ready: ends[..each(0, 1)] }).stuck == ["a"]
+  expect explain(Snapshot { tasks, ready: ends }).stuck.is_empty()
+}
+
+test "the end of a task that isn't listed is refused, even if it's ready" {
+  tasks = [task("a", awaits(:end_of("child")))]
+  expect explain(Snapshot { tasks, ready: [:end_of("child")] }) fails :unknown_task("child")
+}
+
 test "a snapshot that would need a guess is refused" {
   expect diagnose([task("a", :running), task("a", :finished)]) fails :duplicate_task("a")
   expect diagnose([task("a", :any_of([:end_of("z"), :end_of("y")]))]) fails :unknown_task("y")
