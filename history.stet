@@ -3,7 +3,8 @@
 part proofs/history
 
 import ./promise {
-  is_after_receipts, is_broadcast_for, is_lost_signal, is_receipt, is_signal_for, shows_missed,
+  is_after_receipts, is_broadcast_for, is_lost_signal, is_miss, is_receipt, is_signal_for,
+  shows_missed,
 }
 import ./snapshot { Condition, Event }
 

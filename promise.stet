@@ -155,11 +155,12 @@ pub spec fn provides(name: Str, condition: Condition, tasks: [Task]) -> Bool {
 // Whether the history has a wake-up from another task that should have reached this one, later than
 // its own last receipt. That's a broadcast, or a signal since which there are too few receipts.
 pub spec fn shows_missed(history: [Event], condition: Condition, name: Str) -> Bool {
-  condition is :wake_up(_) and any sent in history {
-    is_after_receipts(sent, history, condition, name)
-      and (is_broadcast_for(sent, condition, name)
-        or is_lost_signal(sent, history, condition, name))
-  }
+  condition is :wake_up(_) and any sent in history { is_miss(sent, history, condition, name) }
+}
+
+pub spec fn is_miss(sent: Event, history: [Event], condition: Condition, name: Str) -> Bool {
+  is_after_receipts(sent, history, condition, name)
+    and (is_broadcast_for(sent, condition, name) or is_lost_signal(sent, history, condition, name))
 }
 
 // Whether the event is later than each of the task's own receipts.

@@ -80,54 +80,25 @@ spec fn is_noted(
   describes(view(wake_ups, condition, task), events, from, condition, task)
 }
 
-// Whether the view is right for the events at `from` and after.
+// Whether the view is right for the events at `from` and after. The first miss or receipt of the
+// task's own that's met on the way back settles the answer for the whole history.
 spec fn describes(seen: View, events: [Event], from: Int, condition: Condition, task: Str) -> Bool {
   0 <= from <= events.size
-    and if condition is :wake_up(_) {
-      describes_broadcasts(seen, events, from, condition, task)
-        and describes_signals(seen, events, from, condition, task)
+    and if condition is :wake_up(_) and not seen.is_woken and not has_lost(seen) {
+      settle_nothing(events, from, condition, task)
+        and seen.surplus <= seen.most_surplus
+        and seen.surplus - seen.own_signals == balance(events[from..], condition, task)
     } else {
-      not has_lost(seen)
+      has_lost(seen) == shows_missed(events, condition, task)
     }
 }
 
-spec fn describes_broadcasts(
-  seen: View,
-  events: [Event],
-  from: Int,
-  condition: Condition,
-  task: Str,
-) -> Bool {
-  require 0 <= from <= events.size
-
-  is_lost = any at in from..events.size {
-    is_broadcast_for(events[at], condition, task)
-      and is_after_receipts(events[at], events, condition, task)
-  }
-
-  has_receipt = any at in from..events.size {
-    is_receipt(events[at], condition) and events[at].task == task
-  }
-
-  is_lost == (seen.has_broadcast and not seen.is_woken)
-    and seen.is_woken == (has_receipt and not is_lost)
-}
-
-spec fn describes_signals(
-  seen: View,
-  events: [Event],
-  from: Int,
-  condition: Condition,
-  task: Str,
-) -> Bool {
-  require 0 <= from <= events.size
-
-  if seen.own_signals < seen.most_surplus {
-    any sent in events { is_lost_signal(sent, events, condition, task) }
-  } else {
-    seen.surplus <= seen.most_surplus
-      and seen.surplus - seen.own_signals == balance(events[from..], condition, task)
-      and every at in from..events.size { balance(events[at..], condition, task) <= 0 }
+// Whether the events at `from` and after have no miss, and no receipt of the task's own.
+spec fn settle_nothing(events: [Event], from: Int, condition: Condition, task: Str) -> Bool {
+  0 <= from and every at in from..events.size {
+    not (is_receipt(events[at], condition) and events[at].task == task)
+      and not is_broadcast_for(events[at], condition, task)
+      and balance(events[at..], condition, task) <= 0
   }
 }
 
@@ -150,9 +121,16 @@ proof fn noting_one_more(
 
   claim describes(now, events, at, condition, task)
 
-  if condition is :wake_up(_) {
-    if is_signal_for(events[at], condition, task) and balance(events[at..], condition, task) > 0 {
-      surplus_is_lost(events, at, condition, task)
+  if condition is :wake_up(_) and not was.is_woken and not has_lost(was) {
+    if now.is_woken {
+      prove every sent in events { not is_miss(sent, events, condition, task) } by {
+        if sent.at > events[at].at {
+          nothing_later_is_missed(events, at + 1, sent, condition, task)
+        }
+      }
+    } else if has_lost(now) {
+      prove is_after_receipts(events[at], events, condition, task)
+      if events[at].action == :signaled { surplus_is_lost(events, at, condition, task) }
     }
   }
 }
@@ -173,10 +151,17 @@ proof fn since_is_suffix(events: [Event], time: Int, condition: Condition, task:
     == balance(events, condition, task)
 }
 
-proof fn no_surplus_loses_nothing(events: [Event], sent: Event, condition: Condition, task: Str) {
-  require are_oldest_first(events)
-  require every at in 0..events.size { balance(events[at..], condition, task) <= 0 }
-  claim not is_lost_signal(sent, events, condition, task)
+proof fn nothing_later_is_missed(
+  events: [Event],
+  from: Int,
+  sent: Event,
+  condition: Condition,
+  task: Str,
+) {
+  require are_oldest_first(events), events.has(sent), 0 <= from <= events.size
+  require settle_nothing(events, from, condition, task),
+    every at in 0..from { events[at].at < sent.at }
+  claim not is_miss(sent, events, condition, task)
 
   spec at = events.find_where(event => event.at >= sent.at) else events.size
   since_is_suffix(events[at..], sent.at, condition, task)
@@ -186,9 +171,9 @@ proof fn all_noted(seen: View, events: [Event], condition: Condition, task: Str)
   require are_oldest_first(events), describes(seen, events, 0, condition, task)
   claim has_lost(seen) == shows_missed(events, condition, task)
 
-  if condition is :wake_up(_) and seen.own_signals >= seen.most_surplus {
-    prove every sent in events { not is_lost_signal(sent, events, condition, task) } by {
-      no_surplus_loses_nothing(events, sent, condition, task)
+  if condition is :wake_up(_) and not seen.is_woken and not has_lost(seen) {
+    prove every sent in events { not is_miss(sent, events, condition, task) } by {
+      nothing_later_is_missed(events, 0, sent, condition, task)
     }
   }
 }
