@@ -106,6 +106,11 @@ channel as met for every task, once two tasks wait at its opposite ends.
 - **Missed and abandoned.** Each task of such a root awaits each of its obstacles. It's called missed
   only if the history shows that each task missed each one. It's called abandoned only if the history
   shows no such miss, and the conditions would go unmet even if every unfinished task could run.
+- **Old signals aren't missed.** A task is said to have missed a wake-up only if another task sent it
+  later than the task's own last receipt of it.
+- **A miss isn't hidden.** If a stuck task awaits a wake-up that it missed, which isn't ready and which
+  no unfinished task could signal, then a missed wake-up root has that task and that obstacle. That
+  holds whatever else it awaits, unless its wait is impossible.
 - **Order.** Reordering the tasks, their conditions, holds or signals, `ready` or `history` doesn't
   change the diagnosis, whether the snapshot is refused, or what for.
 - **Refusals.** A snapshot is refused for the three reasons above and for no others, and the flaw

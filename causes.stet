@@ -59,7 +59,21 @@ pub spec fn hold_themselves(members: [Size], waits: Waits) -> Bool {
   }
 }
 
+// Whether each wake-up that a stuck task missed, and that nobody can signal, is in one of these.
+pub spec fn have_every_miss(groups: [Group], waits: Waits, history: History) -> Bool {
+  every task in 0..waits.tasks.size {
+    every condition in waits.gates[task].inputs {
+      if is_lost_for_good(task, condition, waits, history) {
+        any group in groups {
+          covers(group, Fault { cause: :missed_wake_up, condition, task })
+        }
+      }
+    }
+  }
+}
+
 pub fn find_groups(waits: Waits, history: History) -> List<Group> {
+  claim have_every_miss(result, waits, history)
   claim break_every_hold(result, waits)
   claim every group in result { is_sound(group, waits, history) }
 
@@ -69,6 +83,8 @@ pub fn find_groups(waits: Waits, history: History) -> List<Group> {
     invariant every other in stuck[..at] {
       if is_stranded(waits, other) { is_blamed(other, groups, faults) }
     }
+
+    invariant every other in stuck[..at] { has_misses(other, faults, waits, history) }
 
     if waits.gates[task].is_hopeless() {
       groups.push(group_with_all_waits(waits, :impossible_wait, [task]))
@@ -84,6 +100,7 @@ pub fn find_groups(waits: Waits, history: History) -> List<Group> {
   knots = find_knots(as_they_are)
   for at, knot in knots {
     invariant are_sound(groups, faults, waits, history)
+    invariant every other in stuck { has_misses(other, faults, waits, history) }
     invariant every other in knots[..at] { is_explained(other, as_they_are, waits, groups, faults) }
 
     proof knot_holds(knot, as_they_are, waits, nothing)
@@ -110,6 +127,7 @@ pub fn find_groups(waits: Waits, history: History) -> List<Group> {
 
   groups.append(alike)
   groups.sort_by(group => (Int(group.cause), group.members[..]))
+  proof misses_are_grouped(groups, faults, stuck, waits, history)
   prove every task: Size {
     if is_blamed(task, ungrouped, faults) { is_in_group(task, groups) }
   }
@@ -134,6 +152,8 @@ fn dead_ends(waits: Waits, history: History, task: Size) -> List<Fault> {
   claim if is_stranded(waits, task) and not waits.gates[task].is_hopeless() {
     has_fault(task, result)
   }
+
+  claim has_misses(task, result, waits, history)
 
   gate = waits.gates[task]
   proof hopeless_gates_are_shut(waits)
@@ -235,7 +255,10 @@ fn spared_task(waits: Waits, history: History, task: Size) -> Gate {
 // Conditions that stop the same tasks in the same way share a group, so a task that awaits a
 // thousand replies makes one root and not a thousand.
 fn group_faults(faults: [Fault]) -> List<Group> {
-  claim every fault in faults { is_in_group(fault.task, result) }
+  claim every fault in faults {
+    any group in result { covers(group, fault) }
+  }
+
   claim every group in result { is_made_of(group, faults) }
 
   var groups = Map<(Cause, List<Size>), Group>()
@@ -244,8 +267,7 @@ fn group_faults(faults: [Fault]) -> List<Group> {
     invariant every _, group in groups { is_made_of(group, faults) }
     invariant every label, group in groups { group.cause == label.0 and group.members == label.1 }
     invariant every fault in faults {
-      _rest.has((fault.cause, fault.condition))
-        or any label, _ in groups { label.1.has(fault.task) }
+      _rest.has((fault.cause, fault.condition)) or any _, group in groups { covers(group, fault) }
     }
 
     (cause, condition) = key

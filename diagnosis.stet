@@ -3,14 +3,17 @@
 part proofs/chains, proofs/diagnosis
 
 import ./backlog { Backlog, Link }
-import ./causes { Cause, Group, break_every_hold, hold_themselves, is_sound, find_groups }
+import ./causes {
+  Cause, Group, break_every_hold, have_every_miss, hold_themselves, is_sound, find_groups,
+}
 import ./gates { is_settled, open_count }
 import ./history { History }
 import ./promise {
   are_reorderings, are_valid, has_evidence, is_evident, is_stuck_by_itself, shows_missed, is_blamed,
-  is_listed, is_real_wait, lead_to, leave_nothing_stuck, might_run, stay_stuck,
+  is_called_missed, is_listed, is_missed_for_good, is_real_wait, name_every_miss, lead_to,
+  leave_nothing_stuck, might_run, stay_stuck,
 }
-import ./proofs/reordering { same_evidence, same_real_waits, same_stuck_tasks }
+import ./proofs/reordering { same_evidence, same_named_misses, same_real_waits, same_stuck_tasks }
 import ./report { Limit }
 import ./snapshot { Condition, Event, Snapshot, Task, is_in_order }
 import ./waits { Waits, are_shut }
@@ -81,6 +84,7 @@ internal fn Diagnosis.of(take sorted: Snapshot) -> Diagnosis {
     root_has_evidence(root, groups[at], waits, history, hung)
   }
 
+  proof roots_name_every_miss(roots, groups, waits, history, hung, stuck)
   backlog = backlog_of(waits, groups)
   proof links_are_real(waits, hung.ready, groups, roots, stuck, backlog)
   proof links_reach_all(waits, groups, roots, stuck, backlog)
@@ -112,7 +116,7 @@ fn describe_root(
   providers: Map<Size, Providers>,
   group: Group,
 ) -> Root {
-  claim describes(result, group, waits)
+  claim describes(result, group, waits) and has_obstacles(result, group, waits)
 
   obstacles = group.waiters.entry_list().sorted_by(entry => entry.key).map(entry => Obstacle {
     condition: waits.condition(entry.key),

@@ -6,8 +6,8 @@ import ./backlog
 import ./causes
 import ./diagnosis
 import ./promise {
-  are_valid, has_evidence, has_flaw, is_stuck_by_itself, lacks_conditions, leave_nothing_stuck,
-  might_run, stay_stuck,
+  are_valid, has_evidence, has_flaw, is_called_missed, is_stuck_by_itself, lacks_conditions,
+  leave_nothing_stuck, might_run, name_every_miss, stay_stuck, was_sent_since_waking,
 }
 import ./proofs/reordering { same_validity }
 import ./report
@@ -79,6 +79,20 @@ pub fn explain(hung: Snapshot) -> Diagnosis fails BadSnapshot {
   claim if succeeds {
     every root in result.roots { has_evidence(root, hung) }
   }
+
+  // No task is said to have missed a wake-up that wasn't sent again after it last received it.
+  claim if succeeds {
+    every name: Text {
+      every condition: Condition {
+        if is_called_missed(name, condition, result.roots) {
+          was_sent_since_waking(name, condition, hung.history)
+        }
+      }
+    }
+  }
+
+  // A miss that nothing can make good is never hidden, whatever else its task awaits.
+  claim if succeeds { name_every_miss(result.roots, hung, result.stuck) }
 
   // proved.stet builds on this, to show that every stuck task is in a root group or behind one.
   claim if succeeds { result.is_true_of(hung) }

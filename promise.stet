@@ -117,6 +117,47 @@ pub spec fn is_evident(is_missed: Bool, name: Str, condition: Condition, hung: S
     and (is_missed or not might_be_met(condition, hung.tasks, hung.ready, []))
 }
 
+// Whether another task sent the condition at a later time than any at which this task received it.
+pub spec fn was_sent_since_waking(name: Str, condition: Condition, history: [Event]) -> Bool {
+  any sent in history {
+    sent.condition == condition
+      and sent.action != :received
+      and sent.task != name
+      and not any got in history {
+        got.condition == condition
+          and got.action == :received
+          and got.task == name
+          and got.at >= sent.at
+      }
+  }
+}
+
+// Whether each wake-up that a stuck task missed, and that nothing could provide, has a root that
+// says so. A task that needs more conditions than it lists is let off.
+pub spec fn name_every_miss(roots: [Root], hung: Snapshot, stuck: [Text]) -> Bool {
+  every task in hung.tasks {
+    every condition in conditions_of(task) {
+      if stuck.has(task.name) and is_missed_for_good(task, condition, hung) {
+        is_called_missed(task.name, condition, roots)
+      }
+    }
+  }
+}
+
+pub spec fn is_missed_for_good(task: Task, condition: Condition, hung: Snapshot) -> Bool {
+  needed_by(task) <= conditions_of(task).size
+    and shows_missed(hung.history, condition, task.name)
+    and not might_be_met(condition, hung.tasks, hung.ready, [])
+}
+
+pub spec fn is_called_missed(name: Str, condition: Condition, roots: [Root]) -> Bool {
+  any root in roots {
+    root.cause == :missed_wake_up
+      and root.tasks.has(name)
+      and any obstacle in root.obstacles { obstacle.condition == condition }
+  }
+}
+
 pub spec fn is_blamed(name: Str, roots: [Root]) -> Bool {
   any root in roots { root.tasks.has(name) }
 }

@@ -66,6 +66,13 @@ pub spec fn Waits.have_real_inputs(self) -> Bool {
     }
 }
 
+// Whether each task's gate has all of its waits, and is hopeless just if they're too few.
+pub spec fn Waits.have_all_waits(self) -> Bool {
+  every number, task in @tasks {
+    has_all_waits(@gates[number], task, @conditions, @tasks.size)
+  }
+}
+
 // Whether a condition's gate is shut only if it's never met, and hopeless just if none can meet it.
 pub spec fn Waits.judge_conditions(self, ready: [Condition]) -> Bool {
   every at, condition in @conditions {
@@ -84,6 +91,7 @@ pub fn Waits.new(take tasks: List<Task>, ready: [Condition]) -> Waits {
   proved require has_only_signals(tasks), tasks.all_distinct(task => task.name)
   claim identical(result.tasks, old tasks)
   claim result.stand_for(ready) and result.have_real_inputs() and result.judge_conditions(ready)
+  claim result.have_all_waits()
 
   var conditions = tasks.flat_map(task => copy task.state.awaited())
   conditions.sort_by(condition => condition.sort_key())
@@ -154,6 +162,12 @@ pub fn Waits.new(take tasks: List<Task>, ready: [Condition]) -> Waits {
     }
   } by {
     inputs_are_awaited(gates[number], task, conditions, numbers, tasks.size)
+  }
+
+  prove every number, task in tasks {
+    has_all_waits(gates[number], task, conditions, tasks.size)
+  } by {
+    waits_are_inputs(gates[number], task, conditions, numbers, tasks.size)
   }
 
   Waits { tasks, conditions, gates, is_open, providers }

@@ -58,6 +58,28 @@ spec fn has_lost_one(task: Size, knot: [Size], waits: Waits, history: History) -
   }
 }
 
+// Whether a stuck task whose wait is possible missed this wake-up, and nobody could repeat it.
+spec fn is_lost_for_good(task: Size, condition: Size, waits: Waits, history: History) -> Bool {
+  shows(waits, history, task, condition)
+    and is_shut(task, waits.is_open)
+    and is_live(waits, task)
+    and not is_live(waits, condition)
+}
+
+spec fn has_misses(task: Size, faults: [Fault], waits: Waits, history: History) -> Bool {
+  task < waits.tasks.size and every condition in waits.gates[task].inputs {
+    if is_lost_for_good(task, condition, waits, history) {
+      faults.has(Fault { cause: :missed_wake_up, condition, task })
+    }
+  }
+}
+
+spec fn covers(group: Group, fault: Fault) -> Bool {
+  group.cause == fault.cause
+    and group.members.has(fault.task)
+    and group.waiters.has(fault.condition)
+}
+
 spec fn is_spared(gate: Gate, task: Size, waits: Waits, history: History) -> Bool {
   if task >= waits.tasks.size { return false }
   whole = waits.gates[task]
@@ -382,4 +404,20 @@ proof fn faults_make_sound_group(group: Group, faults: [Fault], waits: Waits, hi
   claim is_sound(group, waits, history)
 
   if group.cause != :missed_wake_up { stranded_tasks_hold(group.members, waits) }
+}
+
+proof fn misses_are_grouped(
+  groups: [Group],
+  faults: [Fault],
+  stuck: [Size],
+  waits: Waits,
+  history: History,
+) {
+  require every task in 0..waits.tasks.size { waits.is_open[task] or stuck.has(task) }
+  require every task in stuck { has_misses(task, faults, waits, history) }
+  require every fault in faults {
+    any group in groups { covers(group, fault) }
+  }
+
+  claim have_every_miss(groups, waits, history)
 }

@@ -7,6 +7,7 @@ internal spec fn Diagnosis.is_true_of(self, hung: Snapshot) -> Bool {
   are_the_stuck(@stuck, hung.tasks, hung.ready)
     and are_the_others(@could_progress, @stuck, hung.tasks)
     and leave_nothing_stuck(@roots, hung.tasks, hung.ready)
+    and name_every_miss(@roots, hung, @stuck)
     and are_real_links(@backlog, @roots, @stuck, hung.tasks, hung.ready)
     and every root in @roots {
       is_stuck_by_itself(root, hung.tasks, hung.ready, @stuck) and has_evidence(root, hung)
@@ -58,6 +59,49 @@ spec fn describes(root: Root, group: Group, waits: Waits) -> Bool {
           and obstacle.condition == waits.conditions[condition - waits.tasks.size]
       }
     }
+}
+
+spec fn has_obstacles(root: Root, group: Group, waits: Waits) -> Bool {
+  every condition, _ in group.waiters {
+    waits.tasks.size <= condition < waits.gates.size and any obstacle in root.obstacles {
+      obstacle.condition == waits.conditions[condition - waits.tasks.size]
+    }
+  }
+}
+
+proof fn roots_name_every_miss(
+  roots: [Root],
+  groups: [Group],
+  waits: Waits,
+  history: History,
+  hung: Snapshot,
+  stuck: [Text],
+) {
+  require roots.size == groups.size,
+    every at, group in groups {
+      describes(roots[at], group, waits) and has_obstacles(roots[at], group, waits)
+    }
+
+  require have_every_miss(groups, waits, history), are_shut(stuck, waits.tasks, waits.is_open)
+  require identical(waits.tasks, hung.tasks),
+    waits.have_all_waits(),
+    waits.judge_conditions(hung.ready)
+  require every condition: Condition {
+    every name: Text {
+      history.shows(condition, name) == shows_missed(hung.history, condition, name)
+    }
+  }
+
+  claim name_every_miss(roots, hung, stuck)
+
+  prove every number, task in waits.tasks {
+    every input in waits.gates[number].inputs {
+      condition = waits.conditions[input - waits.tasks.size]
+      if stuck.has(task.name) and is_missed_for_good(task, condition, hung) {
+        is_called_missed(task.name, condition, roots)
+      }
+    }
+  }
 }
 
 proof fn root_is_stuck_by_itself(
@@ -126,6 +170,7 @@ internal proof fn true_in_any_order(found: Diagnosis, hung: Snapshot, sorted: Sn
     same_real_waits(hung, sorted, link, found.stuck)
   }
 
+  same_named_misses(hung, sorted, found.roots, found.stuck)
   prove every root in found.roots { has_evidence(root, hung) } by {
     same_evidence(hung, sorted, root)
   }

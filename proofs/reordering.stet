@@ -5,7 +5,7 @@ import ../diagnosis { Root }
 import ../promise {
   has_evidence, is_evident, shows_missed, awaits, provides, is_real_wait, are_reorderings,
   are_same_tasks, are_valid, can_be_handed_over, conditions_of, has_part_in, is_same_task,
-  lacks_conditions, might_be_met, might_run, stay_stuck,
+  lacks_conditions, might_be_met, might_run, is_missed_for_good, name_every_miss, stay_stuck,
 }
 import ../snapshot { Condition, Event, Snapshot, Task }
 
@@ -126,5 +126,23 @@ pub proof fn same_evidence(a: Snapshot, b: Snapshot, root: Root) {
     same_roles(a.tasks, b.tasks, obstacle.condition, name)
     same_misses(a.history, b.history, obstacle.condition, name)
     same_prospects(a, b, obstacle.condition, [])
+  }
+}
+
+pub proof fn same_named_misses(a: Snapshot, b: Snapshot, roots: [Root], stuck: [Text]) {
+  require are_reorderings(a, b), name_every_miss(roots, b, stuck)
+  claim name_every_miss(roots, a, stuck)
+
+  prove every x in a.tasks {
+    every y in b.tasks {
+      every condition in conditions_of(x) {
+        if is_same_task(x, y) and is_missed_for_good(x, condition, a) {
+          conditions_of(y).has(condition) and is_missed_for_good(y, condition, b)
+        }
+      }
+    }
+  } by {
+    same_misses(a.history, b.history, condition, x.name)
+    same_prospects(a, b, condition, [])
   }
 }

@@ -193,6 +193,29 @@ proof fn inputs_are_awaited(
   }
 }
 
+spec fn has_all_waits(gate: Gate, task: Task, conditions: [Condition], first: Int) -> Bool {
+  gate.needed == needed_by(task)
+    and gate.inputs.size == conditions_of(task).size
+    and every each in conditions_of(task) {
+      any input in gate.inputs {
+        first <= input < first + conditions.size and conditions[input - first] == each
+      }
+    }
+}
+
+proof fn waits_are_inputs(
+  gate: Gate,
+  task: Task,
+  conditions: [Condition],
+  numbers: Map<Condition, Size>,
+  first: Int,
+) {
+  require is_gate_of(gate, task, numbers), are_numbered(numbers, conditions, first)
+  claim has_all_waits(gate, task, conditions, first)
+
+  prove every each in conditions_of(task) { gate.inputs.has(number_of(each, numbers)) }
+}
+
 proof fn live_gate_might_open(gate: Gate, condition: Condition, tasks: [Task], ready: [Condition]) {
   require is_gate_for(gate, condition, tasks, ready)
   claim (gate.needed <= gate.inputs.size) == might_be_met(condition, tasks, ready, [])
