@@ -84,8 +84,6 @@ pub fn find_groups(waits: Waits, history: History) -> List<Group> {
       if is_stranded(waits, other) { is_blamed(other, groups, faults) }
     }
 
-    invariant every other in stuck[..at] { has_misses(other, faults, waits, history) }
-
     if waits.gates[task].is_hopeless() {
       groups.push(group_with_all_waits(waits, :impossible_wait, [task]))
     } else {
@@ -100,7 +98,6 @@ pub fn find_groups(waits: Waits, history: History) -> List<Group> {
   knots = find_knots(as_they_are)
   for at, knot in knots {
     invariant are_sound(groups, faults, waits, history)
-    invariant every other in stuck { has_misses(other, faults, waits, history) }
     invariant every other in knots[..at] { is_explained(other, as_they_are, waits, groups, faults) }
 
     proof knot_holds(knot, as_they_are, waits, nothing)

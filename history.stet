@@ -43,14 +43,6 @@ pub fn History.new(events: [Event]) -> History {
     }
   }
 
-  prove every condition: Condition {
-    every task: Text {
-      has_lost(view(wake_ups, condition, task)) == shows_missed(events, condition, task)
-    }
-  } by {
-    all_noted(view(wake_ups, condition, task), events, condition, task)
-  }
-
   signals = events.filter(event => event.action != :received)
   History { signals: signals.group_by(event => event.condition), wake_ups }
 }

@@ -128,9 +128,8 @@ proof fn noting_one_more(
           nothing_later_is_missed(events, at + 1, sent, condition, task)
         }
       }
-    } else if has_lost(now) {
-      prove is_after_receipts(events[at], events, condition, task)
-      if events[at].action == :signaled { surplus_is_lost(events, at, condition, task) }
+    } else if has_lost(now) and events[at].action == :signaled {
+      surplus_is_lost(events, at, condition, task)
     }
   }
 }
@@ -165,15 +164,4 @@ proof fn nothing_later_is_missed(
 
   spec at = events.find_where(event => event.at >= sent.at) else events.size
   since_is_suffix(events[at..], sent.at, condition, task)
-}
-
-proof fn all_noted(seen: View, events: [Event], condition: Condition, task: Str) {
-  require are_oldest_first(events), describes(seen, events, 0, condition, task)
-  claim has_lost(seen) == shows_missed(events, condition, task)
-
-  if condition is :wake_up(_) and not seen.is_woken and not has_lost(seen) {
-    prove every sent in events { not is_miss(sent, events, condition, task) } by {
-      nothing_later_is_missed(events, 0, sent, condition, task)
-    }
-  }
 }

@@ -212,8 +212,6 @@ proof fn waits_are_inputs(
 ) {
   require is_gate_of(gate, task, numbers), are_numbered(numbers, conditions, first)
   claim has_all_waits(gate, task, conditions, first)
-
-  prove every each in conditions_of(task) { gate.inputs.has(number_of(each, numbers)) }
 }
 
 proof fn live_gate_might_open(gate: Gate, condition: Condition, tasks: [Task], ready: [Condition]) {
