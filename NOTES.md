@@ -1,7 +1,11 @@
 # Notes
 
 ## Open questions
-None.
+1. A problem's earlier signals are shown "each event once". Two roots of one problem never share a
+   condition, so that only matters if the history has two entries that are alike in every field.
+   They're shown as one line, though the report still shows two. Should they be two here as well?
+2. Should the summary name the tasks that could still progress, as the report does? No case shows
+   that line, so it's left out.
 
 ## Rules that must always hold
 1. A task is never called stuck while enough of its alternatives could still be satisfied.
@@ -16,6 +20,10 @@ None.
    receipt of it.
 8. If a stuck task awaits a wake-up that it missed, and nothing is left that could provide it, a
    missed wake-up root says so, unless its wait is impossible.
+9. Mending just the problems given for a stuck task frees it. That means providing what they name as
+   abandoned or missed, and setting going the tasks of each deadlock and impossible wait.
+10. Every root is in exactly one problem, or is spare.
+11. The order of the snapshot changes neither the problems, nor the answer for a task, nor their words.
 
 ## Other rules
 - A task that can go on is taken to let go of all that it holds, and to signal all that it could, as
@@ -57,3 +65,22 @@ None.
 - A snapshot with several flaws is refused for a shared name first, then an unknown task, and then a
   false signal (a lock before a task's end). Among those of one kind, the first name is reported.
 - A report shows up to its limit of roots for each cause, and the latest signals of each root.
+- Each deadlock, missed wake-up and impossible wait is a problem of its own, with no culprit.
+- An abandoned root's culprits are the finished tasks that abandoned any of its obstacles. Abandoned
+  roots of any kind that share a culprit are one problem, directly or through other roots.
+- A task needs all its abandoned roots that have no culprit, unless it awaits enough other conditions:
+  those that it missed, that a finished task abandoned, or that could be met if every unfinished task
+  ran. Such roots are one problem if one task needs them, directly or through others. One that no
+  task needs is spare.
+- A problem with no culprit that's made of abandoned roots has just the tasks that need them. Its
+  obstacles' lines still name every waiter.
+- Problems are in the order of their first roots. For one task, those with shorter chains come first.
+- A stuck task is given each problem that has it, or a task that it reaches, among its tasks. A step is
+  a real wait on a stuck task, or a wait for an abandoned lock that the task is blamed for, which leads
+  to the lock's stuck holders. These chains continue through other roots' tasks.
+- Of two shortest chains, the one that's given is decided at the first step that differs: by condition,
+  as obstacles are ordered, and then by the blocker's name.
+- Asking about a name that no task of the snapshot has is refused, even if the history has it.
+- In the summary and in one task's answer, the limit covers all the problems as one list, a problem's
+  obstacles taken together, its culprits, its tasks, its latest signals and the start of its chain.
+- The problems, the summary and one task's answer each take about as long as explaining, or less.
