@@ -26,6 +26,10 @@ pub table Cause     | title: Str {
   impossible_wait   | "Impossible wait"
 }
 
+pub fn Cause.is_abandonment(self) -> Bool {
+  self is :abandoned_channel | :abandoned_lock | :abandoned_wake_up
+}
+
 // A root group, by gate numbers. `waiters` has the members that await each condition at fault.
 pub data Group { cause: Cause, members: List<Size>, waiters: Map<Size, List<Size>> }
 
@@ -166,7 +170,7 @@ fn dead_ends(waits: Waits, history: History, task: Size) -> List<Fault> {
   })
 }
 
-fn has_missed(waits: Waits, history: History, task: Size, condition: Size) -> Bool {
+pub fn has_missed(waits: Waits, history: History, task: Size, condition: Size) -> Bool {
   claim result == shows(waits, history, task, condition)
 
   history.was_missed(waits.condition(condition), waits.tasks[task].name)

@@ -5,9 +5,11 @@ part proofs/chains, proofs/diagnosis
 import ./backlog { Backlog, Link }
 import ./causes {
   Cause, Group, break_every_hold, have_every_miss, hold_themselves, is_sound, find_groups,
+  has_missed,
 }
 import ./gates { is_settled, open_count }
 import ./history { History }
+import ./problems { Problem, gather, is_spare }
 import ./promise {
   are_reorderings, are_valid, has_evidence, is_evident, is_stuck_by_itself, shows_missed, is_blamed,
   is_called_missed, is_listed, is_missed_for_good, is_real_wait, name_every_miss, lead_to,
@@ -29,7 +31,7 @@ pub data Obstacle {
   abandoned_by: List<Text>,
 }
 
-// One thing to fix, and the tasks that it stops directly. A task with two problems is in two
+// One cause of a hang, and the tasks that it stops directly. A task with two causes is in two
 // groups.
 pub data Root {
   cause: Cause,
@@ -47,6 +49,8 @@ pub type Diagnosis {
   // These are the other unfinished tasks. The snapshot doesn't rule out their going on.
   pub readonly could_progress: List<Text>,
   backlog: Backlog,
+  // The stuck tasks that need their abandoned roots that have no culprit.
+  needy: List<Text>,
 }
   claim chains_reach_all(@backlog, @roots, @stuck)
 
@@ -62,6 +66,18 @@ pub fn Diagnosis.behind(self, root: Root) -> List<Link> {
 
 // The diagnosis in words, with up to `limit` items of each list.
 pub fn Diagnosis.report(self, limit: Limit = 10) -> Text { report.write(self, limit) }
+
+// The roots, gathered into the things to fix. They're in the order of their first roots.
+pub fn Diagnosis.problems(self) -> List<Problem> {
+  needy = Set.of(@needy)
+  gather(@roots, needy).map(positions => Problem.of(positions, @roots, needy))
+}
+
+// The roots that are in no problem, since they have no culprit and no task needs them.
+pub fn Diagnosis.spare_roots(self) -> List<Root> {
+  needy = Set.of(@needy)
+  @roots.filter(root => is_spare(root, needy))
+}
 
 internal fn Diagnosis.of(take sorted: Snapshot) -> Diagnosis {
   proved require are_valid(sorted.tasks), is_in_order(sorted)
@@ -88,7 +104,8 @@ internal fn Diagnosis.of(take sorted: Snapshot) -> Diagnosis {
   backlog = backlog_of(waits, groups)
   proof links_are_real(waits, hung.ready, groups, roots, stuck, backlog)
   proof links_reach_all(waits, groups, roots, stuck, backlog)
-  Diagnosis { roots, stuck, could_progress, backlog }
+  needy = waits.names(needy_tasks(waits, history, providers))
+  Diagnosis { roots, stuck, could_progress, backlog, needy }
 }
 
 // The tasks that have a part in meeting a condition, and will never play it.
@@ -108,6 +125,21 @@ fn providers_for(waits: Waits, groups: [Group]) -> Map<Size, Providers> {
   }
 
   providers
+}
+
+// The tasks that would still lack conditions if they got all that they missed, all that a finished
+// task abandoned, and all that the unfinished tasks could give.
+fn needy_tasks(waits: Waits, history: History, providers: Map<Size, Providers>) -> List<Size> {
+  waits.stuck_tasks().filter(task => {
+    gate = waits.gates[task]
+    others = gate.inputs.count(condition => {
+      waits.is_live(condition)
+        or has_missed(waits, history, task, condition)
+        or (providers.get(condition) is some(found) and not found.finished.is_empty())
+    })
+
+    others < gate.needed
+  })
 }
 
 fn describe_root(

@@ -5,6 +5,7 @@ pub module
 import ./backlog
 import ./causes
 import ./diagnosis
+import ./problems
 import ./promise {
   are_valid, has_evidence, has_flaw, is_called_missed, is_stuck_by_itself, lacks_conditions,
   leave_nothing_stuck, might_run, name_every_miss, stay_stuck, was_sent_since_waking,
@@ -25,6 +26,7 @@ pub type Diagnosis = diagnosis.Diagnosis
 pub type Root = diagnosis.Root
 pub type Cause = causes.Cause
 pub type Obstacle = diagnosis.Obstacle
+pub type Problem = problems.Problem
 pub type Link = backlog.Link
 pub type Limit = report.Limit
 

@@ -1,0 +1,67 @@
+// Gathers the roots of a hang into problems, so that one bug is one thing to fix.
+
+import graph { UnionFind }
+import ./diagnosis { Root }
+
+// One thing to fix, which may have caused many roots.
+pub data Problem {
+  roots: List<Root>,
+  // The finished tasks that abandoned its roots. Only abandoned roots can have any.
+  culprits: List<Text>,
+  // Its roots' tasks. If those were abandoned with no culprit, it's just the tasks that need them.
+  tasks: List<Text>,
+}
+
+// Returns the positions of each problem's roots. A root can be large, so none is copied until its
+// problem is wanted. `needy` has the tasks that need their abandoned roots that have no culprit.
+pub fn gather(roots: [Root], needy: Set<Text>) -> List<List<Size>> {
+  labels = join_roots(roots, needy)
+  wanted = List.filled_by(roots.size, at => Size(at)).filter(at => not is_spare(roots[at], needy))
+  wanted.group_by(at => labels[at]).values()
+}
+
+// Gives roots the same label if they share a culprit or one task needs them, directly or through
+// others. A culprit has finished and a needy task hasn't, so one map can hold both.
+fn join_roots(roots: [Root], needy: Set<Text>) -> List<Size> {
+  var joined = UnionFind(), first_roots = Map<Text, Size>()
+  for at, root in roots {
+    if not root.cause.is_abandonment() { continue }
+    ties = if is_never_provided(root) { tasks_of(root, needy) } else { culprits_of(root) }
+    for name in ties { _ = joined.union(first_roots.get_or_insert(name, at), at) }
+  }
+
+  joined.labels(roots.size)
+}
+
+// The problem whose roots are at these positions.
+pub fn Problem.of(positions: [Size], roots: [Root], needy: Set<Text>) -> Problem {
+  Problem {
+    roots: positions.map(at => roots[at]),
+    culprits: each_once(positions.flat_map(at => culprits_of(roots[at]))),
+    tasks: each_once(positions.flat_map(at => tasks_of(roots[at], needy))),
+  }
+}
+
+pub fn is_spare(root: Root, needy: Set<Text>) -> Bool {
+  is_never_provided(root) and not root.tasks.any(name => needy.has(name))
+}
+
+fn is_never_provided(root: Root) -> Bool {
+  root.cause.is_abandonment() and root.obstacles.all(obstacle => obstacle.abandoned_by.is_empty())
+}
+
+fn culprits_of(root: Root) -> List<Text> {
+  if not root.cause.is_abandonment() { return [] }
+  root.obstacles.flat_map(obstacle => copy obstacle.abandoned_by)
+}
+
+// The root's tasks that count as its problem's.
+fn tasks_of(root: Root, needy: Set<Text>) -> List<Text> {
+  if is_never_provided(root) { root.tasks.filter(name => needy.has(name)) } else { root.tasks }
+}
+
+fn each_once(take names: List<Text>) -> List<Text> {
+  names.sort()
+  names.dedup()
+  names
+}

@@ -1,0 +1,64 @@
+// The hangs that the tests of problems, of one task's answer and of their words have in common.
+
+import hungtest { Condition, Event, Snapshot, State, Task }
+import ./helpers { awaits, task }
+
+pub const cancel: Condition = :message("cancel")
+
+pub fn broadcast(name: Str) -> Event {
+  Event { at: 1, task: "main", action: :broadcast, condition: :wake_up(name) }
+}
+
+// The server has finished without replying to its two clients, which also await a cancellation.
+pub fn dead_server(clients_need_both: Bool = false) -> Snapshot {
+  replies: List<Condition> = [:message("reply1"), :message("reply2")]
+  states: List<State> = replies.map(reply => {
+    if clients_need_both { :all_of([reply, cancel]) } else { :any_of([reply, cancel]) }
+  })
+
+  tasks = [
+    task("c1", states[0]),
+    task("c2", states[1]),
+    task("server", :finished, could_signal: replies),
+    task("test", :all_of([:end_of("c1"), :end_of("c2")])),
+  ]
+
+  Snapshot { tasks }
+}
+
+pub fn dead_server_with_watchdog() -> Snapshot {
+  Snapshot { tasks: dead_server().tasks + [task("watchdog", awaits(cancel))] }
+}
+
+// The test awaits a wait group that one task has abandoned, and that a deadlocked task is in.
+pub fn wait_group() -> Snapshot {
+  tasks = [
+    task("a", awaits(:lock("y")), holds: ["x", "wg"]),
+    task("b", awaits(:lock("x")), holds: ["y"]),
+    task("f", :finished, holds: ["wg"]),
+    task("test", awaits(:lock("wg"))),
+    task("idle", awaits(:message("q"))),
+    task("spin", :running),
+  ]
+
+  Snapshot { tasks }
+}
+
+pub fn three_culprits() -> Snapshot {
+  tasks = [
+    task("f", :finished, holds: ["x", "y"]),
+    task("g", :finished, holds: ["y"], could_signal: [:message("m")]),
+    task("h", :finished, holds: ["z"]),
+    task("a", awaits(:lock("x"))),
+    task("b", awaits(:lock("y"))),
+    task("c", awaits(:message("m"))),
+    task("d", awaits(:lock("z"))),
+  ]
+
+  Snapshot { tasks }
+}
+
+// Each awaits a job, or its own signal to quit.
+pub fn idle_workers() -> List<Task> {
+  [1, 2].map(n => task("w{n}", :any_of([:message("jobs"), :wake_up("quit{n}")])))
+}
