@@ -1,6 +1,6 @@
 // A slow, plain model of the rules. It uses the package's types, and none of its functions.
 
-import hungtest { BadSnapshot, Cause, Condition, Snapshot, Task }
+import hungtest { BadSnapshot, Cause, Condition, Problem, Root, Snapshot, Task }
 
 pub fn conditions_of(task: Task) -> List<Condition> {
   match task.state {
@@ -306,4 +306,74 @@ pub fn first_flaw(snapshot: Snapshot) -> BadSnapshot? {
 fn ends_in(conditions: [Condition]) -> List<Text> {
   names: List<Text> = conditions.filter_map(each => if each is :end_of(name) { name } else { none })
   names.sorted()
+}
+
+fn is_abandoned_root(root: Root) -> Bool {
+  root.cause is not :deadlock | :missed_wake_up | :impossible_wait
+}
+
+// The finished tasks that abandoned the condition.
+fn abandoners(snapshot: Snapshot, condition: Condition) -> List<Text> {
+  finished = snapshot.tasks.filter(task => task.state == :finished and has_part_in(task, condition))
+  finished.map(task => task.name)
+}
+
+fn culprits(snapshot: Snapshot, root: Root) -> List<Text> {
+  if not is_abandoned_root(root) { return [] }
+  root.obstacles.flat_map(obstacle => abandoners(snapshot, obstacle.condition))
+}
+
+fn has_no_culprit(snapshot: Snapshot, root: Root) -> Bool {
+  is_abandoned_root(root) and culprits(snapshot, root).is_empty()
+}
+
+// The tasks that need the root, if it's abandoned and has no culprit.
+fn needers(snapshot: Snapshot, root: Root) -> List<Text> {
+  if not has_no_culprit(snapshot, root) { return [] }
+  root.tasks.filter(name => {
+    task = named(snapshot, name)
+    others = conditions_of(task).filter(condition => {
+      has_missed(snapshot, name, condition)
+        or not abandoners(snapshot, condition).is_empty()
+        or not is_abandoned(snapshot, condition)
+    })
+
+    others.size < needed_by(task)
+  })
+}
+
+pub fn is_spare(snapshot: Snapshot, root: Root) -> Bool {
+  has_no_culprit(snapshot, root) and needers(snapshot, root).is_empty()
+}
+
+fn belong_together(snapshot: Snapshot, a: Root, b: Root) -> Bool {
+  a == b
+    or Set.of(culprits(snapshot, a)).has_any(Set.of(culprits(snapshot, b)))
+    or Set.of(needers(snapshot, a)).has_any(Set.of(needers(snapshot, b)))
+}
+
+// Each root that's in no problem yet starts one, which grows until no other root belongs in it.
+pub fn problems(snapshot: Snapshot, roots: [Root]) -> List<Problem> {
+  var found = List<Problem>()
+  for first in roots {
+    if is_spare(snapshot, first) or found.any(problem => problem.roots.has(first)) { continue }
+    var own: List<Root> = [first]
+    loop {
+      grown = roots.filter(root => own.any(other => belong_together(snapshot, root, other)))
+      if grown == own { break }
+      own = grown
+    }
+
+    tasks = own.flat_map(root => {
+      if has_no_culprit(snapshot, root) { needers(snapshot, root) } else { copy root.tasks }
+    })
+
+    found.push(Problem {
+      roots: own,
+      culprits: Set.of(own.flat_map(root => culprits(snapshot, root))).keys().sorted(),
+      tasks: Set.of(tasks).keys().sorted(),
+    })
+  }
+
+  found
 }

@@ -21,6 +21,19 @@ pub fn small_samples(seed: u64) -> List<Snapshot> {
   List.filled_by(40, _ => sample(edit rng, 1 + rng.below(6)))
 }
 
+// The same, and some in which many tasks have finished, so that their roots have culprits.
+pub fn samples_with_culprits(seed: u64) -> List<Snapshot> {
+  var rng = random.new(seed)
+  var snapshots = List.filled_by(16, _ => sample_with_cancellations(edit rng, 6 + rng.below(14)))
+  for edit snapshot in snapshots {
+    for edit task in snapshot.tasks {
+      if rng.below(3) == 0 { task.state = :finished }
+    }
+  }
+
+  samples(seed) + snapshots
+}
+
 // Each has up to four edits of the kinds that get a snapshot refused.
 pub fn flawed_samples(seed: u64) -> List<Snapshot> {
   var rng = random.new(seed)

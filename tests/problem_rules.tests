@@ -1,0 +1,55 @@
+// The rules for problems in NOTES.md, on random snapshots.
+
+import hungtest { Problem, explain }
+import ./model
+import ./samples { samples_with_culprits, shuffled }
+
+test "the problems and the spare roots are the model's" (seed: u64) {
+  for snapshot in samples_with_culprits(seed) {
+    found = explain(snapshot)
+    expect found.problems() == model.problems(snapshot, found.roots)
+    expect found.spare_roots() == found.roots.filter(root => model.is_spare(snapshot, root))
+  }
+}
+
+test "every root is in exactly one problem, or is spare" (seed: u64) {
+  for snapshot in samples_with_culprits(seed) {
+    found = explain(snapshot)
+    placed = found.problems().flat_map(problem => copy problem.roots) + found.spare_roots()
+    expect placed.size == found.roots.size and found.roots.all(root => placed.has(root))
+  }
+}
+
+test "the order of the snapshot never changes the problems" (seed: u64, order: u64) {
+  for snapshot in samples_with_culprits(seed) {
+    found = explain(snapshot)
+    reordered = explain(shuffled(snapshot, order))
+    expect reordered.problems() == found.problems()
+    expect reordered.spare_roots() == found.spare_roots()
+  }
+}
+
+// Whether two of its roots are only joined by way of others.
+fn has_distant_roots(problem: Problem) -> Bool {
+  names = problem.roots.map(
+    root => Set.of(
+      if problem.culprits.is_empty() {
+        copy root.tasks
+      } else {
+        root.obstacles.flat_map(obstacle => copy obstacle.abandoned_by)
+      }
+    )
+  )
+
+  names.any(a => names.any(b => not a.has_any(b)))
+}
+
+test "the samples have all that the tests of problems are about" {
+  snapshots = List.filled_by(30, seed => samples_with_culprits(u64(seed))).flatten()
+  diagnoses = snapshots.map(snapshot => explain(snapshot))
+  problems = diagnoses.flat_map(found => found.problems())
+  expect diagnoses.count(found => not found.spare_roots().is_empty()) > 10
+  expect problems.count(problem => has_distant_roots(problem) and problem.culprits.is_empty()) > 10
+  expect problems.count(problem => has_distant_roots(problem) and problem.culprits.size > 1) > 10
+  expect problems.count(problem => problem.roots[0].tasks.size > problem.tasks.size) > 10
+}
