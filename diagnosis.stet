@@ -79,6 +79,14 @@ pub fn Diagnosis.spare_roots(self) -> List<Root> {
   @roots.filter(root => is_spare(root, needy))
 }
 
+// The problems in words, with up to `limit` items of each list.
+pub fn Diagnosis.summary(self, limit: Limit = 10) -> Text {
+  needy = Set.of(@needy)
+  gathered = gather(@roots, needy)
+  shown = gathered.first_items(limit).map(positions => Problem.of(positions, @roots, needy))
+  report.write_summary(self, shown, gathered.size, limit)
+}
+
 internal fn Diagnosis.of(take sorted: Snapshot) -> Diagnosis {
   proved require are_valid(sorted.tasks), is_in_order(sorted)
   claim result.is_true_of(old sorted)

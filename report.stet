@@ -1,14 +1,16 @@
 // Words a diagnosis for a person to read.
 
 import ./backlog { Link }
+import ./causes { Cause }
 import ./diagnosis { Diagnosis, Obstacle, Root }
+import ./problems { Problem }
 import ./snapshot { Event }
 
 // How many items of each list a report shows. It says how many it has left out.
 pub type Limit = Int where it >= 1
 
 pub fn write(found: Diagnosis, limit: Limit) -> Text {
-  var lines: List<Text> = [headline(found)]
+  var lines: List<Text> = [headline(found, found.roots.size.with_noun("root cause", "root causes"))]
   if not found.could_progress.is_empty() {
     lines.push("Could still progress: {listed(found.could_progress, limit)}.")
   }
@@ -28,29 +30,70 @@ pub fn write(found: Diagnosis, limit: Limit) -> Text {
   lines.join("\n")
 }
 
-fn headline(found: Diagnosis) -> Text {
-  if found.stuck.is_empty() { return "No task is stuck for good." }
-  tasks = found.stuck.size.with_noun("task is", "tasks are")
-  "{tasks} stuck, with {found.roots.size.with_noun("root cause", "root causes")}."
+// `shown` has the first problems, of `count` in all.
+pub fn write_summary(found: Diagnosis, shown: [Problem], count: Size, limit: Limit) -> Text {
+  var lines: List<Text> = [headline(found, problems_to_fix(count))]
+  for problem in shown {
+    lines.push("")
+    lines.append(problem_lines(problem, limit))
+  }
+
+  if count > limit { lines.extend(["", "…and {count - limit} more to fix."]) }
+  lines.join("\n")
 }
+
+fn headline(found: Diagnosis, findings: Str) -> Text {
+  if found.stuck.is_empty() { return "No task is stuck for good." }
+  "{found.stuck.size.with_noun("task is", "tasks are")} stuck, with {findings}."
+}
+
+fn problems_to_fix(count: Size) -> Text { "{count.with_noun("problem", "problems")} to fix" }
 
 fn root_lines(root: Root, behind: [Link], limit: Limit) -> List<Text> {
   var lines: List<Text> = ["{root.cause.title}: {listed(root.tasks, limit)}"]
-  if root.cause == :impossible_wait { lines.push("  It needs more conditions than it awaits.") }
-  for obstacle in root.obstacles.first_items(limit) {
-    lines.push("  {obstacle_line(obstacle, limit)}")
-  }
+  lines.append(detail_lines(root.cause, root.obstacles, root.signals, limit))
+  lines.append(link_lines("Stuck behind it", behind.first_items(limit), behind.size))
+  lines
+}
 
-  if root.obstacles.size > limit { lines.push("  …and {root.obstacles.size - limit} more") }
+fn problem_lines(problem: Problem, limit: Limit) -> List<Text> {
+  obstacles = problem.roots.flat_map(root => copy root.obstacles)
+  var signals = problem.roots.flat_map(root => copy root.signals)
+  signals.sort_by(event => event.sort_key())
+  signals.dedup()
+
+  var lines: List<Text> = ["{problem_title(problem, limit)}: {listed(problem.tasks, limit)}"]
+  lines.append(detail_lines(problem.roots[0].cause, obstacles, signals, limit))
+  lines
+}
+
+fn problem_title(problem: Problem, limit: Limit) -> Text {
+  cause = problem.roots[0].cause
+  if not cause.is_abandonment() { return cause.title }
+  if problem.culprits.is_empty() { return "Never provided" }
+  "Abandoned by {listed(problem.culprits, limit)}"
+}
+
+// What goes under the heading of a root or a problem.
+fn detail_lines(cause: Cause, obstacles: [Obstacle], signals: [Event], limit: Limit) -> List<Text> {
+  var lines = List<Text>()
+  if cause == :impossible_wait { lines.push("  It needs more conditions than it awaits.") }
+  for obstacle in obstacles.first_items(limit) { lines.push("  {obstacle_line(obstacle, limit)}") }
+  if obstacles.size > limit { lines.push("  …and {obstacles.size - limit} more") }
 
   // The latest signals are the likeliest to matter.
-  if not root.signals.is_empty() { lines.push("  Earlier signals:") }
-  if root.signals.size > limit { lines.push("    …{root.signals.size - limit} before these") }
-  for signal in root.signals.last_items(limit) { lines.push("    {event_line(signal)}") }
+  if not signals.is_empty() { lines.push("  Earlier signals:") }
+  if signals.size > limit { lines.push("    …{signals.size - limit} before these") }
+  for signal in signals.last_items(limit) { lines.push("    {event_line(signal)}") }
+  lines
+}
 
-  if not behind.is_empty() { lines.push("  Stuck behind it:") }
-  for link in behind.first_items(limit) { lines.push("    {link_line(link)}") }
-  if behind.size > limit { lines.push("    …and {behind.size - limit} more") }
+// `shown` has the first links, of `count` in all.
+fn link_lines(title: Str, shown: [Link], count: Size) -> List<Text> {
+  var lines = List<Text>()
+  if count > 0 { lines.push("  {title}:") }
+  for link in shown { lines.push("    {link_line(link)}") }
+  if count > shown.size { lines.push("    …and {count - shown.size} more") }
   lines
 }
 

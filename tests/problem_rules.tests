@@ -26,6 +26,7 @@ test "the order of the snapshot never changes the problems" (seed: u64, order: u
     reordered = explain(shuffled(snapshot, order))
     expect reordered.problems() == found.problems()
     expect reordered.spare_roots() == found.spare_roots()
+    expect reordered.summary() == found.summary()
   }
 }
 

@@ -1,0 +1,115 @@
+// How the problems read.
+
+import hungtest { Event, Snapshot, explain }
+import ./hangs {
+  broadcast, dead_server, dead_server_with_watchdog, idle_workers, three_culprits, wait_group,
+}
+import ./helpers { awaits, diagnose, task }
+
+fn headings(snapshot: Snapshot) -> List<Text> {
+  explain(snapshot).summary().split_text("\n\n").list()[1..].map(block => Text(block.cut('\n').0))
+}
+
+test "a summary with nothing stuck says just that" {
+  expect diagnose([]).summary() == "No task is stuck for good."
+  expect diagnose([task("a", :running)]).summary() == "No task is stuck for good."
+}
+
+test "a summary leaves out the spare roots, and the tasks behind a problem" {
+  expect explain(dead_server()).summary() == """
+    3 tasks are stuck, with 1 problem to fix.
+
+    Abandoned by server: c1, c2
+      c1 waits for a message on reply1, which was abandoned by server
+      c2 waits for a message on reply2, which was abandoned by server
+    """
+}
+
+test "a heading names the culprits, or says that there are none" {
+  expect headings(wait_group())
+    == ["Deadlock: a, b", "Never provided: idle", "Abandoned by f: test"]
+  expect headings(three_culprits()) == ["Abandoned by f, g: a, b, c", "Abandoned by h: d"]
+  expect headings(dead_server(clients_need_both: true))
+    == ["Abandoned by server: c1, c2", "Never provided: c1, c2"]
+
+  workers = idle_workers()
+  producer = task("producer", :finished, could_signal: [:message("jobs")])
+  expect headings(Snapshot { tasks: workers }) == ["Never provided: w1, w2"]
+  expect headings(Snapshot { tasks: workers + [producer] }) == ["Abandoned by producer: w1, w2"]
+}
+
+test "a heading has the tasks that need a root, and its obstacle has every waiter" {
+  expect explain(dead_server_with_watchdog()).summary().ends_with("""
+
+    Never provided: watchdog
+      c1, c2, watchdog wait for a message on cancel, which no task can provide
+    """)
+}
+
+test "a miss and an impossible wait read as they do in the report" {
+  tasks = [
+    task("late", awaits(:wake_up("go"))),
+    task("greedy", :at_least(2, [:message("jobs")])),
+    task("spin", :running),
+  ]
+
+  expect explain(Snapshot { tasks, history: [broadcast("go")] }).summary() == """
+    2 tasks are stuck, with 2 problems to fix.
+
+    Missed wake-up: late
+      late waits for the wake-up go, which no task can provide
+      Earlier signals:
+        at 1, main broadcast the wake-up go
+
+    Impossible wait: greedy
+      It needs more conditions than it awaits.
+      greedy waits for a message on jobs, which no task can provide
+    """
+}
+
+fn reply(at: Int, channel: Str) -> Event {
+  Event { at, task: "server", action: :signaled, condition: :message(channel) }
+}
+
+test "a problem's signals follow all its obstacles, oldest first and each event once" {
+  history = [reply(3, "reply1"), reply(2, "reply2"), reply(1, "reply1"), reply(3, "reply1")]
+  found = explain(Snapshot { ..dead_server(), history: history + [reply(4, "cancel")] })
+  expect found.summary() == """
+    3 tasks are stuck, with 1 problem to fix.
+
+    Abandoned by server: c1, c2
+      c1 waits for a message on reply1, which was abandoned by server
+      c2 waits for a message on reply2, which was abandoned by server
+      Earlier signals:
+        at 1, server signaled a message on reply1
+        at 2, server signaled a message on reply2
+        at 3, server signaled a message on reply1
+    """
+
+  expect found.summary(limit: 1) == """
+    3 tasks are stuck, with 1 problem to fix.
+
+    Abandoned by server: c1 and 1 more
+      c1 waits for a message on reply1, which was abandoned by server
+      …and 1 more
+      Earlier signals:
+        …2 before these
+        at 3, server signaled a message on reply1
+    """
+}
+
+test "a summary's limit covers the culprits, and all the problems as one list" {
+  expect explain(three_culprits()).summary(limit: 1) == """
+    4 tasks are stuck, with 2 problems to fix.
+
+    Abandoned by f and 1 more: a and 2 more
+      c waits for a message on m, which was abandoned by g
+      …and 2 more
+
+    …and 1 more to fix.
+    """
+
+  found = explain(wait_group())
+  expect found.summary(limit: 2).ends_with("which no task can provide\n\n…and 1 more to fix.")
+  expect found.summary(limit: 3) == found.summary()
+}
