@@ -2,6 +2,7 @@
 
 part proofs/chains, proofs/diagnosis
 
+import ./answer { Answer, UnknownTask }
 import ./backlog { Backlog, Link }
 import ./causes {
   Cause, Group, break_every_hold, have_every_miss, hold_themselves, is_sound, find_groups,
@@ -48,6 +49,7 @@ pub type Diagnosis {
   pub readonly stuck: List<Text>,
   // These are the other unfinished tasks. The snapshot doesn't rule out their going on.
   pub readonly could_progress: List<Text>,
+  finished: List<Text>,
   backlog: Backlog,
   // The stuck tasks that need their abandoned roots that have no culprit.
   needy: List<Text>,
@@ -87,6 +89,14 @@ pub fn Diagnosis.summary(self, limit: Limit = 10) -> Text {
   report.write_summary(self, shown, gathered.size, limit)
 }
 
+// Says whether the task is stuck.
+pub fn Diagnosis.why(self, task: Str) -> Answer fails UnknownTask {
+  if @finished.has(task) { return Answer.of(task, :finished) }
+  if @could_progress.has(task) { return Answer.of(task, :could_progress) }
+  if not @stuck.has(task) { fail UnknownTask { name: task } }
+  Answer.of(task, :stuck)
+}
+
 internal fn Diagnosis.of(take sorted: Snapshot) -> Diagnosis {
   proved require are_valid(sorted.tasks), is_in_order(sorted)
   claim result.is_true_of(old sorted)
@@ -99,6 +109,7 @@ internal fn Diagnosis.of(take sorted: Snapshot) -> Diagnosis {
   roots = groups.map(group => describe_root(waits, history, providers, group))
   stuck = waits.names(waits.stuck_tasks())
   could_progress = waits.names(waits.progressing_tasks())
+  finished = waits.names(waits.finished_tasks())
   proof shut_tasks_are_stuck(waits, hung.ready, stuck, could_progress)
   proof roots_leave_nothing(waits, hung.ready, groups, roots)
   prove every at, root in roots {
@@ -113,7 +124,7 @@ internal fn Diagnosis.of(take sorted: Snapshot) -> Diagnosis {
   proof links_are_real(waits, hung.ready, groups, roots, stuck, backlog)
   proof links_reach_all(waits, groups, roots, stuck, backlog)
   needy = waits.names(needy_tasks(waits, history, providers))
-  Diagnosis { roots, stuck, could_progress, backlog, needy }
+  Diagnosis { roots, stuck, could_progress, finished, backlog, needy }
 }
 
 // The tasks that have a part in meeting a condition, and will never play it.

@@ -2,6 +2,7 @@
 
 pub module
 
+import ./answer
 import ./backlog
 import ./causes
 import ./diagnosis
@@ -29,6 +30,10 @@ pub type Obstacle = diagnosis.Obstacle
 pub type Problem = problems.Problem
 pub type Link = backlog.Link
 pub type Limit = report.Limit
+
+pub type Answer = answer.Answer
+pub type Status = answer.Status
+pub type UnknownTask = answer.UnknownTask
 
 // Finds the tasks that can never go on, and groups them by cause.
 pub fn explain(hung: Snapshot) -> Diagnosis fails BadSnapshot {

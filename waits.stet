@@ -205,6 +205,10 @@ pub fn Waits.progressing_tasks(self) -> List<Size> {
   @tasks_where(task => @is_open[task] and @tasks[task].state is not :finished)
 }
 
+pub fn Waits.finished_tasks(self) -> List<Size> {
+  @tasks_where(task => @tasks[task].state is :finished)
+}
+
 fn Waits.tasks_where(self, is_wanted: fn(Size) -> Bool) -> List<Size> {
   List.filled_by(@tasks.size, task => Size(task)).filter(is_wanted)
 }
