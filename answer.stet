@@ -1,10 +1,24 @@
 // What a diagnosis says about one task.
 
+import ./backlog { Link }
+import ./problems { Problem }
+import ./steps { Trail }
+
 pub type Status = finished | could_progress | stuck
 
-pub type Answer { pub readonly task: Text, pub readonly status: Status }
+pub type Answer {
+  pub readonly task: Text,
+  pub readonly status: Status,
+  // What to fix to free the task, if it's stuck. Those with shorter chains come first.
+  pub readonly problems: List<Problem>,
+  trail: Trail,
+}
 
 Answer is Equal
+
+// The shortest chain of waits from the task to one of the problem's tasks. It's empty if the task
+// is one of them, and none for a problem that the task wasn't given.
+pub fn Answer.chain_to(self, problem: Problem) -> List<Link>? { @trail.chain_to(problem.tasks) }
 
 // No task of the snapshot has the name that was asked about.
 pub data UnknownTask { name: Text }
@@ -13,4 +27,20 @@ UnknownTask is Shown {
   fn text(self) -> Text { "no task in the snapshot is named {@name}" }
 }
 
-internal fn Answer.of(task: Str, status: Status) -> Answer { Answer { task, status } }
+internal fn Answer.not_stuck(task: Str, status: Status) -> Answer {
+  Answer { task, status, problems: [], trail: Trail() }
+}
+
+// The problems are those that the trail reaches, in their usual order.
+internal fn Answer.stuck(task: Str, take problems: List<Problem>, take trail: Trail) -> Answer {
+  var ranked = List<(Size, Problem)>()
+  for problem in take problems {
+    distance = trail.distance_to(problem.tasks) else panic("the trail reaches each problem")
+    ranked.push((distance, problem))
+  }
+
+  ranked.sort_by_int(each => each.0)
+  var nearest_first = List<Problem>()
+  for (_, problem) in take ranked { nearest_first.push(problem) }
+  Answer { task, status: :stuck, problems: nearest_first, trail }
+}

@@ -10,7 +10,7 @@ import ./causes {
 }
 import ./gates { is_settled, open_count }
 import ./history { History }
-import ./problems { Problem, gather, is_spare }
+import ./problems { Problem, gather, is_spare, tasks_of }
 import ./promise {
   are_reorderings, are_valid, has_evidence, is_evident, is_stuck_by_itself, shows_missed, is_blamed,
   is_called_missed, is_listed, is_missed_for_good, is_real_wait, name_every_miss, lead_to,
@@ -19,6 +19,7 @@ import ./promise {
 import ./proofs/reordering { same_evidence, same_named_misses, same_real_waits, same_stuck_tasks }
 import ./report { Limit }
 import ./snapshot { Condition, Event, Snapshot, Task, is_in_order }
+import ./steps { Steps }
 import ./waits { Waits, are_shut }
 
 // A condition that will never be met, and the tasks on each side of it.
@@ -51,6 +52,7 @@ pub type Diagnosis {
   pub readonly could_progress: List<Text>,
   finished: List<Text>,
   backlog: Backlog,
+  steps: Steps,
   // The stuck tasks that need their abandoned roots that have no culprit.
   needy: List<Text>,
 }
@@ -89,12 +91,18 @@ pub fn Diagnosis.summary(self, limit: Limit = 10) -> Text {
   report.write_summary(self, shown, gathered.size, limit)
 }
 
-// Says whether the task is stuck.
+// Says whether the task is stuck, and if so, which problems to fix to free it.
 pub fn Diagnosis.why(self, task: Str) -> Answer fails UnknownTask {
-  if @finished.has(task) { return Answer.of(task, :finished) }
-  if @could_progress.has(task) { return Answer.of(task, :could_progress) }
-  if not @stuck.has(task) { fail UnknownTask { name: task } }
-  Answer.of(task, :stuck)
+  if @finished.has(task) { return Answer.not_stuck(task, :finished) }
+  if @could_progress.has(task) { return Answer.not_stuck(task, :could_progress) }
+  start = @stuck.find(task) else fail UnknownTask { name: task }
+  trail = @steps.follow(@stuck, start)
+  needy = Set.of(@needy)
+  reached = gather(@roots, needy).filter(positions => {
+    positions.any(at => trail.distance_to(tasks_of(@roots[at], needy)) is not none)
+  })
+
+  Answer.stuck(task, reached.map(positions => Problem.of(positions, @roots, needy)), trail)
 }
 
 internal fn Diagnosis.of(take sorted: Snapshot) -> Diagnosis {
@@ -124,7 +132,8 @@ internal fn Diagnosis.of(take sorted: Snapshot) -> Diagnosis {
   proof links_are_real(waits, hung.ready, groups, roots, stuck, backlog)
   proof links_reach_all(waits, groups, roots, stuck, backlog)
   needy = waits.names(needy_tasks(waits, history, providers))
-  Diagnosis { roots, stuck, could_progress, finished, backlog, needy }
+  steps = Steps.of(waits, groups)
+  Diagnosis { roots, stuck, could_progress, finished, backlog, steps, needy }
 }
 
 // The tasks that have a part in meeting a condition, and will never play it.

@@ -56,7 +56,7 @@ fn culprits_of(root: Root) -> List<Text> {
 }
 
 // The root's tasks that count as its problem's.
-fn tasks_of(root: Root, needy: Set<Text>) -> List<Text> {
+pub fn tasks_of(root: Root, needy: Set<Text>) -> List<Text> {
   if is_never_provided(root) { root.tasks.filter(name => needy.has(name)) } else { root.tasks }
 }
 
