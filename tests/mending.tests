@@ -2,13 +2,27 @@
 
 import hungtest { Condition, Root, Snapshot, Task, explain }
 import ./model
-import ./samples { samples }
+import ./samples { samples, samples_with_culprits }
 
 test "mending just what the roots name leaves nothing stuck" (seed: u64) {
   for snapshot in samples(seed) {
     var mended = copy snapshot
     for root in explain(snapshot).roots { mend(edit mended, root) }
     expect model.stuck_despite(mended, []).is_empty()
+  }
+}
+
+test "mending just the problems given for a stuck task frees it" (seed: u64) {
+  for snapshot in samples_with_culprits(seed) {
+    found = explain(snapshot)
+    for name in found.stuck {
+      var mended = copy snapshot
+      for problem in found.why(name).problems {
+        for root in problem.roots { mend(edit mended, root) }
+      }
+
+      expect not model.stuck_despite(mended, []).has(name)
+    }
   }
 }
 

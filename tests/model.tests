@@ -1,6 +1,6 @@
 // A slow, plain model of the rules. It uses the package's types, and none of its functions.
 
-import hungtest { BadSnapshot, Cause, Condition, Problem, Root, Snapshot, Task }
+import hungtest { BadSnapshot, Cause, Condition, Link, Problem, Root, Snapshot, Task }
 
 pub fn conditions_of(task: Task) -> List<Condition> {
   match task.state {
@@ -376,4 +376,70 @@ pub fn problems(snapshot: Snapshot, roots: [Root]) -> List<Problem> {
   }
 
   found
+}
+
+// Each real wait on a stuck task, and each wait for the stuck holder of a lock that's blamed.
+pub fn steps(snapshot: Snapshot, roots: [Root]) -> List<Link> {
+  stuck = stuck_despite(snapshot, [])
+  going = unfinished(snapshot).filter(name => not stuck.has(name))
+  var found = List<Link>()
+  for task in stuck {
+    for condition in conditions_of(named(snapshot, task)) {
+      is_real = not can_be_met(snapshot, condition, going) and not is_abandoned(snapshot, condition)
+      is_blamed = roots.any(root => {
+        root.cause == :abandoned_lock
+          and root.tasks.has(task)
+          and root.obstacles.any(obstacle => obstacle.condition == condition)
+      })
+
+      if not is_real and not is_blamed { continue }
+      for blocker in stuck.filter(name => has_part_in(named(snapshot, name), condition)) {
+        found.push(Link { task, condition, blocker })
+      }
+    }
+  }
+
+  found
+}
+
+// Chains are ordered by their lengths, and then by the first step that differs.
+fn rank(chain: [Link]) -> (Int, List<(Int, Text, Text)>) {
+  keys: List<(Int, Text, Text)> = chain.map(link => match link.condition {
+    :lock(name) => (0, name, link.blocker)
+    :permit(name) => (1, name, link.blocker)
+    :message(name) => (2, name, link.blocker)
+    :room(name) => (3, name, link.blocker)
+    :wake_up(name) => (4, name, link.blocker)
+    :end_of(name) => (5, name, link.blocker)
+  })
+
+  (chain.size, keys)
+}
+
+// The best chain to each task that the start reaches. They're improved until none can be.
+fn best_chains(start: Str, all_steps: [Link]) -> Map<Text, List<Link>> {
+  var best = Map<Text, List<Link>>(), has_improved = true
+  best[start] = []
+  while replace(edit has_improved, false) {
+    for step in all_steps {
+      chain = (best.get(step.task) else continue) + [step]
+      if best.get(step.blocker) is some(known) and rank(known) <= rank(chain) { continue }
+      best[step.blocker] = chain
+      has_improved = true
+    }
+  }
+
+  best
+}
+
+// The problems that a stuck task is given, each with its chain.
+pub fn given(name: Str, all: [Problem], all_steps: [Link]) -> List<(Problem, List<Link>)> {
+  best = best_chains(name, all_steps)
+  var found = List<(Problem, List<Link>)>()
+  for problem in all {
+    chains: List<List<Link>> = problem.tasks.filter_map(task => best.get(task))
+    found.push((problem, chains.min_by(chain => rank(chain)) else continue))
+  }
+
+  found.sorted_by(each => each.1.size)
 }

@@ -1,6 +1,6 @@
-// The rules for problems in NOTES.md, on random snapshots.
+// The rules for problems and for one task's answer in NOTES.md, on random snapshots.
 
-import hungtest { Problem, explain }
+import hungtest { Problem, Status, explain }
 import ./model
 import ./samples { samples_with_culprits, shuffled }
 
@@ -17,6 +17,34 @@ test "every root is in exactly one problem, or is spare" (seed: u64) {
     found = explain(snapshot)
     placed = found.problems().flat_map(problem => copy problem.roots) + found.spare_roots()
     expect placed.size == found.roots.size and found.roots.all(root => placed.has(root))
+  }
+}
+
+test "each task's status, problems and chains are the model's" (seed: u64) {
+  for snapshot in samples_with_culprits(seed) {
+    found = explain(snapshot)
+    stuck = model.stuck_despite(snapshot, [])
+    problems = model.problems(snapshot, found.roots)
+    steps = model.steps(snapshot, found.roots)
+    for task in snapshot.tasks {
+      answer = found.why(task.name)
+      unstuck: Status = if task.state == :finished { :finished } else { :could_progress }
+      expect answer.status == if stuck.has(task.name) { :stuck } else { unstuck }
+
+      expected = model.given(task.name, problems, steps)
+      expect answer.problems == expected.map(each => each.0)
+      for problem in problems {
+        expect answer.chain_to(problem) == expected.first_where(each => each.0 == problem)?.1
+      }
+    }
+  }
+}
+
+test "the order of the snapshot never changes a task's answer" (seed: u64, order: u64) {
+  for snapshot in samples_with_culprits(seed) {
+    found = explain(snapshot)
+    reordered = explain(shuffled(snapshot, order))
+    for task in snapshot.tasks { expect reordered.why(task.name) == found.why(task.name) }
   }
 }
 
@@ -53,4 +81,9 @@ test "the samples have all that the tests of problems are about" {
   expect problems.count(problem => has_distant_roots(problem) and problem.culprits.is_empty()) > 10
   expect problems.count(problem => has_distant_roots(problem) and problem.culprits.size > 1) > 10
   expect problems.count(problem => problem.roots[0].tasks.size > problem.tasks.size) > 10
+
+  answers = diagnoses.flat_map(found => found.stuck.map(name => found.why(name)))
+  chains = answers.flat_map(answer => answer.problems.filter_map(each => answer.chain_to(each)))
+  expect answers.count(answer => answer.problems.size > 4) > 10
+  expect chains.count(chain => chain.size > 4) > 10
 }
