@@ -1,10 +1,12 @@
 // Words a diagnosis for a person to read.
 
+import ./answer { Answer }
 import ./backlog { Link }
 import ./causes { Cause }
 import ./diagnosis { Diagnosis, Obstacle, Root }
 import ./problems { Problem }
 import ./snapshot { Event }
+import ./steps { Trail }
 
 // How many items of each list a report shows. It says how many it has left out.
 pub type Limit = Int where it >= 1
@@ -38,8 +40,30 @@ pub fn write_summary(found: Diagnosis, shown: [Problem], count: Size, limit: Lim
     lines.append(problem_lines(problem, limit))
   }
 
-  if count > limit { lines.extend(["", "…and {count - limit} more to fix."]) }
+  lines.append(more_to_fix(count, limit))
   lines.join("\n")
+}
+
+pub fn write_answer(answer: Answer, trail: Trail, limit: Limit) -> Text {
+  var lines: List<Text> = [status_line(answer)]
+  for problem in answer.problems.first_items(limit) {
+    chain = trail.chain_to(problem.tasks, limit) else panic("the trail reaches each problem")
+    length = trail.distance_to(problem.tasks) else panic("the trail reaches each problem")
+    lines.push("")
+    lines.append(problem_lines(problem, limit))
+    lines.append(link_lines("How it stops {answer.task}", chain, length))
+  }
+
+  lines.append(more_to_fix(answer.problems.size, limit))
+  lines.join("\n")
+}
+
+fn status_line(answer: Answer) -> Text {
+  match answer.status {
+    :finished => "{answer.task} has finished."
+    :could_progress => "{answer.task} could still progress."
+    :stuck => "{answer.task} is stuck, with {problems_to_fix(answer.problems.size)}."
+  }
 }
 
 fn headline(found: Diagnosis, findings: Str) -> Text {
@@ -48,6 +72,10 @@ fn headline(found: Diagnosis, findings: Str) -> Text {
 }
 
 fn problems_to_fix(count: Size) -> Text { "{count.with_noun("problem", "problems")} to fix" }
+
+fn more_to_fix(count: Size, limit: Limit) -> List<Text> {
+  if count > limit { ["", "…and {count - limit} more to fix."] } else { [] }
+}
 
 fn root_lines(root: Root, behind: [Link], limit: Limit) -> List<Text> {
   var lines: List<Text> = ["{root.cause.title}: {listed(root.tasks, limit)}"]

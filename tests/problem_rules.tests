@@ -44,7 +44,10 @@ test "the order of the snapshot never changes a task's answer" (seed: u64, order
   for snapshot in samples_with_culprits(seed) {
     found = explain(snapshot)
     reordered = explain(shuffled(snapshot, order))
-    for task in snapshot.tasks { expect reordered.why(task.name) == found.why(task.name) }
+    for task in snapshot.tasks {
+      expect reordered.why(task.name) == found.why(task.name)
+      expect reordered.why(task.name).report() == found.why(task.name).report()
+    }
   }
 }
 

@@ -1,4 +1,4 @@
-// How the problems read.
+// How the problems read, in the summary and in one task's answer.
 
 import hungtest { Event, Snapshot, explain }
 import ./hangs {
@@ -112,4 +112,60 @@ test "a summary's limit covers the culprits, and all the problems as one list" {
   found = explain(wait_group())
   expect found.summary(limit: 2).ends_with("which no task can provide\n\n…and 1 more to fix.")
   expect found.summary(limit: 3) == found.summary()
+}
+
+test "a task that isn't stuck gets one line" {
+  found = explain(wait_group())
+  expect found.why("f").report() == "f has finished."
+  expect found.why("spin").report() == "spin could still progress."
+}
+
+test "a stuck task's answer adds each chain, unless it's empty" {
+  answer = explain(wait_group()).why("test")
+  expect answer.report() == """
+    test is stuck, with 2 problems to fix.
+
+    Abandoned by f: test
+      test waits for the lock wg, which depends on a and was abandoned by f
+
+    Deadlock: a, b
+      b waits for the lock x, which depends on a
+      a waits for the lock y, which depends on b
+      How it stops test:
+        test waits for the lock wg, which depends on a
+    """
+
+  expect answer.report(limit: 1) == """
+    test is stuck, with 2 problems to fix.
+
+    Abandoned by f: test
+      test waits for the lock wg, which depends on a and was abandoned by f
+
+    …and 1 more to fix.
+    """
+}
+
+test "a chain follows the signals, and the limit keeps its first steps" {
+  tasks = [
+    task("test", awaits(:end_of("a"))),
+    task("a", awaits(:lock("x"))),
+    task("b", awaits(:end_of("late")), holds: ["x"]),
+    task("late", awaits(:wake_up("go"))),
+  ]
+
+  answer = explain(Snapshot { tasks, history: [broadcast("go")] }).why("test")
+  expect answer.report(limit: 2) == """
+    test is stuck, with 1 problem to fix.
+
+    Missed wake-up: late
+      late waits for the wake-up go, which no task can provide
+      Earlier signals:
+        at 1, main broadcast the wake-up go
+      How it stops test:
+        test waits for the end of a
+        a waits for the lock x, which depends on b
+        …and 1 more
+    """
+
+  expect answer.report(limit: 3).ends_with("depends on b\n    b waits for the end of late")
 }
