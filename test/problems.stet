@@ -1,0 +1,131 @@
+// Asks for the problems of large snapshots, and why their task "test" is stuck. Each answer has to
+// take about as long as explaining does. An argument sets the number of tasks in each.
+
+import hungtest { Condition, Event, Snapshot, Task, explain }
+
+data WrongAnswer { shape: Text }
+data TooSlow { shape: Text, answer: Text }
+
+fn waiter(name: Str, take conditions: List<Condition>) -> Task {
+  Task { name, state: :all_of(conditions) }
+}
+
+fn joined(take tasks: List<Task>) -> Snapshot {
+  waiting = tasks.filter(task => task.state != :finished)
+  tasks.push(waiter("test", waiting.map(task => :end_of(task.name))))
+  Snapshot { tasks }
+}
+
+// The server has finished, and each client awaits its own reply or a cancellation that they share.
+fn dead_server(size: Size) -> Snapshot {
+  replies: List<Condition> = List.filled_by(size, n => :message("reply {n}"))
+  clients = List.filled_by(size, n => Task {
+    name: "c{n}",
+    state: :any_of([replies[n], :message("cancel")]),
+  })
+
+  history = replies.map(condition => Event { at: 1, task: "server", action: :signaled, condition })
+  server = Task { name: "server", state: :finished, could_signal: replies }
+  Snapshot { ..joined(clients + [server]), history }
+}
+
+// Each task has a problem of its own, and also awaits the next, so the chains add up to a square.
+fn chain_of_problems(size: Size) -> Snapshot {
+  tasks = List.filled_by(size, n => {
+    next: List<Condition> = if n + 1 < size { [:end_of("t{n + 1}")] } else { [] }
+    waiter("t{n}", next + [:message("{n}")])
+  })
+
+  Snapshot { tasks: tasks + [waiter("test", [:end_of("t0")])] }
+}
+
+// Half of the tasks are one long chain, and all the others' problems are at the far end of it.
+fn distant_problems(size: Size) -> Snapshot {
+  half = size / 2
+  var tasks: List<Task> = [waiter("test", [:end_of("link 0")])]
+  for n in 0..half {
+    tasks.push(waiter("link {n}", [
+      if n + 1 < half { :end_of("link {n + 1}") } else { :lock("all") },
+    ]))
+    tasks.push(Task { ..waiter("t{n}", [:message("{n}")]), holds: ["all"] })
+  }
+
+  Snapshot { tasks }
+}
+
+// Each lock was abandoned by two neighbors, so the roots are only joined by way of all the others.
+fn row_of_culprits(size: Size) -> Snapshot {
+  var tasks = List<Task>()
+  for n in 0..size / 2 {
+    tasks.push(Task { name: "f{n}", state: :finished, holds: ["{n}", "{n + 1}"] })
+    tasks.push(waiter("t{n}", [:lock("{n}")]))
+  }
+
+  joined(tasks)
+}
+
+// A third of the tasks abandoned a lock, a third await it, and a third hold it and need a job.
+fn crowded_lock(size: Size) -> Snapshot {
+  var tasks = List<Task>()
+  for n in 0..size / 3 {
+    tasks.push(Task { name: "f{n}", state: :finished, holds: ["group"] })
+    tasks.push(waiter("w{n}", [:lock("group")]))
+    tasks.push(Task { ..waiter("h{n}", [:message("jobs")]), holds: ["group"] })
+  }
+
+  joined(tasks)
+}
+
+// Each task needs a message of its own, and the test needs them all.
+fn needs_every_root(size: Size) -> Snapshot {
+  messages: List<Condition> = List.filled_by(size, n => :message("{n}"))
+  tasks = List.filled_by(size, n => waiter("t{n}", [messages[n]]))
+  Snapshot { tasks: tasks + [waiter("test", messages)] }
+}
+
+// The best of two runs, since a busy machine can hold up either.
+fn time_of<E>(work: fn() -> Int fails E) -> Duration {
+  var best = 1h
+  for _ in 0..2 {
+    start = Clock.monotonic()
+    if work() == 0 { panic("each run has some output") }
+    best = min(best, Clock.monotonic() - start)
+  }
+
+  best
+}
+
+// The test is given every problem, and `longest` is the length of its chain to the last.
+fn run(shape: Str, snapshot: Snapshot, problem_count: Int, longest: Int) {
+  found = explain(snapshot)
+  answer = found.why("test")
+  is_right = found.problems().size == problem_count
+    and answer.problems.size == problem_count
+    and answer.chain_to(answer.problems[problem_count - 1])?.size == longest
+    and found.summary().size < 20_000
+    and answer.report().size < 20_000
+  if not is_right { fail WrongAnswer { shape } }
+
+  explaining = time_of(() => explain(snapshot).roots.size)
+  times = [
+    ("problems", time_of(() => found.problems().size)),
+    ("summary", time_of(() => found.summary().size)),
+    ("why", time_of(() => found.why("test").report().size)),
+  ]
+
+  shown = times.map(((name, taken)) => "{name} {taken.ms()} ms").join(", ")
+  Console.print("{shape}: explain {explaining.ms()} ms, {shown}")
+  for (name, taken) in times {
+    if taken > explaining * 4 { fail TooSlow { shape, answer: name } }
+  }
+}
+
+fn main() {
+  size = Size(Env.args().first()?.to_int() else 100_000)
+  run("dead server", dead_server(size), 1, 1)
+  run("chain of problems", chain_of_problems(size), size, size)
+  run("distant problems", distant_problems(size), size / 2, size / 2 + 1)
+  run("row of culprits", row_of_culprits(size), 1, 1)
+  run("crowded lock", crowded_lock(size), 2, 1)
+  run("needs every root", needs_every_root(size), 1, 0)
+}
