@@ -10,11 +10,11 @@ import ./causes {
 }
 import ./gates { is_settled, open_count }
 import ./history { History }
-import ./problems { Problem, gather, is_spare, tasks_of }
+import ./problems { Problem, gather, is_spare, tasks_of, times_among }
 import ./promise {
   are_reorderings, are_valid, has_evidence, is_evident, is_stuck_by_itself, shows_missed, is_blamed,
   is_called_missed, is_listed, is_missed_for_good, is_real_wait, name_every_miss, lead_to,
-  leave_nothing_stuck, might_run, stay_stuck,
+  leave_nothing_stuck, might_run, stay_stuck, times_listed,
 }
 import ./proofs/reordering { same_evidence, same_named_misses, same_real_waits, same_stuck_tasks }
 import ./report { Limit }
@@ -73,8 +73,25 @@ pub fn Diagnosis.report(self, limit: Limit = 10) -> Text { report.write(self, li
 
 // The roots, gathered into the things to fix. They're in the order of their first roots.
 pub fn Diagnosis.problems(self) -> List<Problem> {
+  claim every root: Root {
+    times_listed(root, result)
+      == if is_spare(root, Set.of(@needy)) { 0 } else { @roots.count_of(root) }
+  }
+
   needy = Set.of(@needy)
-  gather(@roots, needy).map(positions => Problem.of(positions, @roots, needy))
+  gathered = gather(@roots, needy)
+  found = gathered.map(positions => Problem.of(positions, @roots, needy))
+  prove every root: Root {
+    every at, problem in found {
+      problem.roots.count_of(root) == times_among(root, gathered[at], @roots)
+    }
+  }
+
+  prove every root: Root {
+    times_listed(root, found) == gathered.sum(positions => times_among(root, positions, @roots))
+  }
+
+  found
 }
 
 // The roots that are in no problem, since they have no culprit and no task needs them.

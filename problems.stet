@@ -1,5 +1,7 @@
 // Gathers the roots of a hang into problems, so that one bug is one thing to fix.
 
+part proofs/problems
+
 import graph { UnionFind }
 import ./diagnosis { Root }
 
@@ -15,14 +17,40 @@ pub data Problem {
 // Returns the positions of each problem's roots. A root can be large, so none is copied until its
 // problem is wanted. `needy` has the tasks that need their abandoned roots that have no culprit.
 pub fn gather(roots: [Root], needy: Set<Text>) -> List<List<Size>> {
+  claim every positions in result {
+    every at in positions { at < roots.size }
+  }
+
+  claim every root: Root {
+    result.sum(positions => times_among(root, positions, roots))
+      == if is_spare(root, needy) { 0 } else { roots.count_of(root) }
+  }
+
   labels = join_roots(roots, needy)
   wanted = List.filled_by(roots.size, at => Size(at)).filter(at => not is_spare(roots[at], needy))
-  wanted.group_by(at => labels[at]).values()
+  groups = wanted.group_by(at => labels[at])
+  prove every at in wanted { at < labels.size }
+  prove every at in wanted { groups.has(labels[at]) }
+  prove every label, group in groups { group == wanted.filter(at => labels[at] == label) }
+  prove every root: Root {
+    groups.values().sum(positions => times_among(root, positions, roots))
+      == times_among(root, wanted, roots)
+  } by {
+    groups_keep_count(root, wanted, labels, groups, roots)
+  }
+
+  prove every root: Root {
+    times_among(root, wanted, roots) == if is_spare(root, needy) { 0 } else { roots.count_of(root) }
+  }
+
+  groups.values()
 }
 
 // Gives roots the same label if they share a culprit or one task needs them, directly or through
 // others. A culprit has finished and a needy task hasn't, so one map can hold both.
 fn join_roots(roots: [Root], needy: Set<Text>) -> List<Size> {
+  claim result.size == roots.size
+
   var joined = UnionFind(), first_roots = Map<Text, Size>()
   for at, root in roots {
     if not root.cause.is_abandonment() { continue }
@@ -35,6 +63,10 @@ fn join_roots(roots: [Root], needy: Set<Text>) -> List<Size> {
 
 // The problem whose roots are at these positions.
 pub fn Problem.of(positions: [Size], roots: [Root], needy: Set<Text>) -> Problem {
+  claim every root: Root {
+    result.roots.count_of(root) == times_among(root, positions, roots)
+  }
+
   Problem {
     roots: positions.map(at => roots[at]),
     culprits: each_once(positions.flat_map(at => culprits_of(roots[at]))),

@@ -3,6 +3,7 @@
 
 import ./backlog { Link }
 import ./diagnosis { Root }
+import ./problems { Problem }
 import ./snapshot { BadSnapshot, Condition, Event, Snapshot, Task }
 
 // Whether these are tasks that can never go on: none of them could be the first to, even if every
@@ -160,6 +161,17 @@ pub spec fn is_called_missed(name: Str, condition: Condition, roots: [Root]) -> 
 
 pub spec fn is_blamed(name: Str, roots: [Root]) -> Bool {
   any root in roots { root.tasks.has(name) }
+}
+
+// How many times the problems list the root.
+pub spec fn times_listed(root: Root, problems: [Problem]) -> Int {
+  problems.sum(problem => problem.roots.count_of(root))
+}
+
+// Whether the root is abandoned, and no finished task is to blame for it.
+pub spec fn has_no_culprit(root: Root) -> Bool {
+  root.cause is not :deadlock | :missed_wake_up | :impossible_wait
+    and every obstacle in root.obstacles { obstacle.abandoned_by.is_empty() }
 }
 
 // Whether each link's blocker is in the root or has an earlier link, so that every chain ends

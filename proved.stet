@@ -1,8 +1,11 @@
 // Laws about several calls. This file is only here for its proofs, and users can't import it.
 
 import ./diagnosis { all_are_listed }
-import ./hungtest { Diagnosis, Link, Snapshot, explain }
-import ./promise { are_reorderings, are_valid, is_blamed, is_listed, is_real_wait, lead_to }
+import ./hungtest { Diagnosis, Link, Root, Snapshot, explain }
+import ./promise {
+  are_reorderings, are_valid, is_blamed, is_listed, is_real_wait, lead_to, has_no_culprit,
+  times_listed,
+}
 import ./proofs/reordering { reordering_back, reordering_chain, same_validity }
 import ./snapshot { one_flaw_is_first, snapshot_has_one_order }
 
@@ -32,6 +35,15 @@ pub fn explain_with_chains(hung: Snapshot) -> Explanation {
   chains = found.roots.map(root => found.behind(root))
   proof all_are_listed(found, chains)
   Explanation { found, chains }
+}
+
+// Every root is in exactly one problem, or is spare. Only one with no culprit can be spare.
+pub proof fn roots_are_shared_out(found: Diagnosis, root: Root) {
+  claim if found.problems() returns problems {
+    times_listed(root, problems) + found.spare_roots().count_of(root) == found.roots.count_of(root)
+  }
+
+  claim if found.spare_roots().has(root) { has_no_culprit(root) }
 }
 
 // No order of a snapshot's tasks, conditions, holds, signals, `ready` or `history` changes the
