@@ -14,7 +14,7 @@ import ./problems { Problem, gather, is_spare, tasks_of, times_among }
 import ./promise {
   are_reorderings, are_valid, has_evidence, is_evident, is_stuck_by_itself, shows_missed, is_blamed,
   is_called_missed, is_listed, is_missed_for_good, is_real_wait, name_every_miss, lead_to,
-  leave_nothing_stuck, might_run, stay_stuck, times_listed,
+  leave_nothing_stuck, might_run, stay_stuck, times_listed, has_finished,
 }
 import ./proofs/reordering { same_evidence, same_named_misses, same_real_waits, same_stuck_tasks }
 import ./report { Limit }
@@ -110,6 +110,14 @@ pub fn Diagnosis.summary(self, limit: Limit = 10) -> Text {
 
 // Says whether the task is stuck, and if so, which problems to fix to free it.
 pub fn Diagnosis.why(self, task: Str) -> Answer fails UnknownTask {
+  claim succeeds == (@finished.has(task) or @could_progress.has(task) or @stuck.has(task))
+  claim if succeeds {
+    result.task == task
+      and (result.status == :finished) == @finished.has(task)
+      and (result.status == :could_progress)
+        == (not @finished.has(task) and @could_progress.has(task))
+  }
+
   if @finished.has(task) { return Answer.not_stuck(task, :finished) }
   if @could_progress.has(task) { return Answer.not_stuck(task, :could_progress) }
   start = @stuck.find(task) else fail UnknownTask { name: task }

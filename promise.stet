@@ -59,6 +59,10 @@ pub spec fn might_run(task: Task, stuck: [Text]) -> Bool {
   task.state is not :finished and not stuck.has(task.name)
 }
 
+pub spec fn has_finished(name: Str, tasks: [Task]) -> Bool {
+  any task in tasks { task.name == name and task.state is :finished }
+}
+
 pub spec fn has_part_in(task: Task, condition: Condition) -> Bool {
   match condition {
     :lock(name) => task.holds.has(name)

@@ -1,10 +1,10 @@
 // Laws about several calls. This file is only here for its proofs, and users can't import it.
 
 import ./diagnosis { all_are_listed }
-import ./hungtest { Diagnosis, Link, Root, Snapshot, explain }
+import ./hungtest { Answer, Diagnosis, Limit, Link, Root, Snapshot, explain }
 import ./promise {
-  are_reorderings, are_valid, is_blamed, is_listed, is_real_wait, lead_to, has_no_culprit,
-  times_listed,
+  are_reorderings, are_valid, is_blamed, is_listed, is_real_wait, lead_to, has_finished,
+  has_no_culprit, times_listed,
 }
 import ./proofs/reordering { reordering_back, reordering_chain, same_validity }
 import ./snapshot { one_flaw_is_first, snapshot_has_one_order }
@@ -46,6 +46,20 @@ pub proof fn roots_are_shared_out(found: Diagnosis, root: Root) {
   claim if found.spare_roots().has(root) { has_no_culprit(root) }
 }
 
+// A name is refused just if no task has it, and otherwise the task's status is right.
+pub fn ask_about(hung: Snapshot, name: Str) -> (Diagnosis, Answer) {
+  claim succeeds == (are_valid(hung.tasks) and any task in hung.tasks { task.name == name })
+  claim if succeeds {
+    (found, answer) = result
+    (answer.status == :finished) == has_finished(name, hung.tasks)
+      and (answer.status == :stuck) == found.stuck.has(name)
+  }
+
+  found = explain(hung)
+  answer = found.why(name)
+  (found, answer)
+}
+
 // No order of a snapshot's tasks, conditions, holds, signals, `ready` or `history` changes the
 // diagnosis.
 pub proof fn order_is_ignored(a: Snapshot, b: Snapshot) {
@@ -55,6 +69,25 @@ pub proof fn order_is_ignored(a: Snapshot, b: Snapshot) {
   }
 
   if are_valid(a.tasks) { sorts_agree(a, b) }
+}
+
+// So it changes neither the problems, nor the answer for any task, nor their words.
+pub proof fn answers_ignore_order(a: Snapshot, b: Snapshot, name: Str, limit: Limit) {
+  require are_reorderings(a, b)
+  claim if explain(a) returns first {
+    if explain(b) returns second {
+      identical(first.problems(), second.problems())
+        and identical(first.spare_roots(), second.spare_roots())
+        and first.summary(limit) == second.summary(limit)
+        and if first.why(name) returns one {
+          if second.why(name) returns other {
+            identical(one, other) and one.report(limit) == other.report(limit)
+          }
+        }
+    }
+  }
+
+  order_is_ignored(a, b)
 }
 
 // Nor does it change whether a snapshot is valid, and so accepted, or what it's refused for.

@@ -6,6 +6,7 @@ part of diagnosis
 internal spec fn Diagnosis.is_true_of(self, hung: Snapshot) -> Bool {
   are_the_stuck(@stuck, hung.tasks, hung.ready)
     and are_the_others(@could_progress, @stuck, hung.tasks)
+    and are_the_finished(@finished, hung.tasks)
     and leave_nothing_stuck(@roots, hung.tasks, hung.ready)
     and name_every_miss(@roots, hung, @stuck)
     and are_real_links(@backlog, @roots, @stuck, hung.tasks, hung.ready)
@@ -26,6 +27,10 @@ spec fn are_the_others(others: [Text], stuck: [Text], tasks: [Task]) -> Bool {
   every name: Text {
     others.has(name) == any task in tasks { task.name == name and might_run(task, stuck) }
   }
+}
+
+spec fn are_the_finished(finished: [Text], tasks: [Task]) -> Bool {
+  every name: Text { finished.has(name) == has_finished(name, tasks) }
 }
 
 proof fn shut_tasks_are_stuck(waits: Waits, ready: [Condition], stuck: List<Text>, others: [Text]) {
