@@ -19,7 +19,9 @@ Answer is Equal
 
 // The shortest chain of waits from the task to one of the problem's tasks. It's empty if the task
 // is one of them, and none for a problem that the task wasn't given.
-pub fn Answer.chain_to(self, problem: Problem) -> List<Link>? { @trail.chain_to(problem.tasks) }
+pub fn Answer.chain_to(self, problem: Problem) -> List<Link>? {
+  @trail.links_to(try @trail.route_to(problem.tasks))
+}
 
 // The answer in words, with up to `limit` items of each list.
 pub fn Answer.report(self, limit: Limit = 10) -> Text { report.write_answer(self, @trail, limit) }

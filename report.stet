@@ -47,11 +47,11 @@ pub fn write_summary(found: Diagnosis, shown: [Problem], count: Size, limit: Lim
 pub fn write_answer(answer: Answer, trail: Trail, limit: Limit) -> Text {
   var lines: List<Text> = [status_line(answer)]
   for problem in answer.problems.first_items(limit) {
-    chain = trail.chain_to(problem.tasks, limit) else panic("the trail reaches each problem")
-    length = trail.distance_to(problem.tasks) else panic("the trail reaches each problem")
+    route = trail.route_to(problem.tasks) else panic("the trail reaches each problem")
+    shown = trail.links_to(route.first_items(limit))
     lines.push("")
     lines.append(problem_lines(problem, limit))
-    lines.append(link_lines("How it stops {answer.task}", chain, length))
+    lines.append(link_lines("How it stops {answer.task}", shown, route.size))
   }
 
   lines.append(more_to_fix(answer.problems.size, limit))

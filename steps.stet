@@ -87,20 +87,24 @@ pub fn Steps.follow(self, stuck: [Text], start: Size) -> Trail {
 // How many steps lead to the nearest of these tasks, if any is reached.
 pub fn Trail.distance_to(self, tasks: [Text]) -> Size? { @stops[try @nearest(tasks)].distance }
 
-// Up to `limit` of the first links of the best chain to one of these tasks, if any is reached.
-pub fn Trail.chain_to(self, tasks: [Text], limit: Int = Int.max_value()) -> List<Link>? {
-  var links = List<Link>(), at = try @nearest(tasks)
+// The stops along the best chain to one of these tasks, after the start, if any is reached.
+pub fn Trail.route_to(self, tasks: [Text]) -> List<Size>? {
+  var route = List<Size>(), at = try @nearest(tasks)
   while @stops[at].last_step is some(step) {
-    if @stops[at].distance <= limit {
-      task = @stops[step.from].task
-      links.push(Link { task, condition: step.condition, blocker: @stops[at].task })
-    }
-
+    route.push(at)
     at = step.from
   }
 
-  links.reverse()
-  links
+  route.reverse()
+  route
+}
+
+// The links that lead to these stops.
+pub fn Trail.links_to(self, route: [Size]) -> List<Link> {
+  route.map(at => {
+    step = @stops[at].last_step else panic("a route leaves out the start")
+    Link { task: @stops[step.from].task, condition: step.condition, blocker: @stops[at].task }
+  })
 }
 
 fn Trail.nearest(self, tasks: [Text]) -> Size? {
