@@ -2,6 +2,7 @@
 
 import ./backlog { Link }
 import ./problems { Problem }
+import ./promise { is_chain }
 import ./report { Limit }
 import ./steps { Trail }
 
@@ -14,14 +15,21 @@ pub type Answer {
   pub readonly problems: List<Problem>,
   trail: Trail,
 }
+  claim @trail.starts_at(@task)
 
 Answer is Equal
 
 // The shortest chain of waits from the task to one of the problem's tasks. It's empty if the task
 // is one of them, and none for a problem that the task wasn't given.
 pub fn Answer.chain_to(self, problem: Problem) -> List<Link>? {
+  claim if result is some(links) {
+    is_chain(links, @task, problem.tasks) and every link in links { @has(link) }
+  }
+
   @trail.links_to(try @trail.route_to(problem.tasks))
 }
+
+internal spec fn Answer.has(self, link: Link) -> Bool { @trail.has(link) }
 
 // The answer in words, with up to `limit` items of each list.
 pub fn Answer.report(self, limit: Limit = 10) -> Text { report.write_answer(self, @trail, limit) }
@@ -39,6 +47,9 @@ internal fn Answer.not_stuck(task: Str, status: Status) -> Answer {
 
 // The problems are those that the trail reaches, in their usual order.
 internal fn Answer.stuck(task: Str, take problems: List<Problem>, take trail: Trail) -> Answer {
+  proved require trail.starts_at(task)
+  claim result.task == task and result.status == :stuck and identical(result.trail, old trail)
+
   var ranked = List<(Size, Problem)>()
   for problem in take problems {
     distance = trail.distance_to(problem.tasks) else panic("the trail reaches each problem")

@@ -14,12 +14,12 @@ import ./problems { Problem, gather, is_spare, tasks_of, times_among }
 import ./promise {
   are_reorderings, are_valid, has_evidence, is_evident, is_stuck_by_itself, shows_missed, is_blamed,
   is_called_missed, is_listed, is_missed_for_good, is_real_wait, name_every_miss, lead_to,
-  leave_nothing_stuck, might_run, stay_stuck, times_listed, has_finished,
+  leave_nothing_stuck, might_run, stay_stuck, times_listed, has_finished, is_wait_on_stuck,
 }
 import ./proofs/reordering { same_evidence, same_named_misses, same_real_waits, same_stuck_tasks }
 import ./report { Limit }
 import ./snapshot { Condition, Event, Snapshot, Task, is_in_order }
-import ./steps { Steps }
+import ./steps { Steps, steps_are_waits }
 import ./waits { Waits, are_shut }
 
 // A condition that will never be met, and the tasks on each side of it.
@@ -118,6 +118,12 @@ pub fn Diagnosis.why(self, task: Str) -> Answer fails UnknownTask {
         == (not @finished.has(task) and @could_progress.has(task))
   }
 
+  claim if succeeds {
+    every link: Link {
+      if result.has(link) { @steps.has(link, @stuck) }
+    }
+  }
+
   if @finished.has(task) { return Answer.not_stuck(task, :finished) }
   if @could_progress.has(task) { return Answer.not_stuck(task, :could_progress) }
   start = @stuck.find(task) else fail UnknownTask { name: task }
@@ -158,6 +164,7 @@ internal fn Diagnosis.of(take sorted: Snapshot) -> Diagnosis {
   proof links_reach_all(waits, groups, roots, stuck, backlog)
   needy = waits.names(needy_tasks(waits, history, providers))
   steps = Steps.of(waits, groups)
+  proof steps_are_waits(steps, waits, hung.ready, waits.stuck_tasks(), stuck)
   Diagnosis { roots, stuck, could_progress, finished, backlog, steps, needy }
 }
 

@@ -201,6 +201,24 @@ pub spec fn is_real_wait(link: Link, tasks: [Task], ready: [Condition], stuck: [
     and might_be_met(link.condition, tasks, ready, [])
 }
 
+// Whether a stuck task awaits a condition that's never met, and the blocker is a stuck task that
+// has a part in meeting it. Unlike a real wait, it may be for a lock that's abandoned too.
+pub spec fn is_wait_on_stuck(link: Link, tasks: [Task], ready: [Condition], stuck: [Text]) -> Bool {
+  stuck.has(link.task)
+    and stuck.has(link.blocker)
+    and awaits(link.task, link.condition, tasks)
+    and provides(link.blocker, link.condition, tasks)
+    and not might_be_met(link.condition, tasks, ready, stuck)
+}
+
+// Whether the links lead from the start to one of the ends, each going on from the one before.
+pub spec fn is_chain(links: [Link], start: Str, ends: [Text]) -> Bool {
+  if links.is_empty() { return ends.has(start) }
+  links[0].task == start
+    and ends.has(links[links.size - 1].blocker)
+    and every at in 1..links.size { links[at].task == links[at - 1].blocker }
+}
+
 pub spec fn awaits(name: Str, condition: Condition, tasks: [Task]) -> Bool {
   any task in tasks { task.name == name and conditions_of(task).has(condition) }
 }

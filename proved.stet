@@ -1,10 +1,10 @@
 // Laws about several calls. This file is only here for its proofs, and users can't import it.
 
 import ./diagnosis { all_are_listed }
-import ./hungtest { Answer, Diagnosis, Limit, Link, Root, Snapshot, explain }
+import ./hungtest { Answer, Diagnosis, Limit, Link, Problem, Root, Snapshot, explain }
 import ./promise {
-  are_reorderings, are_valid, is_blamed, is_listed, is_real_wait, lead_to, has_finished,
-  has_no_culprit, times_listed,
+  are_reorderings, are_valid, is_blamed, is_listed, is_real_wait, lead_to, has_finished, is_chain,
+  is_wait_on_stuck, has_no_culprit, times_listed,
 }
 import ./proofs/reordering { reordering_back, reordering_chain, same_validity }
 import ./snapshot { one_flaw_is_first, snapshot_has_one_order }
@@ -58,6 +58,20 @@ pub fn ask_about(hung: Snapshot, name: Str) -> (Diagnosis, Answer) {
   found = explain(hung)
   answer = found.why(name)
   (found, answer)
+}
+
+// A chain leads from the task to one of the problem's tasks, and each link is a wait on a stuck
+// task.
+pub fn ask_for_chain(hung: Snapshot, name: Str, problem: Problem) -> (Diagnosis, List<Link>?) {
+  claim if succeeds and result.1 is some(links) {
+    is_chain(links, name, problem.tasks) and every link in links {
+      is_wait_on_stuck(link, hung.tasks, hung.ready, result.0.stuck)
+    }
+  }
+
+  found = explain(hung)
+  links = found.why(name).chain_to(problem)
+  (found, links)
 }
 
 // No order of a snapshot's tasks, conditions, holds, signals, `ready` or `history` changes the

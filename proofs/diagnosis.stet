@@ -10,6 +10,9 @@ internal spec fn Diagnosis.is_true_of(self, hung: Snapshot) -> Bool {
     and leave_nothing_stuck(@roots, hung.tasks, hung.ready)
     and name_every_miss(@roots, hung, @stuck)
     and are_real_links(@backlog, @roots, @stuck, hung.tasks, hung.ready)
+    and (every link: Link {
+      if @steps.has(link, @stuck) { is_wait_on_stuck(link, hung.tasks, hung.ready, @stuck) }
+    })
     and every root in @roots {
       is_stuck_by_itself(root, hung.tasks, hung.ready, @stuck) and has_evidence(root, hung)
     }
@@ -170,7 +173,9 @@ internal proof fn true_in_any_order(found: Diagnosis, hung: Snapshot, sorted: Sn
 
   prove every link: Link {
     is_real_wait(link, hung.tasks, hung.ready, found.stuck)
-      == is_real_wait(link, sorted.tasks, sorted.ready, found.stuck)
+        == is_real_wait(link, sorted.tasks, sorted.ready, found.stuck)
+      and is_wait_on_stuck(link, hung.tasks, hung.ready, found.stuck)
+        == is_wait_on_stuck(link, sorted.tasks, sorted.ready, found.stuck)
   } by {
     same_real_waits(hung, sorted, link, found.stuck)
   }

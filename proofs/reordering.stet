@@ -6,6 +6,7 @@ import ../promise {
   has_evidence, is_evident, shows_missed, awaits, provides, is_real_wait, are_reorderings,
   are_same_tasks, are_valid, can_be_handed_over, conditions_of, has_part_in, is_same_task,
   lacks_conditions, might_be_met, might_run, is_missed_for_good, name_every_miss, stay_stuck,
+  is_wait_on_stuck,
 }
 import ../snapshot { Condition, Event, Snapshot, Task }
 
@@ -101,6 +102,8 @@ proof fn same_roles(a: [Task], b: [Task], condition: Condition, name: Str) {
 pub proof fn same_real_waits(a: Snapshot, b: Snapshot, link: Link, stuck: [Text]) {
   require are_reorderings(a, b)
   claim is_real_wait(link, a.tasks, a.ready, stuck) == is_real_wait(link, b.tasks, b.ready, stuck)
+  claim is_wait_on_stuck(link, a.tasks, a.ready, stuck)
+    == is_wait_on_stuck(link, b.tasks, b.ready, stuck)
 
   same_prospects(a, b, link.condition, stuck)
   same_roles(a.tasks, b.tasks, link.condition, link.task)
