@@ -35,6 +35,35 @@ Missed wake-up: late
 ```
 demo/main.stet is a longer example.
 
+## Asking about your test's own task
+When a test times out, `why` gives just the problems that stop its own task.
+
+```stet
+import tools/hungtest { Snapshot, Task, explain }
+
+fn main() {
+  tasks = [
+    Task { name: "test", state: :all_of([:end_of("c1"), :end_of("c2")]) },
+    Task { name: "c1", state: :any_of([:message("reply1"), :message("cancel")]) },
+    Task { name: "c2", state: :any_of([:message("reply2"), :message("cancel")]) },
+    Task { name: "server", state: :finished, could_signal: [:message("reply1"), :message("reply2")] },
+    Task { name: "idle", state: :all_of([:message("jobs")]) },
+  ]
+
+  Console.print(explain(Snapshot { tasks }).why("test").report())
+}
+```
+```text
+test is stuck, with 1 problem to fix.
+
+Abandoned by server: c1, c2
+  c1 waits for a message on reply1, which was abandoned by server
+  c2 waits for a message on reply2, which was abandoned by server
+  How it stops test:
+    test waits for the end of c1
+```
+`why` fails with an `UnknownTask` if no task in the snapshot has that name.
+
 ## What you supply
 Each task has a name, the locks and permits that it `holds`, what it `could_signal` if it got to run,
 and a state: `:running`, `:finished`, or a wait for `:all_of`, `:any_of` or `:at_least(n, …)` of
@@ -67,11 +96,22 @@ some conditions.
 ## What you get
 | A `Diagnosis` has | Which is |
 |-|-|
-| `roots` | The groups to fix. Each has a `cause`, its `tasks`, the `obstacles` that they await and the earlier `signals` of those. |
+| `roots` | The groups at the root of the hang. Each has a `cause`, its `tasks`, the `obstacles` that they await and the earlier `signals` of those. |
 | `behind(root)` | The tasks that are merely stuck behind that group, each with the next step in its chain of waits. |
 | `stuck` | Every task that can never go on. |
 | `could_progress` | The other unfinished tasks. The snapshot doesn't rule out their going on, but they may still hang later. |
 | `report(limit = 10)` | All that in words, with up to `limit` items of each list. |
+| `problems()` | The roots, gathered into the things to fix. Each has its `roots`, its `culprits` and its `tasks`. |
+| `spare_roots()` | The roots that are in no problem, such as a cancellation that no task needs. |
+| `summary(limit = 10)` | The problems in words, without the tasks behind them. |
+| `why(name)` | An `Answer` for one task. |
+
+| An `Answer` has | Which is |
+|-|-|
+| `task`, `status` | The task's name, and whether it's `:finished`, `:could_progress` or `:stuck`. |
+| `problems` | What to fix to free it, if it's stuck. The nearest come first. |
+| `chain_to(problem)` | The shortest chain of waits from it to one of that problem's tasks. It's empty if the task is one, and none for a problem that it wasn't given. |
+| `report(limit = 10)` | All that in words. |
 
 | Cause | Its tasks |
 |-|-|
@@ -82,10 +122,19 @@ some conditions.
 | `:abandoned_wake_up` | Need a wake-up that no task is left to send, with no sign that it was missed. |
 | `:impossible_wait` | Need more conditions than they list, as in `:any_of([])`. |
 
+Each deadlock, missed wake-up and impossible wait is a problem of its own. Abandoned roots are one
+problem if they share a culprit, which is a finished task that abandoned them, so a dead server is one
+problem however many clients it had. Those with no culprit are "never provided". They're one problem
+if one task needs them, and spare if none does. NOTES.md has the exact rules.
+
 Explaining 100,000 tasks takes about 0.2 s, and a million about 3 s. Two shapes are quadratic.
 Thousands of deadlocks that are nested in one larger cycle take 2 s at 10,000 tasks. And each root
 has its own copy of the signals and the tasks' names for a condition that several roots await, so
 4,000 deadlocks that share 8,000 signals take 3 GB. With that many roots, pass a shorter history.
+
+The problems, the summary and one task's answer each take less time than explaining. Each call works
+its answer out afresh, so use `problems()` and not a `why` for each of many tasks. A problem has its
+own copy of its roots, and a chain is only built when it's asked for.
 
 ## What's proved
 These hold for every call that returns. They're claimed in hungtest.stet and proved.stet, and
@@ -111,8 +160,16 @@ channel as met for every task, once two tasks wait at its opposite ends.
 - **A miss isn't hidden.** If a stuck task awaits a wake-up that it missed, which isn't ready and which
   no unfinished task could signal, then a missed wake-up root has that task and that obstacle. That
   holds whatever else it awaits, unless its wait is impossible.
+- **No root is lost.** Every root is in exactly one problem, or is spare. Only an abandoned root that
+  names no finished task can be spare.
+- **One task's status.** `why` refuses a name just if no task has it. It says that a task has finished
+  just if it has, and that it's stuck just if it's in `stuck`.
+- **One task's chains.** A chain that's given leads without a break from the task to one of the
+  problem's tasks. In each link, a stuck task awaits a condition that's never met, and the blocker is a
+  stuck task that has a part in it.
 - **Order.** Reordering the tasks, their conditions, holds or signals, `ready` or `history` doesn't
-  change the diagnosis, whether the snapshot is refused, or what for.
+  change the diagnosis, its problems, a task's answer or their words. Nor does it change whether the
+  snapshot is refused, or what for.
 - **Refusals.** A snapshot is refused for the three reasons above and for no others, and the flaw
   that's named is really there.
 
@@ -134,7 +191,14 @@ in tests/model.tests.
   root's signals.
 - Each chain is the shortest, a task is listed behind every root that it leads to, and the lists are
   in the order that's promised.
+- Mending just the problems given for a stuck task frees it.
+- Which roots share a problem, which of those with no culprit are spare, and each problem's culprits,
+  tasks and place in the order.
+- Which problems a task is given, and in what order. Each has a chain, which is the shortest, breaks
+  ties as promised, and passes through an abandoned lock only from a task that's blamed for it.
 
-The report's wording is tested on examples. test/large.stet runs snapshots of 100,000 tasks, and
-test/growth.stet checks that work isn't repeated for each root.
+The wording of the report, the summary and a task's answer is tested on examples. test/large.stet runs
+snapshots of 100,000 tasks, and test/growth.stet checks that work isn't repeated for each root.
+test/problems.stet checks that at that size the problems, the summary and a task's answer take about as
+long as explaining.
 Indexes and sums are checked at run time, and it isn't proved that a call never panics or always ends.

@@ -169,3 +169,16 @@ test "a chain follows the signals, and the limit keeps its first steps" {
 
   expect answer.report(limit: 3).ends_with("depends on b\n    b waits for the end of late")
 }
+
+test "a test is told only what stops it, as in README.md" {
+  found = diagnose(dead_server().tasks + [task("idle", awaits(:message("jobs")))])
+  expect found.why("test").report() == """
+    test is stuck, with 1 problem to fix.
+
+    Abandoned by server: c1, c2
+      c1 waits for a message on reply1, which was abandoned by server
+      c2 waits for a message on reply2, which was abandoned by server
+      How it stops test:
+        test waits for the end of c1
+    """
+}
