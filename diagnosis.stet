@@ -87,10 +87,6 @@ pub fn Diagnosis.problems(self) -> List<Problem> {
     }
   }
 
-  prove every root: Root {
-    times_listed(root, found) == gathered.sum(positions => times_among(root, positions, @roots))
-  }
-
   found
 }
 

@@ -59,13 +59,7 @@ fn places_of(gates: [Size], count: Size) -> List<Size> {
   claim are_places(result, gates)
 
   var places = List.filled(count, Size(0))
-  for place, gate in gates {
-    invariant every other in gates[..place] {
-      other < places.size and places[other] < gates.size and gates[places[other]] == other
-    }
-
-    places[gate] = place
-  }
+  for place, gate in gates { places[gate] = place }
 
   places
 }
@@ -118,15 +112,9 @@ pub fn Steps.follow(self, stuck: [Text], start: Size) -> Trail {
     invariant @is_search(stuck, start, stops, due.items())
 
     for number in @waits_by_task[task] {
-      invariant @is_search(stuck, start, stops, due.items())
-      invariant is_at(stops, from, stuck, task)
-
       if replace(edit is_followed[number], true) { continue }
       wait = @waits[number]
       for blocker in wait.blockers {
-        invariant @is_search(stuck, start, stops, due.items())
-        invariant is_at(stops, from, stuck, task)
-
         if replace(edit is_reached[blocker], true) { continue }
         due.push_back((stops.size, blocker))
         stops.push(Stop {

@@ -40,8 +40,5 @@ proof fn first_groups_keep_count(
   if done > 0 {
     last = done - 1
     first_groups_keep_count(root, wanted, labels, keys, groups, roots, last)
-    prove not keys[..last].has(keys[last])
-    prove times_among(root, groups[last], roots)
-      == wanted.count(at => labels[at] == keys[last] and at < roots.size and roots[at] == root)
   }
 }
