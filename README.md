@@ -132,9 +132,9 @@ Thousands of deadlocks that are nested in one larger cycle take 2 s at 10,000 ta
 has its own copy of the signals and the tasks' names for a condition that several roots await, so
 4,000 deadlocks that share 8,000 signals take 3 GB. With that many roots, pass a shorter history.
 
-The problems, the summary and one task's answer each take less time than explaining. Each call works
-its answer out afresh, so use `problems()` and not a `why` for each of many tasks. A problem has its
-own copy of its roots, and a chain is only built when it's asked for.
+The problems, the summary and one task's answer each take about as long as explaining, or less. Each
+call works its answer out afresh, so use `problems()` and not a `why` for each of many tasks. A problem
+has its own copy of its roots, and a chain is only built when it's asked for.
 
 ## What's proved
 These hold for every call that returns. They're claimed in hungtest.stet and proved.stet, and
