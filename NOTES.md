@@ -1,11 +1,11 @@
 # Notes
 
 ## Open questions
-1. A problem's earlier signals are shown "each event once". Two roots of one problem never share a
-   condition, so that only matters if the history has two entries that are alike in every field.
-   They're shown as one line, though the report still shows two. Should they be two here as well?
-2. Should the summary name the tasks that could still progress, as the report does? No case shows
-   that line, so it's left out.
+1. What should an unmarked task be told if it can't go on without an idle worker, as when a test awaits
+   that worker's end? The ticket leaves idle problems out of its answer, but rule 9 says that mending
+   its answer frees it. Rule 9 is kept, so there it's still given the idle problems that stop it. The
+   problems and the summary leave them out all the same, so the summary can say "0 problems to fix"
+   while that task is told of one. Should such a problem count as one to fix there too?
 
 ## Rules that must always hold
 1. A task is never called stuck while enough of its alternatives could still be satisfied.
@@ -24,6 +24,10 @@
    abandoned or missed, and setting going the tasks of each deadlock and impossible wait.
 10. Every root is in exactly one problem, or is spare.
 11. The order of the snapshot changes neither the problems, nor the answer for a task, nor their words.
+12. Marking tasks as background tasks never changes which tasks are stuck, the roots, the tasks behind
+    them or the report.
+13. A deadlock, a missed wake-up, an impossible wait or a problem with a culprit is never left out,
+    whoever its tasks are.
 
 ## Other rules
 - A task that can go on is taken to let go of all that it holds, and to signal all that it could, as
@@ -74,10 +78,19 @@
   task needs is spare.
 - A problem with no culprit that's made of abandoned roots has just the tasks that need them. Its
   obstacles' lines still name every waiter.
+- Such a problem is idle if all its tasks are marked as background tasks. An idle problem is left out
+  of the problems, the summary and its count of problems, and its roots are spare.
+- If any problem is idle, the summary ends with "Idle in the background: a, b.", after any "…and 3 more
+  to fix." That names the idle problems' tasks, sorted and once each, up to the limit.
+- The summary doesn't name the tasks that could still progress.
+- Two events that are alike in every field are one line under a problem, and two in the report.
 - Problems are in the order of their first roots. For one task, those with shorter chains come first.
 - A stuck task is given each problem that has it, or a task that it reaches, among its tasks. A step is
   a real wait on a stuck task, or a wait for an abandoned lock that the task is blamed for, which leads
   to the lock's stuck holders. These chains continue through other roots' tasks.
+- A marked task is given idle problems like any others. An unmarked task is given one only if, with the
+  rest of its problems mended, it would still be stuck, and its real waits would still lead to one of
+  that problem's tasks. A problem that's left out has no chain.
 - Of two shortest chains, the one that's given is decided at the first step that differs: by condition,
   as obstacles are ordered, and then by the blocker's name.
 - Asking about a name that no task of the snapshot has is refused, even if the history has it.
