@@ -10,7 +10,7 @@ import ./causes {
 }
 import ./gates { is_settled, open_count }
 import ./history { History }
-import ./problems { Problem, gather, is_spare, tasks_of, times_among }
+import ./problems { Problem, gather, idle_tasks, is_spare, tasks_of, times_among }
 import ./promise {
   are_reorderings, are_valid, has_evidence, is_evident, is_stuck_by_itself, shows_missed, is_blamed,
   is_called_missed, is_listed, is_missed_for_good, is_real_wait, name_every_miss, lead_to,
@@ -53,8 +53,10 @@ pub type Diagnosis {
   finished: List<Text>,
   backlog: Backlog,
   steps: Steps,
-  // The stuck tasks that need their abandoned roots that have no culprit.
+  // The stuck tasks that need their abandoned roots that have no culprit, unless they're idle.
   needy: List<Text>,
+  // The tasks of the idle problems.
+  idle: List<Text>,
 }
   claim chains_reach_all(@backlog, @roots, @stuck)
 
@@ -71,7 +73,8 @@ pub fn Diagnosis.behind(self, root: Root) -> List<Link> {
 // The diagnosis in words, with up to `limit` items of each list.
 pub fn Diagnosis.report(self, limit: Limit = 10) -> Text { report.write(self, limit) }
 
-// The roots, gathered into the things to fix. They're in the order of their first roots.
+// The roots, gathered into the things to fix, which leaves out the idle problems. They're in the
+// order of their first roots.
 pub fn Diagnosis.problems(self) -> List<Problem> {
   claim every root: Root {
     times_listed(root, result)
@@ -90,7 +93,8 @@ pub fn Diagnosis.problems(self) -> List<Problem> {
   found
 }
 
-// The roots that are in no problem, since they have no culprit and no task needs them.
+// The roots that are in no problem, since they have no culprit and only idle tasks need them, if
+// any.
 pub fn Diagnosis.spare_roots(self) -> List<Root> {
   needy = Set.of(@needy)
   @roots.filter(root => is_spare(root, needy))
@@ -124,7 +128,7 @@ pub fn Diagnosis.why(self, task: Str) -> Answer fails UnknownTask {
   if @could_progress.has(task) { return Answer.not_stuck(task, :could_progress) }
   start = @stuck.find(task) else fail UnknownTask { name: task }
   trail = @steps.follow(@stuck, start)
-  needy = Set.of(@needy)
+  needy = Set.of(@needy + @idle)
   reached = gather(@roots, needy).filter(positions => {
     positions.any(at => trail.distance_to(tasks_of(@roots[at], needy)) is not none)
   })
@@ -158,10 +162,10 @@ internal fn Diagnosis.of(take sorted: Snapshot) -> Diagnosis {
   backlog = backlog_of(waits, groups)
   proof links_are_real(waits, hung.ready, groups, roots, stuck, backlog)
   proof links_reach_all(waits, groups, roots, stuck, backlog)
-  needy = waits.names(needy_tasks(waits, history, providers))
+  (needy, idle) = split_off_idle(waits, roots, needy_tasks(waits, history, providers))
   steps = Steps.of(waits, groups)
   proof steps_are_waits(steps, waits, hung.ready, waits.stuck_tasks(), stuck)
-  Diagnosis { roots, stuck, could_progress, finished, backlog, steps, needy }
+  Diagnosis { roots, stuck, could_progress, finished, backlog, steps, needy, idle }
 }
 
 // The tasks that have a part in meeting a condition, and will never play it.
@@ -196,6 +200,16 @@ fn needy_tasks(waits: Waits, history: History, providers: Map<Size, Providers>) 
 
     others < gate.needed
   })
+}
+
+// The names of the needy tasks that aren't idle, and of those that are.
+fn split_off_idle(waits: Waits, roots: [Root], needy: [Size]) -> (List<Text>, List<Text>) {
+  names = waits.names(needy)
+  background = waits.names(needy.filter(task => waits.tasks[task].is_background))
+  if background.is_empty() { return (names, []) }
+  idle = idle_tasks(roots, Set.of(names), Set.of(background))
+  idle_set = Set.of(idle)
+  (names.filter(name => not idle_set.has(name)), idle)
 }
 
 fn describe_root(

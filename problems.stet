@@ -78,6 +78,21 @@ pub fn is_spare(root: Root, needy: Set<Text>) -> Bool {
   is_never_provided(root) and not root.tasks.any(name => needy.has(name))
 }
 
+// The tasks of the idle problems. A needy task is in at most one problem that was never provided,
+// so not counting these as needy makes the idle problems' roots spare, and changes no other
+// problem.
+pub fn idle_tasks(roots: [Root], needy: Set<Text>, background: Set<Text>) -> List<Text> {
+  idle = gather(roots, needy).filter(positions => is_idle(positions, roots, needy, background))
+  each_once(idle.flatten().flat_map(at => tasks_of(roots[at], needy)))
+}
+
+// Whether the problem at these positions was never provided, and only background tasks need it.
+fn is_idle(positions: [Size], roots: [Root], needy: Set<Text>, background: Set<Text>) -> Bool {
+  positions.all(at => {
+    is_never_provided(roots[at]) and tasks_of(roots[at], needy).all(name => background.has(name))
+  })
+}
+
 fn is_never_provided(root: Root) -> Bool {
   root.cause.is_abandonment() and root.obstacles.all(obstacle => obstacle.abandoned_by.is_empty())
 }

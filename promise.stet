@@ -321,6 +321,7 @@ pub spec fn are_same_tasks(a: [Task], b: [Task]) -> Bool {
 
 pub spec fn is_same_task(a: Task, b: Task) -> Bool {
   a.name == b.name
+    and a.is_background == b.is_background
     and is_permutation(a.holds, b.holds)
     and is_permutation(a.could_signal, b.could_signal)
     and is_permutation(conditions_of(a), conditions_of(b))

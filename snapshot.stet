@@ -75,6 +75,8 @@ pub data Task {
   // All that it might signal if it got to run. If in doubt, list it, since a signal that's left out
   // can make another task look stuck.
   could_signal: List<Condition> = [],
+  // Whether it may wait for ever by design, as a worker on an empty queue does.
+  is_background: Bool = false,
 }
 
 pub type Action =
@@ -215,6 +217,7 @@ fn Task.in_order(self) -> Task {
     state,
     holds: @holds.sorted(),
     could_signal: sorted_conditions(@could_signal),
+    is_background: @is_background,
   }
 }
 

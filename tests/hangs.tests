@@ -58,6 +58,25 @@ pub fn three_culprits() -> Snapshot {
   Snapshot { tasks }
 }
 
+// The same tasks, with those that are named marked as background tasks.
+pub fn marking(names: [Text], tasks: [Task]) -> List<Task> {
+  tasks.map(each => Task { ..each, is_background: each.is_background or names.has(each.name) })
+}
+
+// Three background tasks, each on an empty queue of its own.
+pub fn background_workers() -> List<Task> {
+  [0, 1, 2].map(n => Task { name: "idle{n}", state: awaits(:message("q{n}")), is_background: true })
+}
+
+// The test awaits one of two deadlocked tasks, beside the background workers.
+pub fn deadlock_beside_workers() -> List<Task> {
+  background_workers() + [
+    task("a", awaits(:lock("y")), holds: ["x"]),
+    task("b", awaits(:lock("x")), holds: ["y"]),
+    task("test", awaits(:end_of("a"))),
+  ]
+}
+
 // Each awaits a job, or its own signal to quit.
 pub fn idle_workers() -> List<Task> {
   [1, 2].map(n => task("w{n}", :any_of([:message("jobs"), :wake_up("quit{n}")])))

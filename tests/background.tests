@@ -1,0 +1,91 @@
+// What marking a task as a background task does.
+
+import hungtest { Diagnosis, Snapshot, Task, explain }
+import ./hangs {
+  background_workers, broadcast, cancel, dead_server_with_watchdog, deadlock_beside_workers,
+  marking,
+}
+import ./helpers { awaits, diagnose, task }
+
+// The culprits and the tasks of each problem.
+fn parties(found: Diagnosis) -> List<(List<Text>, List<Text>)> {
+  found.problems().map(problem => (problem.culprits, problem.tasks))
+}
+
+fn unmarked(tasks: [Task]) -> List<Task> {
+  tasks.map(each => Task { ..each, is_background: false })
+}
+
+fn with_finished_producer() -> List<Task> {
+  producer = task("producer", :finished, could_signal: [:message("q0")])
+  marking(["producer"], deadlock_beside_workers() + [producer])
+}
+
+// Both await one queue, and just the worker is marked.
+fn worker_and_reader() -> List<Task> {
+  marking(
+    ["worker"],
+    [task("worker", awaits(:message("q"))), task("reader", awaits(:message("q")))],
+  )
+}
+
+// The clients await a reply or a cancellation, and the marked watchdog awaits just the latter.
+fn marked_watchdog() -> List<Task> {
+  marking(["watchdog"], dead_server_with_watchdog().tasks.filter(each => each.name != "test"))
+}
+
+fn late_and_odd() -> Snapshot {
+  tasks = [task("late", awaits(:wake_up("start"))), task("odd", :any_of([]))]
+  Snapshot { tasks: marking(["late", "odd"], tasks), history: [broadcast("start")] }
+}
+
+test "idle workers are no problem, and their roots are spare" {
+  found = diagnose(deadlock_beside_workers())
+  expect found.roots.size == 4
+  expect parties(found) == [([], ["a", "b"])]
+  expect found.spare_roots().map(root => root.tasks) == [["idle0"], ["idle1"], ["idle2"]]
+  expect diagnose(background_workers() + [task("test", :finished)]).problems().is_empty()
+}
+
+test "workers that aren't marked are problems" {
+  found = diagnose(unmarked(deadlock_beside_workers()))
+  expect found.problems().size == 4 and found.spare_roots().is_empty()
+}
+
+test "a deadlock, a miss and an impossible wait are problems, even if their tasks are marked" {
+  expect parties(diagnose(marking(["a", "b"], deadlock_beside_workers()))) == [([], ["a", "b"])]
+  expect explain(late_and_odd()).problems().map(problem => problem.roots[0].cause)
+    == [:missed_wake_up, :impossible_wait]
+}
+
+test "a problem with a culprit isn't idle, even if the culprit is marked too" {
+  expect parties(diagnose(with_finished_producer()))
+    == [([], ["a", "b"]), (["producer"], ["idle0"])]
+}
+
+test "a problem isn't idle if an unmarked task needs any of its roots" {
+  expect parties(diagnose(worker_and_reader())) == [([], ["reader", "worker"])]
+
+  tasks = [
+    task("worker", :any_of([:message("q"), :wake_up("quit")])),
+    task("reader", awaits(:message("q"))),
+  ]
+
+  found = diagnose(marking(["worker"], tasks))
+  expect parties(found) == [([], ["reader", "worker"])] and found.spare_roots().is_empty()
+}
+
+test "a problem is idle even if unmarked tasks await its root, so long as they don't need it" {
+  found = diagnose(marked_watchdog())
+  expect parties(found) == [(["server"], ["c1", "c2"])]
+  expect found.spare_roots().map(root => root.obstacles[0].condition) == [cancel]
+}
+
+test "a marked task is given its idle problem" {
+  expect diagnose(deadlock_beside_workers()).why("idle0").report() == """
+    idle0 is stuck, with 1 problem to fix.
+
+    Never provided: idle0
+      idle0 waits for a message on q0, which no task can provide
+    """
+}
