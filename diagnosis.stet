@@ -105,7 +105,7 @@ pub fn Diagnosis.summary(self, limit: Limit = 10) -> Text {
   needy = Set.of(@needy)
   gathered = gather(@roots, needy)
   shown = gathered.first_items(limit).map(positions => Problem.of(positions, @roots, needy))
-  report.write_summary(self, shown, gathered.size, limit)
+  report.write_summary(self, shown, gathered.size, @idle, limit)
 }
 
 // Says whether the task is stuck, and if so, which problems to fix to free it.

@@ -32,8 +32,14 @@ pub fn write(found: Diagnosis, limit: Limit) -> Text {
   lines.join("\n")
 }
 
-// `shown` has the first problems, of `count` in all.
-pub fn write_summary(found: Diagnosis, shown: [Problem], count: Size, limit: Limit) -> Text {
+// `shown` has the first problems, of `count` in all, and `idle` has the idle problems' tasks.
+pub fn write_summary(
+  found: Diagnosis,
+  shown: [Problem],
+  count: Size,
+  idle: [Text],
+  limit: Limit,
+) -> Text {
   var lines: List<Text> = [headline(found, problems_to_fix(count))]
   for problem in shown {
     lines.push("")
@@ -41,6 +47,10 @@ pub fn write_summary(found: Diagnosis, shown: [Problem], count: Size, limit: Lim
   }
 
   lines.append(more_to_fix(count, limit))
+  if not idle.is_empty() {
+    lines.extend(["", "Idle in the background: {listed(idle, limit)}."])
+  }
+
   lines.join("\n")
 }
 

@@ -89,3 +89,66 @@ test "a marked task is given its idle problem" {
       idle0 waits for a message on q0, which no task can provide
     """
 }
+
+test "a summary ends with the idle tasks, and doesn't count their problems" {
+  found = diagnose(deadlock_beside_workers())
+  expect found.summary() == """
+    6 tasks are stuck, with 1 problem to fix.
+
+    Deadlock: a, b
+      b waits for the lock x, which depends on a
+      a waits for the lock y, which depends on b
+
+    Idle in the background: idle0, idle1, idle2.
+    """
+
+  expect found.summary(limit: 2).ends_with("b\n\nIdle in the background: idle0, idle1 and 1 more.")
+  expect diagnose(marking(["a", "b"], deadlock_beside_workers())).summary() == found.summary()
+}
+
+test "a summary may have just idle tasks" {
+  expect diagnose(background_workers() + [task("test", :finished)]).summary() == """
+    3 tasks are stuck, with 0 problems to fix.
+
+    Idle in the background: idle0, idle1, idle2.
+    """
+}
+
+test "the idle tasks come after the count of the problems that aren't shown" {
+  found = diagnose(with_finished_producer())
+  expect found.summary().contains("\n\nAbandoned by producer: idle0\n")
+  expect found.summary(limit: 1).ends_with("""
+
+    …and 1 more to fix.
+
+    Idle in the background: idle1 and 1 more.
+    """)
+}
+
+test "a summary names just the idle problems' tasks, sorted and once each" {
+  expect diagnose(marked_watchdog()).summary().ends_with("\n\nIdle in the background: watchdog.")
+
+  tasks = [
+    task("w1", awaits(:wake_up("go"))),
+    task("w2", :any_of([:message("jobs"), :wake_up("quit")])),
+    task("behind", awaits(:end_of("w1"))),
+    task("spin", :running),
+  ]
+
+  expect diagnose(marking(["w1", "w2", "behind", "spin"], tasks)).summary() == """
+    3 tasks are stuck, with 0 problems to fix.
+
+    Idle in the background: w1, w2.
+    """
+}
+
+test "marks change no summary if nothing is idle" {
+  snapshot = each(Snapshot { tasks: worker_and_reader() }, late_and_odd(), Snapshot {
+    tasks: marking(["a", "b", "test"], unmarked(deadlock_beside_workers())),
+  })
+
+  summary = explain(snapshot).summary()
+  expect summary == explain(Snapshot { ..snapshot, tasks: unmarked(snapshot.tasks) }).summary()
+  expect not summary.contains("Idle")
+  expect diagnose(worker_and_reader()).summary().contains("\n\nNever provided: reader, worker\n")
+}
