@@ -14,6 +14,8 @@ pub type Answer {
   // What to fix to free the task, if it's stuck. Those with shorter chains come first.
   pub readonly problems: List<Problem>,
   trail: Trail,
+  // The tasks of the idle problems that the trail reaches, and that the task isn't given.
+  left_out: Set<Text>,
 }
   claim @trail.starts_at(@task)
 
@@ -26,6 +28,7 @@ pub fn Answer.chain_to(self, problem: Problem) -> List<Link>? {
     is_chain(links, @task, problem.tasks) and every link in links { @has(link) }
   }
 
+  if problem.is_idle(@left_out) { return none }
   @trail.links_to(try @trail.route_to(problem.tasks))
 }
 
@@ -42,11 +45,16 @@ UnknownTask is Shown {
 }
 
 internal fn Answer.not_stuck(task: Str, status: Status) -> Answer {
-  Answer { task, status, problems: [], trail: Trail() }
+  Answer { task, status, problems: [], trail: Trail(), left_out: Set() }
 }
 
-// The problems are those that the trail reaches, in their usual order.
-internal fn Answer.stuck(task: Str, take problems: List<Problem>, take trail: Trail) -> Answer {
+// The trail reaches each of the problems, which are in their usual order.
+internal fn Answer.stuck(
+  task: Str,
+  take problems: List<Problem>,
+  take trail: Trail,
+  take left_out: Set<Text>,
+) -> Answer {
   proved require trail.starts_at(task)
   claim result.task == task and result.status == :stuck and identical(result.trail, old trail)
 
@@ -59,5 +67,5 @@ internal fn Answer.stuck(task: Str, take problems: List<Problem>, take trail: Tr
   ranked.sort_by_int(each => each.0)
   var nearest_first = List<Problem>()
   for (_, problem) in take ranked { nearest_first.push(problem) }
-  Answer { task, status: :stuck, problems: nearest_first, trail }
+  Answer { task, status: :stuck, problems: nearest_first, trail, left_out }
 }

@@ -10,7 +10,8 @@ import ./causes {
 }
 import ./gates { is_settled, open_count }
 import ./history { History }
-import ./problems { Problem, gather, idle_tasks, is_spare, tasks_of, times_among }
+import ./mending { Mending }
+import ./problems { Problem, gather, idle_tasks, is_idle, is_spare, tasks_of, times_among }
 import ./promise {
   are_reorderings, are_valid, has_evidence, is_evident, is_stuck_by_itself, shows_missed, is_blamed,
   is_called_missed, is_listed, is_missed_for_good, is_real_wait, name_every_miss, lead_to,
@@ -57,6 +58,10 @@ pub type Diagnosis {
   needy: List<Text>,
   // The tasks of the idle problems.
   idle: List<Text>,
+  // The stuck tasks that are marked as background tasks.
+  background: List<Text>,
+  // This is only kept if a problem is idle, since nothing else calls for it.
+  mending: Mending?,
 }
   claim chains_reach_all(@backlog, @roots, @stuck)
 
@@ -133,7 +138,29 @@ pub fn Diagnosis.why(self, task: Str) -> Answer fails UnknownTask {
     positions.any(at => trail.distance_to(tasks_of(@roots[at], needy)) is not none)
   })
 
-  Answer.stuck(task, reached.map(positions => Problem.of(positions, @roots, needy)), trail)
+  left_out = @idle_left_out(task, reached, needy)
+  given = reached.filter(positions => not is_idle(positions, @roots, needy, left_out))
+  Answer.stuck(task, given.map(positions => Problem.of(positions, @roots, needy)), trail, left_out)
+}
+
+// The tasks of the idle problems that this task reaches, and isn't given. Mending what it's given
+// has to free it, so it keeps those that would still stop it once the others were mended.
+fn Diagnosis.idle_left_out(self, task: Str, reached: [List<Size>], needy: Set<Text>) -> Set<Text> {
+  if @background.has(task) { return Set() }
+  some(mending) = @mending else return Set()
+  idle = Set.of(@idle)
+  to_fix = reached.filter(positions => not is_idle(positions, @roots, needy, idle))
+  if to_fix.size == reached.size { return Set() }
+
+  still_reached = mending.still_reached(task, to_fix.flatten())
+  var left_out = Set<Text>()
+  for positions in reached {
+    if not is_idle(positions, @roots, needy, idle) { continue }
+    tasks = positions.flat_map(at => tasks_of(@roots[at], needy))
+    if not tasks.any(name => still_reached.has(name)) { left_out.extend(tasks) }
+  }
+
+  left_out
 }
 
 internal fn Diagnosis.of(take sorted: Snapshot) -> Diagnosis {
@@ -162,10 +189,24 @@ internal fn Diagnosis.of(take sorted: Snapshot) -> Diagnosis {
   backlog = backlog_of(waits, groups)
   proof links_are_real(waits, hung.ready, groups, roots, stuck, backlog)
   proof links_reach_all(waits, groups, roots, stuck, backlog)
-  (needy, idle) = split_off_idle(waits, roots, needy_tasks(waits, history, providers))
+  background = waits.names(waits.stuck_tasks().filter(task => waits.tasks[task].is_background))
+  (needy, idle) =
+    split_off_idle(waits.names(needy_tasks(waits, history, providers)), roots, background)
   steps = Steps.of(waits, groups)
   proof steps_are_waits(steps, waits, hung.ready, waits.stuck_tasks(), stuck)
-  Diagnosis { roots, stuck, could_progress, finished, backlog, steps, needy, idle }
+  mending: Mending? = if idle.is_empty() { none } else { Mending(waits, groups) }
+  Diagnosis {
+    roots,
+    stuck,
+    could_progress,
+    finished,
+    backlog,
+    steps,
+    needy,
+    idle,
+    background,
+    mending,
+  }
 }
 
 // The tasks that have a part in meeting a condition, and will never play it.
@@ -202,14 +243,16 @@ fn needy_tasks(waits: Waits, history: History, providers: Map<Size, Providers>) 
   })
 }
 
-// The names of the needy tasks that aren't idle, and of those that are.
-fn split_off_idle(waits: Waits, roots: [Root], needy: [Size]) -> (List<Text>, List<Text>) {
-  names = waits.names(needy)
-  background = waits.names(needy.filter(task => waits.tasks[task].is_background))
-  if background.is_empty() { return (names, []) }
-  idle = idle_tasks(roots, Set.of(names), Set.of(background))
+// The needy tasks that aren't idle, and those that are.
+fn split_off_idle(
+  take needy: List<Text>,
+  roots: [Root],
+  background: [Text],
+) -> (List<Text>, List<Text>) {
+  if background.is_empty() { return (needy, []) }
+  idle = idle_tasks(roots, Set.of(needy), Set.of(background))
   idle_set = Set.of(idle)
-  (names.filter(name => not idle_set.has(name)), idle)
+  (needy.filter(name => not idle_set.has(name)), idle)
 }
 
 fn describe_root(

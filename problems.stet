@@ -86,11 +86,16 @@ pub fn idle_tasks(roots: [Root], needy: Set<Text>, background: Set<Text>) -> Lis
   each_once(idle.flatten().flat_map(at => tasks_of(roots[at], needy)))
 }
 
-// Whether the problem at these positions was never provided, and only background tasks need it.
-fn is_idle(positions: [Size], roots: [Root], needy: Set<Text>, background: Set<Text>) -> Bool {
+// Whether the problem at these positions was never provided, and all its tasks are in `among`.
+pub fn is_idle(positions: [Size], roots: [Root], needy: Set<Text>, among: Set<Text>) -> Bool {
   positions.all(at => {
-    is_never_provided(roots[at]) and tasks_of(roots[at], needy).all(name => background.has(name))
+    is_never_provided(roots[at]) and tasks_of(roots[at], needy).all(name => among.has(name))
   })
+}
+
+// The same, for a problem that has been built.
+internal fn Problem.is_idle(self, among: Set<Text>) -> Bool {
+  @tasks.all(name => among.has(name)) and @roots.all(root => is_never_provided(root))
 }
 
 fn is_never_provided(root: Root) -> Bool {

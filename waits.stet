@@ -29,6 +29,8 @@ pub type Waits {
     }
   }
 
+Waits is Equal
+
 // Whether `names` has the names of the tasks whose gates are shut, and no others.
 pub spec fn are_shut(names: [Text], tasks: [Task], is_open: [Bool]) -> Bool {
   tasks.size <= is_open.size

@@ -1,0 +1,63 @@
+// Works out what would still stop a task once some of the roots were mended.
+
+import ./causes { Group }
+import ./gates { Gate, release }
+import ./waits { Waits }
+
+// There's a group for each root, in the same order.
+pub type Mending { waits: Waits, groups: List<Group> }
+
+Mending is Equal
+
+pub fn Mending.new(take waits: Waits, take groups: List<Group>) -> Mending {
+  Mending { waits, groups }
+}
+
+// The stuck tasks that this one would be, or would reach by real waits, if the roots at these
+// positions were mended. There are none if that would free it.
+pub fn Mending.still_reached(self, task: Str, mended: [Size]) -> Set<Text> {
+  gates = @gates_after(mended)
+  is_open = release(gates)
+  start = @waits.tasks.find_where(each => each.name == task) else panic("the task is listed")
+  var reached = Set<Text>(), is_seen = List.filled(gates.size, false), due: List<Size> = [start]
+  while due.pop() is some(number) {
+    if is_open[number] or replace(edit is_seen[number], true) { continue }
+    if @waits.is_task(number) {
+      reached.add(@waits.tasks[number].name)
+    } else if gates[number].is_hopeless() {
+      continue
+    }
+
+    due.extend(gates[number].inputs)
+  }
+
+  reached
+}
+
+// The tasks of a deadlock or an impossible wait are set going. Any other root's locks are let go by
+// the finished tasks, and the rest of its conditions are delivered to its own tasks.
+fn Mending.gates_after(self, mended: [Size]) -> List<Gate> {
+  var gates = copy @waits.gates, delivered = Map<Size, Set<Size>>()
+  for at in mended {
+    group = @groups[at]
+    if group.cause is :deadlock | :impossible_wait {
+      for task in group.members { gates[task].needed = 0 }
+      continue
+    }
+
+    for condition, waiters in group.waiters {
+      if @waits.condition(condition) is :lock(_) {
+        gates[condition].needed = gates[condition].inputs.size
+      } else {
+        for task in waiters { delivered.get_or_insert(task, Set()).add(condition) }
+      }
+    }
+  }
+
+  for task, conditions in delivered {
+    rest = gates[task].inputs.filter(condition => not conditions.has(condition))
+    gates[task] = gates[task].with_remaining(rest)
+  }
+
+  gates
+}
