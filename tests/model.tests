@@ -352,7 +352,8 @@ fn belong_together(snapshot: Snapshot, a: Root, b: Root) -> Bool {
     or Set.of(needers(snapshot, a)).has_any(Set.of(needers(snapshot, b)))
 }
 
-// Each root that's in no problem yet starts one, which grows until no other root belongs in it.
+// Each root that's in no problem yet starts one, which grows until no other root belongs in it. The
+// idle problems are among them.
 pub fn problems(snapshot: Snapshot, roots: [Root]) -> List<Problem> {
   var found = List<Problem>()
   for first in roots {
@@ -442,4 +443,52 @@ pub fn given(name: Str, all: [Problem], all_steps: [Link]) -> List<(Problem, Lis
   }
 
   found.sorted_by(each => each.1.size)
+}
+
+pub fn is_idle(snapshot: Snapshot, problem: Problem) -> Bool {
+  problem.roots.all(root => has_no_culprit(snapshot, root))
+    and problem.tasks.all(name => named(snapshot, name).is_background)
+}
+
+// The idle problems that an unmarked task wouldn't reach once the rest of its problems were mended.
+pub fn left_out(snapshot: Snapshot, name: Str, reached: [Problem]) -> List<Problem> {
+  idle = reached.filter(problem => is_idle(snapshot, problem))
+  if idle.is_empty() or named(snapshot, name).is_background { return [] }
+  var mended = copy snapshot
+  for problem in reached.filter(problem => not idle.has(problem)) {
+    for root in problem.roots { mend(edit mended, root) }
+  }
+
+  stuck = stuck_despite(mended, [])
+  ahead = best_chains(name, steps(mended, [])).keys().filter(task => stuck.has(task))
+  idle.filter(problem => not problem.tasks.any(task => ahead.has(task)))
+}
+
+// A deadlock or an impossible wait has no one remedy, so its tasks are set going. The tasks of any
+// other root get only what was abandoned or missed, and keep the rest of their waits.
+pub fn mend(edit snapshot: Snapshot, root: Root) {
+  for edit task in snapshot.tasks {
+    if root.cause is :deadlock | :impossible_wait {
+      // It still makes the sends and receives that it was waiting to, since others may need them.
+      if root.tasks.has(task.name) { task.state = :at_least(0, conditions_of(task)) }
+      continue
+    }
+
+    for obstacle in root.obstacles {
+      if obstacle.condition is :lock(lock) {
+        if obstacle.abandoned_by.has(task.name) { task.holds.retain(held => held != lock) }
+      } else if obstacle.waiters.has(task.name) {
+        deliver(edit task, obstacle.condition)
+      }
+    }
+  }
+}
+
+fn deliver(edit task: Task, condition: Condition) {
+  match edit task.state {
+    :running | :finished => {}
+    :all_of(list) | :any_of(list) | :at_least(_, list) => for edit each in list {
+      if each == condition { each = :lock("held by nobody") }
+    }
+  }
 }

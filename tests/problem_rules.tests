@@ -2,18 +2,26 @@
 
 import hungtest { Problem, Status, explain }
 import ./model
-import ./samples { samples_with_culprits, shuffled }
+import ./samples { samples_with_culprits, samples_with_marks, shuffled }
 
-test "the problems and the spare roots are the model's" (seed: u64) {
-  for snapshot in samples_with_culprits(seed) {
+test "the problems, the spare roots and the idle tasks are the model's" (seed: u64) {
+  for snapshot in samples_with_marks(seed) {
     found = explain(snapshot)
-    expect found.problems() == model.problems(snapshot, found.roots)
-    expect found.spare_roots() == found.roots.filter(root => model.is_spare(snapshot, root))
+    problems = model.problems(snapshot, found.roots)
+    idle = problems.filter(problem => model.is_idle(snapshot, problem))
+    expect found.problems() == problems.filter(problem => not idle.has(problem))
+    expect found.spare_roots() == found.roots.filter(root => {
+      model.is_spare(snapshot, root) or idle.any(problem => problem.roots.has(root))
+    })
+
+    names = Set.of(idle.flat_map(problem => copy problem.tasks)).keys().sorted()
+    ending = found.summary(limit: 100).cut_text("\n\nIdle in the background: ").1
+    expect (ending else "") == if idle.is_empty() { "" } else { "{names.join(", ")}." }
   }
 }
 
 test "every root is in exactly one problem, or is spare" (seed: u64) {
-  for snapshot in samples_with_culprits(seed) {
+  for snapshot in samples_with_marks(seed) {
     found = explain(snapshot)
     placed = found.problems().flat_map(problem => copy problem.roots) + found.spare_roots()
     expect placed.size == found.roots.size and found.roots.all(root => placed.has(root))
@@ -21,7 +29,7 @@ test "every root is in exactly one problem, or is spare" (seed: u64) {
 }
 
 test "each task's status, problems and chains are the model's" (seed: u64) {
-  for snapshot in samples_with_culprits(seed) {
+  for snapshot in samples_with_marks(seed) {
     found = explain(snapshot)
     stuck = model.stuck_despite(snapshot, [])
     problems = model.problems(snapshot, found.roots)
@@ -31,7 +39,9 @@ test "each task's status, problems and chains are the model's" (seed: u64) {
       unstuck: Status = if task.state == :finished { :finished } else { :could_progress }
       expect answer.status == if stuck.has(task.name) { :stuck } else { unstuck }
 
-      expected = model.given(task.name, problems, steps)
+      reached = model.given(task.name, problems, steps)
+      left_out = model.left_out(snapshot, task.name, reached.map(each => each.0))
+      expected = reached.filter(each => not left_out.has(each.0))
       expect answer.problems == expected.map(each => each.0)
       for problem in problems {
         expect answer.chain_to(problem) == expected.first_where(each => each.0 == problem)?.1
@@ -41,7 +51,7 @@ test "each task's status, problems and chains are the model's" (seed: u64) {
 }
 
 test "the order of the snapshot never changes a task's answer" (seed: u64, order: u64) {
-  for snapshot in samples_with_culprits(seed) {
+  for snapshot in samples_with_marks(seed) {
     found = explain(snapshot)
     reordered = explain(shuffled(snapshot, order))
     for task in snapshot.tasks {
@@ -52,7 +62,7 @@ test "the order of the snapshot never changes a task's answer" (seed: u64, order
 }
 
 test "the order of the snapshot never changes the problems" (seed: u64, order: u64) {
-  for snapshot in samples_with_culprits(seed) {
+  for snapshot in samples_with_marks(seed) {
     found = explain(snapshot)
     reordered = explain(shuffled(snapshot, order))
     expect reordered.problems() == found.problems()

@@ -34,6 +34,43 @@ pub fn samples_with_culprits(seed: u64) -> List<Snapshot> {
   samples(seed) + snapshots
 }
 
+// The same, and some with background tasks. Many of those await a queue that nobody could signal,
+// and many other tasks await their ends, so that answers often reach an idle problem.
+pub fn samples_with_marks(seed: u64) -> List<Snapshot> {
+  var rng = random.new(seed)
+  var marked = samples_with_culprits(seed).filter(_ => rng.below(3) == 0)
+  for edit snapshot in marked {
+    workers = List.filled_by(rng.below(4), n => Task {
+      name: "w{n}",
+      state: :all_of([:message("q{rng.below(3)}")]),
+      holds: List.filled_by(rng.below(2), _ => "x{rng.below(3)}"),
+    })
+
+    for edit task in snapshot.tasks {
+      worker = rng.choice(workers) else break
+      match edit task.state {
+        :running | :finished => {}
+        :all_of(list) | :any_of(list) | :at_least(_, list) => match rng.below(8) {
+          0..=2 => list.push(:end_of(worker.name))
+          3 => list.push(:message("q{rng.below(3)}"))
+          else => {}
+        }
+      }
+    }
+
+    share = 1 + rng.below(3)
+    for edit task in snapshot.tasks { task.is_background = rng.below(4) < share }
+    snapshot.tasks.append(workers.map(worker => Task { ..worker, is_background: rng.below(8) > 0 }))
+  }
+
+  samples_with_culprits(seed) + marked
+}
+
+pub fn without_marks(take snapshot: Snapshot) -> Snapshot {
+  for edit task in snapshot.tasks { task.is_background = false }
+  snapshot
+}
+
 // Each has up to four edits of the kinds that get a snapshot refused.
 pub fn flawed_samples(seed: u64) -> List<Snapshot> {
   var rng = random.new(seed)

@@ -1,0 +1,73 @@
+// What marks must never do, on random snapshots. Each is compared with the same one without marks.
+
+import hungtest { Problem, Snapshot, explain }
+import ./model
+import ./samples { samples_with_marks, without_marks }
+
+fn marked_samples(seed: u64) -> List<Snapshot> {
+  samples_with_marks(seed).filter(snapshot => snapshot.tasks.any(task => task.is_background))
+}
+
+test "marks never change who is stuck, the roots, the tasks behind them or the report" (seed: u64) {
+  for snapshot in marked_samples(seed) {
+    found = explain(snapshot)
+    plain = explain(without_marks(snapshot))
+    expect found.stuck == plain.stuck and found.could_progress == plain.could_progress
+    expect found.roots == plain.roots
+    for root in found.roots { expect found.behind(root) == plain.behind(root) }
+    expect found.report(limit: 100) == plain.report(limit: 100)
+  }
+}
+
+// Whether it's a deadlock, a miss or an impossible wait, or has a culprit or an unmarked task.
+fn must_be_fixed(snapshot: Snapshot, problem: Problem) -> Bool {
+  problem.roots[0].cause is :deadlock | :missed_wake_up | :impossible_wait
+    or not problem.culprits.is_empty()
+    or problem.tasks.any(name => not model.named(snapshot, name).is_background)
+}
+
+test "marks never hide a problem that isn't idle, or change a marked task's answer" (seed: u64) {
+  for snapshot in marked_samples(seed) {
+    found = explain(snapshot)
+    plain = explain(without_marks(snapshot))
+    expect found.problems() == plain.problems().filter(each => must_be_fixed(snapshot, each))
+    for task in snapshot.tasks {
+      answer = found.why(task.name)
+      before = plain.why(task.name)
+      expect answer.problems.filter(each => must_be_fixed(snapshot, each))
+        == before.problems.filter(each => must_be_fixed(snapshot, each))
+      if task.is_background { expect answer == before }
+    }
+  }
+}
+
+test "an unmarked task is given an idle problem only if its others wouldn't free it" (seed: u64) {
+  for snapshot in marked_samples(seed) {
+    found = explain(snapshot)
+    for task in snapshot.tasks.filter(task => not task.is_background) {
+      problems = found.why(task.name).problems
+      to_fix = problems.filter(each => must_be_fixed(snapshot, each))
+      var mended = copy snapshot
+      for root in to_fix.flat_map(each => copy each.roots) { model.mend(edit mended, root) }
+      expect model.stuck_despite(mended, []).has(task.name) == (to_fix != problems)
+    }
+  }
+}
+
+test "the samples have answers that lose idle problems, that keep them, and that do both" {
+  var losing = 0, keeping = 0, both = 0
+  for snapshot in List.filled_by(60, seed => marked_samples(u64(seed))).flatten() {
+    found = explain(snapshot)
+    plain = explain(without_marks(snapshot))
+    for task in snapshot.tasks.filter(task => not task.is_background) {
+      problems = found.why(task.name).problems
+      loses = problems.size < plain.why(task.name).problems.size
+      keeps = problems.any(each => not must_be_fixed(snapshot, each))
+      losing += Int(loses)
+      keeping += Int(keeps)
+      both += Int(loses and keeps)
+    }
+  }
+
+  expect losing > 100 and keeping > 100 and both > 10
+}
