@@ -83,6 +83,26 @@ fn needs_every_root(size: Size) -> Snapshot {
   Snapshot { tasks: tasks + [waiter("test", messages)] }
 }
 
+// Each problem of the chain is idle, apart from the first.
+fn idle_chain(size: Size) -> Snapshot {
+  var snapshot = chain_of_problems(size)
+  for edit task in snapshot.tasks {
+    task.is_background = task.name != "test" and task.name != "t0"
+  }
+
+  snapshot
+}
+
+// The test awaits every background worker, and each of those its own queue. If it can do without
+// them it's given just its own reply's problem, and otherwise all of theirs.
+fn idle_workers(size: Size, are_needed: Bool) -> Snapshot {
+  workers =
+    List.filled_by(size, n => Task { ..waiter("w{n}", [:message("{n}")]), is_background: true })
+  ends: List<Condition> = workers.map(worker => :end_of(worker.name)) + [:end_of("client")]
+  asker = Task { name: "test", state: if are_needed { :all_of(ends) } else { :any_of(ends) } }
+  Snapshot { tasks: workers + [waiter("client", [:message("reply")]), asker] }
+}
+
 // The best of two runs, since a busy machine can hold up either.
 fn time_of<E>(work: fn() -> Int fails E) -> Duration {
   var best = 1h
@@ -95,13 +115,14 @@ fn time_of<E>(work: fn() -> Int fails E) -> Duration {
   best
 }
 
-// The test is given every problem, and `longest` is the length of its chain to the last.
-fn run(shape: Str, snapshot: Snapshot, problem_count: Int, longest: Int) {
+// The test is given every problem and `idle_count` idle ones, and `longest` is the length of its
+// chain to the last.
+fn run(shape: Str, snapshot: Snapshot, problem_count: Int, longest: Int, idle_count: Int = 0) {
   found = explain(snapshot)
   answer = found.why("test")
   is_right = found.problems().size == problem_count
-    and answer.problems.size == problem_count
-    and answer.chain_to(answer.problems[problem_count - 1])?.size == longest
+    and answer.problems.size == problem_count + idle_count
+    and answer.chain_to(answer.problems[problem_count + idle_count - 1])?.size == longest
     and found.summary().size < 20_000
     and answer.report().size < 20_000
   if not is_right { fail WrongAnswer { shape } }
@@ -128,4 +149,7 @@ fn main() {
   run("row of culprits", row_of_culprits(size), 1, 1)
   run("crowded lock", crowded_lock(size), 2, 1)
   run("needs every root", needs_every_root(size), 1, 0)
+  run("idle workers", idle_workers(size, false), 1, 1)
+  run("needed workers", idle_workers(size, true), 1, 1, idle_count: size)
+  run("idle chain", idle_chain(size), 1, size, idle_count: size - 1)
 }
