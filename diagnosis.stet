@@ -16,6 +16,7 @@ import ./promise {
   are_reorderings, are_valid, has_evidence, is_evident, is_stuck_by_itself, shows_missed, is_blamed,
   is_called_missed, is_listed, is_missed_for_good, is_real_wait, name_every_miss, lead_to,
   leave_nothing_stuck, might_run, stay_stuck, times_listed, has_finished, is_wait_on_stuck,
+  is_marked,
 }
 import ./proofs/reordering { same_evidence, same_named_misses, same_real_waits, same_stuck_tasks }
 import ./report { Limit }
@@ -192,6 +193,8 @@ internal fn Diagnosis.of(take sorted: Snapshot) -> Diagnosis {
   background = waits.names(waits.stuck_tasks().filter(task => waits.tasks[task].is_background))
   (needy, idle) =
     split_off_idle(waits.names(needy_tasks(waits, history, providers)), roots, background)
+  prove every name in idle { stuck.has(name) and is_marked(name, hung.tasks) }
+  prove are_the_finished(finished, hung.tasks)
   steps = Steps.of(waits, groups)
   proof steps_are_waits(steps, waits, hung.ready, waits.stuck_tasks(), stuck)
   mending: Mending? = if idle.is_empty() { none } else { Mending(waits, groups) }
@@ -249,6 +252,11 @@ fn split_off_idle(
   roots: [Root],
   background: [Text],
 ) -> (List<Text>, List<Text>) {
+  claim every name in result.1 { background.has(name) }
+  claim every name: Text {
+    result.0.has(name) == ((old needy).has(name) and not result.1.has(name))
+  }
+
   if background.is_empty() { return (needy, []) }
   idle = idle_tasks(roots, Set.of(needy), Set.of(background))
   idle_set = Set.of(idle)

@@ -8,8 +8,9 @@ import ./causes
 import ./diagnosis
 import ./problems
 import ./promise {
-  are_valid, has_evidence, has_flaw, is_called_missed, is_stuck_by_itself, lacks_conditions,
-  leave_nothing_stuck, might_run, name_every_miss, stay_stuck, was_sent_since_waking,
+  are_valid, has_evidence, has_flaw, is_called_missed, is_marked, is_stuck_by_itself,
+  lacks_conditions, leave_nothing_stuck, might_run, name_every_miss, stay_stuck,
+  was_sent_since_waking,
 }
 import ./proofs/reordering { same_validity }
 import ./report
@@ -100,6 +101,13 @@ pub fn explain(hung: Snapshot) -> Diagnosis fails BadSnapshot {
 
   // A miss that nothing can make good is never hidden, whatever else its task awaits.
   claim if succeeds { name_every_miss(result.roots, hung, result.stuck) }
+
+  // A task is never called idle unless it's stuck, and is marked as a background task.
+  claim if succeeds {
+    every name: Text {
+      if result.calls_idle(name) { result.stuck.has(name) and is_marked(name, hung.tasks) }
+    }
+  }
 
   // proved.stet builds on this, to show that every stuck task is in a root group or behind one.
   claim if succeeds { result.is_true_of(hung) }

@@ -82,8 +82,15 @@ pub fn is_spare(root: Root, needy: Set<Text>) -> Bool {
 // so not counting these as needy makes the idle problems' roots spare, and changes no other
 // problem.
 pub fn idle_tasks(roots: [Root], needy: Set<Text>, background: Set<Text>) -> List<Text> {
-  idle = gather(roots, needy).filter(positions => is_idle(positions, roots, needy, background))
-  each_once(idle.flatten().flat_map(at => tasks_of(roots[at], needy)))
+  claim every name in result { background.has(name) }
+
+  var idle = List<Text>()
+  for positions in gather(roots, needy) {
+    if not is_idle(positions, roots, needy, background) { continue }
+    for at in positions { idle.append(tasks_of(roots[at], needy)) }
+  }
+
+  each_once(idle)
 }
 
 // Whether the problem at these positions was never provided, and all its tasks are in `among`.

@@ -63,6 +63,10 @@ pub spec fn has_finished(name: Str, tasks: [Task]) -> Bool {
   any task in tasks { task.name == name and task.state is :finished }
 }
 
+pub spec fn is_marked(name: Str, tasks: [Task]) -> Bool {
+  any task in tasks { task.name == name and task.is_background }
+}
+
 pub spec fn has_part_in(task: Task, condition: Condition) -> Bool {
   match condition {
     :lock(name) => task.holds.has(name)
