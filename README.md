@@ -64,6 +64,40 @@ Abandoned by server: c1, c2
 ```
 `why` fails with an `UnknownTask` if no task in the snapshot has that name.
 
+## Background workers
+Mark a task with `is_background: true` if it may wait for ever by design. Any task may be marked, in
+any state, and none is by default.
+
+```stet
+import tools/hungtest { Snapshot, Task, explain }
+
+fn main() {
+  tasks = [
+    Task { name: "a", state: :all_of([:lock("y")]), holds: ["x"] },
+    Task { name: "b", state: :all_of([:lock("x")]), holds: ["y"] },
+    Task { name: "worker", state: :all_of([:message("jobs")]), is_background: true },
+  ]
+
+  Console.print(explain(Snapshot { tasks }).summary())
+}
+```
+```text
+3 tasks are stuck, with 1 problem to fix.
+
+Deadlock: a, b
+  b waits for the lock x, which depends on a
+  a waits for the lock y, which depends on b
+
+Idle in the background: worker.
+```
+A problem is *idle* if it's headed "Never provided" and all its tasks are marked.
+- It's left out of `problems()` and the summary, and its roots are spare. The summary's last line names
+  its tasks, which still count as stuck.
+- It's left out of a task's answer too, unless that task is marked, or would still be stuck on it once
+  its other problems were fixed. So a test that needs an idle worker to end is still told about it.
+- A deadlock, a missed wake-up, an impossible wait or a problem with a culprit is never idle.
+- Marks never change which tasks are stuck, the roots, the tasks behind them or the diagnosis's report.
+
 ## What you supply
 Each task has a name, the locks and permits that it `holds`, what it `could_signal` if it got to run,
 and a state: `:running`, `:finished`, or a wait for `:all_of`, `:any_of` or `:at_least(n, …)` of
@@ -102,7 +136,7 @@ some conditions.
 | `could_progress` | The other unfinished tasks. The snapshot doesn't rule out their going on, but they may still hang later. |
 | `report(limit = 10)` | All that in words, with up to `limit` items of each list. |
 | `problems()` | The roots, gathered into the things to fix. Each has its `roots`, its `culprits` and its `tasks`. |
-| `spare_roots()` | The roots that are in no problem, such as a cancellation that no task needs. |
+| `spare_roots()` | The roots that are in no problem, such as a cancellation that no task needs, or an idle worker's queue. |
 | `summary(limit = 10)` | The problems in words, without the tasks behind them. |
 | `why(name)` | An `Answer` for one task. |
 
@@ -125,7 +159,7 @@ some conditions.
 Each deadlock, missed wake-up and impossible wait is a problem of its own. Abandoned roots are one
 problem if they share a culprit, which is a finished task that abandoned them, so a dead server is one
 problem however many clients it had. Those with no culprit are "never provided". They're one problem
-if one task needs them, and spare if none does. NOTES.md has the exact rules.
+if one task needs them, and spare if none does or their problem is idle. NOTES.md has the exact rules.
 
 Explaining 100,000 tasks takes about 0.2 s, and a million about 3 s. Two shapes are quadratic.
 Thousands of deadlocks that are nested in one larger cycle take 2 s at 10,000 tasks. And each root
@@ -134,7 +168,8 @@ has its own copy of the signals and the tasks' names for a condition that severa
 
 The problems, the summary and one task's answer each take about as long as explaining, or less. Each
 call works its answer out afresh, so use `problems()` and not a `why` for each of many tasks. A problem
-has its own copy of its roots, and a chain is only built when it's asked for.
+has its own copy of its roots, and a chain is only built when it's asked for. If a problem is idle, the
+diagnosis also keeps a copy of the snapshot's tasks, for `why`.
 
 ## What's proved
 These hold for every call that returns. They're claimed in hungtest.stet and proved.stet, and
@@ -161,7 +196,10 @@ channel as met for every task, once two tasks wait at its opposite ends.
   no unfinished task could signal, then a missed wake-up root has that task and that obstacle. That
   holds whatever else it awaits, unless its wait is impossible.
 - **No root is lost.** Every root is in exactly one problem, or is spare. Only an abandoned root that
-  names no finished task can be spare.
+  names no finished task can be spare. So whatever is marked, `problems()` never leaves out a deadlock,
+  a missed wake-up, an impossible wait or a root with a culprit.
+- **Idle tasks.** Each task in the list that the summary's last line is written from is stuck and
+  marked. That the list has just the idle problems' tasks is only tested.
 - **One task's status.** `why` refuses a name just if no task has it. It says that a task has finished
   just if it has, and that it's stuck just if it's in `stuck`.
 - **One task's chains.** A chain that's given leads without a break from the task to one of the
@@ -174,7 +212,7 @@ channel as met for every task, once two tasks wait at its opposite ends.
   that's named is really there.
 
 ## What's only tested
-These are tested on examples, and on random snapshots of up to 24 tasks, mostly against a slow model
+These are tested on examples, and on random snapshots of up to 27 tasks, mostly against a slow model
 in tests/model.tests.
 - One problem never hides another: providing just what was abandoned or missed, and setting the
   tasks of each deadlock and impossible wait going, leaves nothing stuck.
@@ -194,6 +232,9 @@ in tests/model.tests.
 - Mending just the problems given for a stuck task frees it.
 - Which roots share a problem, which of those with no culprit are spare, and each problem's culprits,
   tasks and place in the order.
+- Which problems are idle. Marks change neither the roots, the tasks behind them, the report nor a
+  marked task's answer, and take only idle problems out of any other answer. An unmarked task is given
+  an idle problem only if mending its others wouldn't free it.
 - Which problems a task is given, and in what order. Each has a chain, which is the shortest, breaks
   ties as promised, and passes through an abandoned lock only from a task that's blamed for it.
 

@@ -242,3 +242,21 @@ test "letting go of an abandoned lock doesn't free a task from its idle holder" 
 
   expect given(diagnose(marking(["w"], tasks)), "test") == [["test"], ["w"]]
 }
+
+test "a worker is idle beside a deadlock, as in README.md" {
+  tasks = [
+    task("a", awaits(:lock("y")), holds: ["x"]),
+    task("b", awaits(:lock("x")), holds: ["y"]),
+    Task { name: "worker", state: awaits(:message("jobs")), is_background: true },
+  ]
+
+  expect diagnose(tasks).summary() == """
+    3 tasks are stuck, with 1 problem to fix.
+
+    Deadlock: a, b
+      b waits for the lock x, which depends on a
+      a waits for the lock y, which depends on b
+
+    Idle in the background: worker.
+    """
+}
