@@ -20,6 +20,7 @@ pub fn History.new(events: [Event]) -> History {
 
   var wake_ups = Map<Condition, WakeUp>()
   for at, event in reverse events {
+    // The events from `at` on have been noted, for every wake-up and task.
     invariant every condition: Condition {
       every task: Text { is_noted(wake_ups, events, at, condition, task) }
     }
