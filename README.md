@@ -173,17 +173,22 @@ diagnosis also keeps a copy of the snapshot's tasks, for `why`.
 
 ## What's proved
 These hold for every call that returns. They're claimed in hungtest.stet and proved.stet, and
-promise.stet defines their terms. All take the snapshot at its word, and suppose that a task that can
-go on lets go of all that it holds and signals all that it could. They also count both ends of a
-channel as met for every task, once two tasks wait at its opposite ends.
+promise.stet defines their terms. They're about the values that you get. What the report, the summary
+and a task's answer print of those is only tested, except that order doesn't change it.
+
+All of them take the snapshot at its word, and suppose the best, so a real hang can go unreported:
+- A task that can go on will finish, let go of all that it holds, and signal all that it could.
+- Messages and permits aren't counted, so one is enough for any number of waiters.
+- Once two tasks wait at a channel's opposite ends, both ends count as met for every task.
+
+On those terms:
 - **Who is stuck.** A task is never called stuck while enough of its conditions could still be met,
   even if every unfinished task that isn't called stuck did all that it could. Every task that can
   never go on is called stuck, and `could_progress` has just the other unfinished tasks.
-- **No stuck task is left out.** Each is in a root group or `behind` one, and not both. Each link
-  behind a root is a real wait on a stuck task, and its chain ends at that root. Setting the root
-  groups' tasks going would leave nothing stuck. Having no task left out rests on one fact that's
-  checked on every call and not proved: the order in which the graph library numbers its components.
-  If that were wrong, `explain` would panic.
+- **No stuck task is left out.** Each is in a root group or `behind` one, and not both. A task
+  that's behind a root really waits on a stuck task, and its chain ends at that root. Setting the root
+  groups' tasks going would leave nothing stuck. This rests on one fact about the graph library that's
+  checked on every call and not proved. If that were wrong, `explain` would panic.
 - **Roots are stuck by themselves.** A root's tasks are all stuck. Unless it's a missed wake-up, they
   would stay so even if every task outside the group could run. That doesn't keep a task that's
   merely behind a deadlock out of its group, which is only tested.
@@ -195,21 +200,22 @@ channel as met for every task, once two tasks wait at its opposite ends.
 - **A miss isn't hidden.** If a stuck task awaits a wake-up that it missed, which isn't ready and which
   no unfinished task could signal, then a missed wake-up root has that task and that obstacle. That
   holds whatever else it awaits, unless its wait is impossible.
-- **No root is lost.** Every root is in exactly one problem, or is spare. Only an abandoned root that
-  names no finished task can be spare. So whatever is marked, `problems()` never leaves out a deadlock,
-  a missed wake-up, an impossible wait or a root with a culprit.
-- **Idle tasks.** Each task in the list that the summary's last line is written from is stuck and
-  marked. That the list has just the idle problems' tasks is only tested.
+- **No root is lost.** Every root is in exactly one problem, or is spare. Whatever is marked,
+  `problems()` keeps each root that's a deadlock, a missed wake-up or an impossible wait, or that names
+  a culprit. It's only tested that the summary and a task's answer keep them too, that every deadlock
+  is found, and that a root names its culprits.
+- **Idle tasks.** Only a task that's stuck and marked is counted as idle. It's only tested that marks
+  hide nothing but idle problems.
 - **One task's status.** `why` refuses a name just if no task has it. It says that a task has finished
   just if it has, and that it's stuck just if it's in `stuck`.
-- **One task's chains.** A chain that's given leads without a break from the task to one of the
-  problem's tasks. In each link, a stuck task awaits a condition that's never met, and the blocker is a
-  stuck task that has a part in it.
+- **One task's chains.** If `chain_to` gives a chain, it leads without a break from the task to one of
+  the problem's tasks. In each link, a stuck task awaits a condition that's never met, and the blocker
+  is a stuck task that holds it or could signal it, or whose end it is.
 - **Order.** Reordering the tasks, their conditions, holds or signals, `ready` or `history` doesn't
   change the diagnosis, its problems, a task's answer or their words. Nor does it change whether the
   snapshot is refused, or what for.
-- **Refusals.** A snapshot is refused for the three reasons above and for no others, and the flaw
-  that's named is really there.
+- **Refusals.** A snapshot is refused for the three reasons under "What you supply" and for no others,
+  and the flaw that's named is really there.
 
 ## What's only tested
 These are tested on examples, and on random snapshots of up to 27 tasks, mostly against a slow model
