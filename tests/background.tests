@@ -1,6 +1,6 @@
 // What marking a task as a background task does.
 
-import hungtest { Diagnosis, Snapshot, State, Task, explain }
+import hungtest { Condition, Diagnosis, Snapshot, State, Task, explain }
 import ./hangs {
   background_workers, broadcast, cancel, dead_server_with_watchdog, deadlock_beside_workers,
   marking,
@@ -259,4 +259,36 @@ test "a worker is idle beside a deadlock, as in README.md" {
 
     Idle in the background: worker.
     """
+}
+
+// The test needs both workers. w2 can do without the job, by way of a watcher that's marked.
+fn workers_and_watcher(job: Condition) -> List<Task> {
+  marking(
+    ["watcher"],
+    [
+      task("w1", awaits(job)),
+      task("w2", :any_of([job, :wake_up("reload")])),
+      task("watcher", awaits(:message("changes")), could_signal: [:wake_up("reload")]),
+      task("test", :all_of([:end_of("w1"), :end_of("w2")])),
+    ],
+  )
+}
+
+test "mending an abandoned condition frees every task that awaits it from an idle worker" {
+  job: Condition = each(:message("jobs"), :wake_up("jobs"), :permit("jobs"), :room("jobs"))
+  found = diagnose(workers_and_watcher(job) + [task("producer", :finished, could_signal: [job])])
+  expect found.why("test").report() == """
+    test is stuck, with 1 problem to fix.
+
+    Abandoned by producer: w1
+      w1 waits for {job}, which was abandoned by producer
+      How it stops test:
+        test waits for the end of w1
+    """
+
+  expect parties(found) == [(["producer"], ["w1"])]
+  expect found.summary().ends_with("\n\nIdle in the background: watcher.")
+
+  // The producer's problem isn't among w2's own, so w2 still needs the watcher's.
+  expect given(found, "w2") == [["watcher"]]
 }
