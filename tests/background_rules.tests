@@ -47,8 +47,7 @@ test "an unmarked task is given an idle problem only if its others wouldn't free
     for task in snapshot.tasks.filter(task => not task.is_background) {
       problems = found.why(task.name).problems
       to_fix = problems.filter(each => must_be_fixed(snapshot, each))
-      var mended = copy snapshot
-      for root in to_fix.flat_map(each => copy each.roots) { model.mend(edit mended, root) }
+      mended = model.after_mending(snapshot, to_fix)
       expect model.stuck_despite(mended, []).has(task.name) == (to_fix != problems)
     }
   }

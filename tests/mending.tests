@@ -2,7 +2,7 @@
 
 import hungtest { explain }
 import ./model
-import ./samples { samples, samples_with_marks }
+import ./samples { samples, samples_with_marks, without_marks }
 
 test "mending just what the roots name leaves nothing stuck" (seed: u64) {
   for snapshot in samples(seed) {
@@ -14,6 +14,16 @@ test "mending just what the roots name leaves nothing stuck" (seed: u64) {
 
 test "mending just the problems given for a stuck task frees it" (seed: u64) {
   for snapshot in samples_with_marks(seed) {
+    found = explain(snapshot)
+    for name in found.stuck {
+      mended = model.after_mending(snapshot, found.why(name).problems)
+      expect not model.stuck_despite(mended, []).has(name)
+    }
+  }
+}
+
+test "with no marks, that's so even if only the roots' own tasks get what they lack" (seed: u64) {
+  for snapshot in samples_with_marks(seed).map(each => without_marks(each)) {
     found = explain(snapshot)
     for name in found.stuck {
       var mended = copy snapshot

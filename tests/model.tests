@@ -454,14 +454,24 @@ pub fn is_idle(snapshot: Snapshot, problem: Problem) -> Bool {
 pub fn left_out(snapshot: Snapshot, name: Str, reached: [Problem]) -> List<Problem> {
   idle = reached.filter(problem => is_idle(snapshot, problem))
   if idle.is_empty() or named(snapshot, name).is_background { return [] }
-  var mended = copy snapshot
-  for problem in reached.filter(problem => not idle.has(problem)) {
-    for root in problem.roots { mend(edit mended, root) }
-  }
-
+  mended = after_mending(snapshot, reached.filter(problem => not idle.has(problem)))
   stuck = stuck_despite(mended, [])
   ahead = best_chains(name, steps(mended, [])).keys().filter(task => stuck.has(task))
   idle.filter(problem => not problem.tasks.any(task => ahead.has(task)))
+}
+
+// Mending a problem does all that `mend` does for its roots, and provides what was abandoned to
+// every other task too. A lock still needs its unfinished holders.
+pub fn after_mending(take snapshot: Snapshot, mended: [Problem]) -> Snapshot {
+  for root in mended.flat_map(problem => copy problem.roots) {
+    mend(edit snapshot, root)
+    if not is_abandoned_root(root) { continue }
+    for obstacle in root.obstacles {
+      if obstacle.condition is not :lock(_) { snapshot.ready.push(obstacle.condition) }
+    }
+  }
+
+  snapshot
 }
 
 // A deadlock or an impossible wait has no one remedy, so its tasks are set going. The tasks of any

@@ -63,7 +63,43 @@ pub fn samples_with_marks(seed: u64) -> List<Snapshot> {
     snapshot.tasks.append(workers.map(worker => Task { ..worker, is_background: rng.below(8) > 0 }))
   }
 
-  samples_with_culprits(seed) + marked
+  samples_with_culprits(seed) + marked + List.filled_by(8, _ => sample_with_watchers(edit rng))
+}
+
+// The clients await a few conditions that were abandoned or missed, or that a watcher could meet.
+// So one client often needs what another could do without, and the test awaits several of them.
+fn sample_with_watchers(edit rng: Rng) -> Snapshot {
+  cast = Cast { tasks: List.filled_by(2 + rng.below(3), n => "c{n}"), things: ["x0", "x1"] }
+  lost = List.filled_by(2, _ => some_signal(edit rng, cast)) + [:lock("x0")]
+  watchers = List.filled_by(2, n => Task {
+    name: "w{n}",
+    state: :all_of([:message("q{n}")]),
+    holds: List.filled_by(rng.below(4) / 3, _ => "x0"),
+    could_signal: [:wake_up("reload{n}")],
+    is_background: true,
+  })
+
+  clients = cast.tasks.map(name => {
+    conditions = List.filled_by(1 + rng.below(2), _ => lost[rng.below(lost.size)])
+      + List.filled_by(rng.below(2), _ => Condition.wake_up("reload{rng.below(2)}"))
+    state: State = if rng.below(4) == 0 { :all_of(conditions) } else { :any_of(conditions) }
+    Task { name, state, is_background: rng.below(4) == 0 }
+  })
+
+  ends: List<Condition> = cast.tasks.map(name => :end_of(name))
+  others = [
+    Task { name: "f", state: :finished, holds: ["x0"], could_signal: lost[..rng.below(3)] },
+    Task { name: "test", state: :at_least(ends.size - rng.below(2), ends) },
+  ]
+
+  history = List.filled_by(rng.below(3), at => Event {
+    at,
+    task: pick(edit rng, cast.tasks),
+    action: Action.all[rng.below(Action.all.size)],
+    condition: lost[rng.below(2)],
+  })
+
+  Snapshot { tasks: watchers + clients + others, history }
 }
 
 pub fn without_marks(take snapshot: Snapshot) -> Snapshot {
