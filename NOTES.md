@@ -20,8 +20,7 @@
    receipt of it.
 8. If a stuck task awaits a wake-up that it missed, and nothing is left that could provide it, a
    missed wake-up root says so, unless its wait is impossible.
-9. Mending just the problems given for a stuck task frees it. That means providing what they name as
-   abandoned or missed, and setting going the tasks of each deadlock and impossible wait.
+9. Mending just the problems given for a stuck task frees it.
 10. Every root is in exactly one problem, or is spare.
 11. The order of the snapshot changes neither the problems, nor the answer for a task, nor their words.
 12. Marking tasks as background tasks never changes which tasks are stuck, the roots, the tasks behind
@@ -78,8 +77,11 @@
   task needs is spare.
 - A problem with no culprit that's made of abandoned roots has just the tasks that need them. Its
   obstacles' lines still name every waiter.
-- Such a problem is idle if all its tasks are marked as background tasks. An idle problem is left out
-  of the problems, the summary and its count of problems, and its roots are spare.
+- Mending an abandoned condition provides it to every task that awaits it, though a lock still needs
+  its unfinished holders. Mending a missed wake-up delivers it just to that root's tasks. Mending a
+  deadlock or an impossible wait sets its tasks going.
+- A "Never provided" problem is idle if all its tasks are marked as background tasks. An idle problem
+  is left out of the problems, the summary and its count of problems, and its roots are spare.
 - If any problem is idle, the summary ends with "Idle in the background: a, b.", after any "…and 3 more
   to fix." That names the idle problems' tasks, sorted and once each, up to the limit.
 - The summary doesn't name the tasks that could still progress.

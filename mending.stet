@@ -34,8 +34,8 @@ pub fn Mending.still_reached(self, task: Str, mended: [Size]) -> Set<Text> {
   reached
 }
 
-// The tasks of a deadlock or an impossible wait are set going. Any other root's locks are let go by
-// the finished tasks, and the rest of its conditions are delivered to its own tasks.
+// The tasks of a deadlock or an impossible wait are set going, and a missed wake-up is delivered to
+// its root's tasks. An abandoned condition is provided to every task that awaits it.
 fn Mending.gates_after(self, mended: [Size]) -> List<Gate> {
   var gates = copy @waits.gates, delivered = Map<Size, Set<Size>>()
   for at in mended {
@@ -46,7 +46,8 @@ fn Mending.gates_after(self, mended: [Size]) -> List<Gate> {
     }
 
     for condition, waiters in group.waiters {
-      if @waits.condition(condition) is :lock(_) {
+      if group.cause.is_abandonment() {
+        // Only a lock has any inputs here, and it still needs those unfinished holders.
         gates[condition].needed = gates[condition].inputs.size
       } else {
         for task in waiters { delivered.get_or_insert(task, Set()).add(condition) }
