@@ -1,16 +1,11 @@
 // What marking a task as a background task does.
 
-import hungtest { Condition, Diagnosis, Snapshot, State, Task, explain }
+import hungtest { Condition, Snapshot, State, Task, explain }
 import ./hangs {
   background_workers, broadcast, cancel, dead_server_with_watchdog, deadlock_beside_workers,
-  marking,
+  marking, workers_and_watcher,
 }
-import ./helpers { awaits, diagnose, task }
-
-// The culprits and the tasks of each problem.
-fn parties(found: Diagnosis) -> List<(List<Text>, List<Text>)> {
-  found.problems().map(problem => (problem.culprits, problem.tasks))
-}
+import ./helpers { awaits, diagnose, given, parties, task }
 
 fn unmarked(tasks: [Task]) -> List<Task> {
   tasks.map(each => Task { ..each, is_background: false })
@@ -153,11 +148,6 @@ test "marks change no summary if nothing is idle" {
   expect diagnose(worker_and_reader()).summary().contains("\n\nNever provided: reader, worker\n")
 }
 
-// The tasks of each problem that the task is given.
-fn given(found: Diagnosis, name: Str) -> List<List<Text>> {
-  found.why(name).problems.map(problem => problem.tasks)
-}
-
 // The deadlock and the workers, and a task called main that's in this state.
 fn with_main(take state: State) -> List<Task> { deadlock_beside_workers() + [task("main", state)] }
 
@@ -192,9 +182,9 @@ test "a problem that has the same tasks as one that's left out still has its cha
   expect answer.chain_to(abandoned)?.size == 1 and answer.chain_to(idle) is none
 }
 
-test "a task that can't go on without an idle worker is still given that worker's problem" {
+test "a task that can't go on without a worker is given that worker's problem" {
   found = diagnose(background_workers() + [task("test", awaits(:end_of("idle0")))])
-  expect found.problems().is_empty()
+  expect parties(found) == [([], ["idle0"])]
   expect found.why("test").report() == """
     test is stuck, with 1 problem to fix.
 
@@ -259,19 +249,6 @@ test "a worker is idle beside a deadlock, as in README.md" {
 
     Idle in the background: worker.
     """
-}
-
-// The test needs both workers. w2 can do without the job, by way of a watcher that's marked.
-fn workers_and_watcher(job: Condition) -> List<Task> {
-  marking(
-    ["watcher"],
-    [
-      task("w1", awaits(job)),
-      task("w2", :any_of([job, :wake_up("reload")])),
-      task("watcher", awaits(:message("changes")), could_signal: [:wake_up("reload")]),
-      task("test", :all_of([:end_of("w1"), :end_of("w2")])),
-    ],
-  )
 }
 
 test "mending an abandoned condition frees every task that awaits it from an idle worker" {

@@ -20,3 +20,13 @@ pub fn groups(found: Diagnosis) -> List<(Cause, List<Text>)> {
 pub fn names_behind(found: Diagnosis) -> List<List<Text>> {
   found.roots.map(root => found.behind(root).map(link => link.task))
 }
+
+// The culprits and the tasks of each problem.
+pub fn parties(found: Diagnosis) -> List<(List<Text>, List<Text>)> {
+  found.problems().map(problem => (problem.culprits, problem.tasks))
+}
+
+// The tasks of each problem that the task is given.
+pub fn given(found: Diagnosis, name: Str) -> List<List<Text>> {
+  found.why(name).problems.map(problem => problem.tasks)
+}

@@ -1,0 +1,116 @@
+// A background task's problem isn't idle if an unmarked task can't go on without it.
+
+import hungtest { Event, Snapshot, State, Task, explain }
+import ./hangs { cancel, marking, workers_and_watcher }
+import ./helpers { awaits, diagnose, given, parties, task }
+
+fn worker_with_lock() -> List<Task> {
+  tasks = [
+    task("worker", awaits(:message("jobs")), holds: ["db"]),
+    task("logger", awaits(:message("log"))),
+    task("test", awaits(:lock("db"))),
+  ]
+
+  marking(["worker", "logger"], tasks)
+}
+
+test "a worker that holds the test's lock is a problem, and another is still idle" {
+  found = diagnose(worker_with_lock())
+  expect found.summary() == """
+    3 tasks are stuck, with 1 problem to fix.
+
+    Never provided: worker
+      worker waits for a message on jobs, which no task can provide
+
+    Idle in the background: logger.
+    """
+
+  [logger, worker] = found.roots else panic("there are two roots")
+  expect found.problems().map(problem => problem.roots) == [[worker]]
+  expect found.spare_roots() == [logger]
+  expect found.why("test").problems == found.problems()
+}
+
+test "a worker that only stops marked tasks is idle" {
+  expect diagnose(marking(["test"], worker_with_lock())).summary() == """
+    3 tasks are stuck, with 0 problems to fix.
+
+    Idle in the background: logger, worker.
+    """
+}
+
+fn worker_and_deadlock(take test_state: State) -> List<Task> {
+  tasks = [
+    task("worker", awaits(:message("jobs"))),
+    task("a", awaits(:lock("y")), holds: ["x"]),
+    task("b", awaits(:lock("x")), holds: ["y"]),
+    task("test", test_state),
+  ]
+
+  marking(["worker"], tasks)
+}
+
+test "a worker is idle just if mending the other problems would free the test" {
+  either = diagnose(worker_and_deadlock(:any_of([:end_of("worker"), :end_of("a")])))
+  expect parties(either) == [([], ["a", "b"])] and given(either, "test") == [["a", "b"]]
+  expect either.summary().ends_with("\n\nIdle in the background: worker.")
+
+  both = diagnose(worker_and_deadlock(:all_of([:end_of("worker"), :end_of("a")])))
+  expect parties(both) == [([], ["a", "b"]), ([], ["worker"])]
+  expect both.why("test").problems == both.problems()
+  expect both.summary().contains("\n\nNever provided: worker\n")
+  expect not both.summary().contains("Idle")
+}
+
+test "a worker that one task needs is a problem in the answer of another that doesn't" {
+  tasks = worker_and_deadlock(:any_of([:end_of("worker"), :end_of("a")]))
+  found = diagnose(tasks + [task("joiner", awaits(:end_of("worker")))])
+  expect given(found, "test") == [["a", "b"], ["worker"]]
+}
+
+test "a missed wake-up is delivered just to the task that missed it" {
+  history = [
+    Event { at: 1, task: "p", action: :broadcast, condition: :wake_up("jobs") },
+    Event { at: 2, task: "w2", action: :received, condition: :wake_up("jobs") },
+  ]
+
+  found = explain(Snapshot { tasks: workers_and_watcher(:wake_up("jobs")), history })
+  expect found.why("test").problems == found.problems()
+  expect found.summary() == """
+    4 tasks are stuck, with 2 problems to fix.
+
+    Missed wake-up: w1
+      w1 waits for the wake-up jobs, which no task can provide
+      Earlier signals:
+        at 1, p broadcast the wake-up jobs
+
+    Never provided: watcher
+      watcher waits for a message on changes, which no task can provide
+    """
+}
+
+test "a worker that shares an abandoned lock is a problem, though no real wait leads to it yet" {
+  tasks = [
+    task("w", awaits(:message("q")), holds: ["wg"]),
+    task("f", :finished, holds: ["wg"]),
+    task("test", awaits(:lock("wg"))),
+  ]
+
+  expect parties(diagnose(marking(["w"], tasks))) == [([], ["w"]), (["f"], ["test"])]
+}
+
+test "a handler that could cancel is blamed in place of a dead server, unless it doesn't list that" {
+  tasks = [
+    task("test", :any_of([:message("reply"), cancel])),
+    task("server", :finished, could_signal: [:message("reply")]),
+  ]
+
+  handler = Task { name: "handler", state: awaits(:message("signals")), is_background: true }
+  listing = diagnose(tasks + [Task { ..handler, could_signal: [cancel] }])
+  expect parties(listing) == [([], ["handler"])]
+  expect listing.summary().contains("\n\nNever provided: handler\n")
+
+  silent = diagnose(tasks + [handler])
+  expect parties(silent) == [(["server"], ["test"])]
+  expect silent.summary().ends_with("\n\nIdle in the background: handler.")
+}
