@@ -30,14 +30,27 @@ test "marks never hide a problem that isn't idle, or change a marked task's answ
   for snapshot in marked_samples(seed) {
     found = explain(snapshot)
     plain = explain(without_marks(snapshot))
-    expect found.problems() == plain.problems().filter(each => must_be_fixed(snapshot, each))
+    shown = found.problems()
+    expect shown
+      == plain.problems().filter(each => must_be_fixed(snapshot, each) or shown.has(each))
     for task in snapshot.tasks {
       answer = found.why(task.name)
       before = plain.why(task.name)
-      expect answer.problems.filter(each => must_be_fixed(snapshot, each))
-        == before.problems.filter(each => must_be_fixed(snapshot, each))
+      expect answer.problems.filter(each => shown.has(each))
+        == before.problems.filter(each => shown.has(each))
       if task.is_background { expect answer == before }
     }
+  }
+}
+
+test "a worker is a problem only if mending the others would leave an unmarked task stuck" (
+  seed: u64,
+) {
+  for snapshot in marked_samples(seed) {
+    shown = explain(snapshot).problems()
+    others = shown.filter(each => must_be_fixed(snapshot, each))
+    left = model.stuck_despite(model.after_mending(snapshot, others), [])
+    expect left.any(name => not model.named(snapshot, name).is_background) == (others != shown)
   }
 }
 
@@ -46,7 +59,7 @@ test "an unmarked task is given an idle problem only if its others wouldn't free
     found = explain(snapshot)
     for task in snapshot.tasks.filter(task => not task.is_background) {
       problems = found.why(task.name).problems
-      to_fix = problems.filter(each => must_be_fixed(snapshot, each))
+      to_fix = problems.filter(each => found.problems().has(each))
       mended = model.after_mending(snapshot, to_fix)
       expect model.stuck_despite(mended, []).has(task.name) == (to_fix != problems)
     }
@@ -61,7 +74,7 @@ test "the samples have answers that lose idle problems, that keep them, and that
     for task in snapshot.tasks.filter(task => not task.is_background) {
       problems = found.why(task.name).problems
       loses = problems.size < plain.why(task.name).problems.size
-      keeps = problems.any(each => not must_be_fixed(snapshot, each))
+      keeps = problems.any(each => not found.problems().has(each))
       losing += Int(loses)
       keeping += Int(keeps)
       both += Int(loses and keeps)

@@ -12,6 +12,17 @@ test "mending just what the roots name leaves nothing stuck" (seed: u64) {
   }
 }
 
+test "mending the summary's problems frees every unmarked task" (seed: u64) {
+  for snapshot in samples_with_marks(seed) {
+    found = explain(snapshot)
+    left = model.stuck_despite(model.after_mending(snapshot, found.problems()), [])
+    expect left.all(name => model.named(snapshot, name).is_background)
+    if found.summary().contains("with 0 problems to fix") {
+      expect found.stuck.all(name => model.named(snapshot, name).is_background)
+    }
+  }
+}
+
 test "mending just the problems given for a stuck task frees it" (seed: u64) {
   for snapshot in samples_with_marks(seed) {
     found = explain(snapshot)

@@ -445,18 +445,38 @@ pub fn given(name: Str, all: [Problem], all_steps: [Link]) -> List<(Problem, Lis
   found.sorted_by(each => each.1.size)
 }
 
-pub fn is_idle(snapshot: Snapshot, problem: Problem) -> Bool {
+fn may_be_idle(snapshot: Snapshot, problem: Problem) -> Bool {
   problem.roots.all(root => has_no_culprit(snapshot, root))
     and problem.tasks.all(name => named(snapshot, name).is_background)
 }
 
+// The stuck tasks that this one is, or that its real waits lead to.
+fn stuck_ahead(snapshot: Snapshot, name: Str) -> List<Text> {
+  stuck = stuck_despite(snapshot, [])
+  best_chains(name, steps(snapshot, [])).keys().filter(task => stuck.has(task))
+}
+
+// Of those that may be idle, the ones that no unmarked task would reach once the rest were mended.
+pub fn idle_problems(snapshot: Snapshot, all: [Problem]) -> List<Problem> {
+  idle = all.filter(problem => may_be_idle(snapshot, problem))
+  if idle.is_empty() { return [] }
+  mended = after_mending(snapshot, all.filter(problem => not idle.has(problem)))
+  unmarked = stuck_despite(mended, []).filter(name => not named(snapshot, name).is_background)
+  ahead = unmarked.flat_map(name => stuck_ahead(mended, name))
+  idle.filter(problem => not problem.tasks.any(task => ahead.has(task)))
+}
+
 // The idle problems that an unmarked task wouldn't reach once the rest of its problems were mended.
-pub fn left_out(snapshot: Snapshot, name: Str, reached: [Problem]) -> List<Problem> {
-  idle = reached.filter(problem => is_idle(snapshot, problem))
+pub fn left_out(
+  snapshot: Snapshot,
+  name: Str,
+  reached: [Problem],
+  all_idle: [Problem],
+) -> List<Problem> {
+  idle = reached.filter(problem => all_idle.has(problem))
   if idle.is_empty() or named(snapshot, name).is_background { return [] }
   mended = after_mending(snapshot, reached.filter(problem => not idle.has(problem)))
-  stuck = stuck_despite(mended, [])
-  ahead = best_chains(name, steps(mended, [])).keys().filter(task => stuck.has(task))
+  ahead = stuck_ahead(mended, name)
   idle.filter(problem => not problem.tasks.any(task => ahead.has(task)))
 }
 

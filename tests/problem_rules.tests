@@ -8,7 +8,7 @@ test "the problems, the spare roots and the idle tasks are the model's" (seed: u
   for snapshot in samples_with_marks(seed) {
     found = explain(snapshot)
     problems = model.problems(snapshot, found.roots)
-    idle = problems.filter(problem => model.is_idle(snapshot, problem))
+    idle = model.idle_problems(snapshot, problems)
     expect found.problems() == problems.filter(problem => not idle.has(problem))
     expect found.spare_roots() == found.roots.filter(root => {
       model.is_spare(snapshot, root) or idle.any(problem => problem.roots.has(root))
@@ -33,6 +33,7 @@ test "each task's status, problems and chains are the model's" (seed: u64) {
     found = explain(snapshot)
     stuck = model.stuck_despite(snapshot, [])
     problems = model.problems(snapshot, found.roots)
+    idle = model.idle_problems(snapshot, problems)
     steps = model.steps(snapshot, found.roots)
     for task in snapshot.tasks {
       answer = found.why(task.name)
@@ -40,7 +41,7 @@ test "each task's status, problems and chains are the model's" (seed: u64) {
       expect answer.status == if stuck.has(task.name) { :stuck } else { unstuck }
 
       reached = model.given(task.name, problems, steps)
-      left_out = model.left_out(snapshot, task.name, reached.map(each => each.0))
+      left_out = model.left_out(snapshot, task.name, reached.map(each => each.0), idle)
       expected = reached.filter(each => not left_out.has(each.0))
       expect answer.problems == expected.map(each => each.0)
       for problem in problems {

@@ -63,7 +63,10 @@ pub fn samples_with_marks(seed: u64) -> List<Snapshot> {
     snapshot.tasks.append(workers.map(worker => Task { ..worker, is_background: rng.below(8) > 0 }))
   }
 
-  samples_with_culprits(seed) + marked + List.filled_by(8, _ => sample_with_watchers(edit rng))
+  samples_with_culprits(seed)
+    + marked
+    + List.filled_by(8, _ => sample_with_watchers(edit rng))
+    + List.filled_by(2, _ => sample_with_joiners(edit rng))
 }
 
 // The clients await a few conditions that were abandoned or missed, or that a watcher could meet.
@@ -100,6 +103,33 @@ fn sample_with_watchers(edit rng: Rng) -> Snapshot {
   })
 
   Snapshot { tasks: watchers + clients + others, history }
+}
+
+// Each client has a watcher of its own, and another task needs what it lacks. A joiner awaits both
+// clients and one such task, so it often needs one idle watcher and can do without another.
+fn sample_with_joiners(edit rng: Rng) -> Snapshot {
+  var tasks = List<Task>()
+  for n in 0..2 {
+    job = Condition.message("jobs{n}")
+    reload = Condition.wake_up("reload{n}")
+    tasks.extend([
+      Task { name: "needy{n}", state: :all_of([job]) },
+      Task { name: "c{n}", state: :any_of([job, reload]) },
+      Task {
+        name: "w{n}",
+        state: :all_of([:message("q{n}")]),
+        could_signal: [reload],
+        is_background: true,
+      },
+    ])
+  }
+
+  for n in 0..3 {
+    ends: List<Condition> = [:end_of("c0"), :end_of("c1"), :end_of("needy{rng.below(2)}")]
+    tasks.push(Task { name: "joiner{n}", state: :at_least(1 + rng.below(3), ends) })
+  }
+
+  Snapshot { tasks }
 }
 
 pub fn without_marks(take snapshot: Snapshot) -> Snapshot {
