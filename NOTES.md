@@ -1,11 +1,7 @@
 # Notes
 
 ## Open questions
-1. What should an unmarked task be told if it can't go on without an idle worker, as when a test awaits
-   that worker's end? The ticket leaves idle problems out of its answer, but rule 9 says that mending
-   its answer frees it. Rule 9 is kept, so there it's still given the idle problems that stop it. The
-   problems and the summary leave them out all the same, so the summary can say "0 problems to fix"
-   while that task is told of one. Should such a problem count as one to fix there too?
+None.
 
 ## Rules that must always hold
 1. A task is never called stuck while enough of its alternatives could still be satisfied.
@@ -27,6 +23,8 @@
     them or the report.
 13. A deadlock, a missed wake-up, an impossible wait or a problem with a culprit is never left out,
     whoever its tasks are.
+14. Mending the summary's problems frees every unmarked task, so it never says "0 problems to fix"
+    while one is stuck.
 
 ## Other rules
 - A task that can go on is taken to let go of all that it holds, and to signal all that it could, as
@@ -80,8 +78,11 @@
 - Mending an abandoned condition provides it to every task that awaits it, though a lock still needs
   its unfinished holders. Mending a missed wake-up delivers it just to that root's tasks. Mending a
   deadlock or an impossible wait sets its tasks going.
-- A "Never provided" problem is idle if all its tasks are marked as background tasks. An idle problem
-  is left out of the problems, the summary and its count of problems, and its roots are spare.
+- A "Never provided" problem may be idle if all its tasks are marked as background tasks. Suppose that
+  all the problems that aren't like that were mended. It's idle unless an unmarked task would still be
+  stuck, and that task's real waits would then lead to one of its tasks.
+- An idle problem is left out of the problems, the summary and its count of problems, and its roots are
+  spare. One that isn't idle is in the answer of every task that reaches it.
 - If any problem is idle, the summary ends with "Idle in the background: a, b.", after any "…and 3 more
   to fix." That names the idle problems' tasks, sorted and once each, up to the limit.
 - The summary doesn't name the tasks that could still progress.

@@ -90,13 +90,24 @@ Deadlock: a, b
 
 Idle in the background: worker.
 ```
-A problem is *idle* if it's headed "Never provided" and all its tasks are marked.
+A problem is *idle* if it's headed "Never provided", all its tasks are marked, and no unmarked task
+needs it. One does if it would still be stuck on it once all the problems that can't be idle were fixed.
+So a worker that holds your test's lock is an ordinary problem, and fixing the summary's problems frees
+every unmarked task.
 - It's left out of `problems()` and the summary, and its roots are spare. The summary's last line names
   its tasks, which still count as stuck.
 - It's left out of a task's answer too, unless that task is marked, or would still be stuck on it once
-  its other problems were fixed. So a test that needs an idle worker to end is still told about it.
+  its own other problems were fixed. Fixing an abandoned condition provides it to every task that
+  awaits it, though a lock still needs its unfinished holders. A missed wake-up goes just to the tasks
+  that are blamed for it.
 - A deadlock, a missed wake-up, an impossible wait or a problem with a culprit is never idle.
 - Marks never change which tasks are stuck, the roots, the tasks behind them or the diagnosis's report.
+
+**A background task that could cancel may be blamed for another bug.** A snapshot can't tell whether its
+cancellation was the intended way out. Say that a test awaits a reply from a dead server or a
+cancellation, and an idle signal handler lists that cancellation in `could_signal`. The one problem is
+then "Never provided: handler", and the server isn't named. A cycle of locks can be hidden in the same
+way. To get round it, don't list that signal.
 
 ## What you supply
 Each task has a name, the locks and permits that it `holds`, what it `could_signal` if it got to run,
@@ -112,7 +123,7 @@ some conditions.
 | `:end_of(task)` | That task has finished, or can go on. |
 
 - **The answer is only as good as the snapshot.** If in doubt, list a signal, since leaving one out
-  can make another task look stuck.
+  can make another task look stuck. A background task's cancellation is the exception, as above.
 - `ready` lists the conditions that are met already, such as a spare permit, or that something
   outside the tasks could meet, such as a timer or a socket.
 - A task doesn't meet itself at the two ends of a channel. If one can, as in a join of a send and a
@@ -235,7 +246,8 @@ in tests/model.tests.
   root's signals.
 - Each chain is the shortest, a task is listed behind every root that it leads to, and the lists are
   in the order that's promised.
-- Mending just the problems given for a stuck task frees it.
+- Mending just the problems given for a stuck task frees it, and mending the summary's problems frees
+  every unmarked task.
 - Which roots share a problem, which of those with no culprit are spare, and each problem's culprits,
   tasks and place in the order.
 - Which problems are idle. Marks change neither the roots, the tasks behind them, the report nor a

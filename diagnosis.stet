@@ -11,7 +11,7 @@ import ./causes {
 import ./gates { is_settled, open_count }
 import ./history { History }
 import ./mending { Mending }
-import ./problems { Problem, gather, idle_tasks, is_idle, is_spare, tasks_of, times_among }
+import ./problems { Problem, gather, is_idle, is_spare, tasks_of, times_among, unneeded_tasks }
 import ./promise {
   are_reorderings, are_valid, has_evidence, is_evident, is_stuck_by_itself, shows_missed, is_blamed,
   is_called_missed, is_listed, is_missed_for_good, is_real_wait, name_every_miss, lead_to,
@@ -149,19 +149,7 @@ pub fn Diagnosis.why(self, task: Str) -> Answer fails UnknownTask {
 fn Diagnosis.idle_left_out(self, task: Str, reached: [List<Size>], needy: Set<Text>) -> Set<Text> {
   if @background.has(task) { return Set() }
   some(mending) = @mending else return Set()
-  idle = Set.of(@idle)
-  to_fix = reached.filter(positions => not is_idle(positions, @roots, needy, idle))
-  if to_fix.size == reached.size { return Set() }
-
-  still_reached = mending.still_reached(task, to_fix.flatten())
-  var left_out = Set<Text>()
-  for positions in reached {
-    if not is_idle(positions, @roots, needy, idle) { continue }
-    tasks = positions.flat_map(at => tasks_of(@roots[at], needy))
-    if not tasks.any(name => still_reached.has(name)) { left_out.extend(tasks) }
-  }
-
-  left_out
+  Set.of(unneeded_tasks(reached, @roots, needy, Set.of(@idle), mending, each => each.name == task))
 }
 
 internal fn Diagnosis.of(take sorted: Snapshot) -> Diagnosis {
@@ -191,13 +179,13 @@ internal fn Diagnosis.of(take sorted: Snapshot) -> Diagnosis {
   proof links_are_real(waits, hung.ready, groups, roots, stuck, backlog)
   proof links_reach_all(waits, groups, roots, stuck, backlog)
   background = waits.names(waits.stuck_tasks().filter(task => waits.tasks[task].is_background))
-  (needy, idle) =
-    split_off_idle(waits.names(needy_tasks(waits, history, providers)), roots, background)
-  prove every name in idle { stuck.has(name) and is_marked(name, hung.tasks) }
+  all_needy = waits.names(needy_tasks(waits, history, providers))
   prove are_the_finished(finished, hung.tasks)
   steps = Steps.of(waits, groups)
   proof steps_are_waits(steps, waits, hung.ready, waits.stuck_tasks(), stuck)
-  mending: Mending? = if idle.is_empty() { none } else { Mending(waits, groups) }
+  mending = Mending(waits, groups)
+  (needy, idle) = split_off_idle(all_needy, roots, background, mending)
+  prove every name in idle { stuck.has(name) and is_marked(name, hung.tasks) }
   Diagnosis {
     roots,
     stuck,
@@ -206,9 +194,9 @@ internal fn Diagnosis.of(take sorted: Snapshot) -> Diagnosis {
     backlog,
     steps,
     needy,
+    mending: if idle.is_empty() { none } else { mending },
     idle,
     background,
-    mending,
   }
 }
 
@@ -246,11 +234,14 @@ fn needy_tasks(waits: Waits, history: History, providers: Map<Size, Providers>) 
   })
 }
 
-// The needy tasks that aren't idle, and those that are.
+// The needy tasks that aren't idle, and those that are. A needy task is in at most one problem that
+// was never provided, so not counting the idle ones as needy makes their problems' roots spare, and
+// changes no other problem.
 fn split_off_idle(
   take needy: List<Text>,
   roots: [Root],
   background: [Text],
+  mending: Mending,
 ) -> (List<Text>, List<Text>) {
   claim every name in result.1 { background.has(name) }
   claim every name: Text {
@@ -258,7 +249,16 @@ fn split_off_idle(
   }
 
   if background.is_empty() { return (needy, []) }
-  idle = idle_tasks(roots, Set.of(needy), Set.of(background))
+  needy_set = Set.of(needy)
+  all = gather(roots, needy_set)
+  idle = unneeded_tasks(
+    all,
+    roots,
+    needy_set,
+    Set.of(background),
+    mending,
+    task => not task.is_background,
+  )
   idle_set = Set.of(idle)
   (needy.filter(name => not idle_set.has(name)), idle)
 }

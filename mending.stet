@@ -1,7 +1,8 @@
-// Works out what would still stop a task once some of the roots were mended.
+// Works out what would still stop some tasks once some of the roots were mended.
 
 import ./causes { Group }
 import ./gates { Gate, release }
+import ./snapshot { Task }
 import ./waits { Waits }
 
 // There's a group for each root, in the same order.
@@ -13,13 +14,14 @@ pub fn Mending.new(take waits: Waits, take groups: List<Group>) -> Mending {
   Mending { waits, groups }
 }
 
-// The stuck tasks that this one would be, or would reach by real waits, if the roots at these
-// positions were mended. There are none if that would free it.
-pub fn Mending.still_reached(self, task: Str, mended: [Size]) -> Set<Text> {
+// The stuck tasks that the chosen ones would be, or would reach by real waits, if the roots at
+// these positions were mended. There are none if that would free them all.
+pub fn Mending.still_reached(self, is_chosen: fn(Task) -> Bool, mended: [Size]) -> Set<Text> {
+  var due = @waits.stuck_tasks().filter(task => is_chosen(@waits.tasks[task]))
+  if due.is_empty() { return Set() }
   gates = @gates_after(mended)
   is_open = release(gates)
-  start = @waits.tasks.find_where(each => each.name == task) else panic("the task is listed")
-  var reached = Set<Text>(), is_seen = List.filled(gates.size, false), due: List<Size> = [start]
+  var reached = Set<Text>(), is_seen = List.filled(gates.size, false)
   while due.pop() is some(number) {
     if is_open[number] or replace(edit is_seen[number], true) { continue }
     if @waits.is_task(number) {

@@ -4,6 +4,8 @@ part proofs/problems
 
 import graph { UnionFind }
 import ./diagnosis { Root }
+import ./mending { Mending }
+import ./snapshot { Task }
 
 // One thing to fix, which may have caused many roots.
 pub data Problem {
@@ -78,19 +80,32 @@ pub fn is_spare(root: Root, needy: Set<Text>) -> Bool {
   is_never_provided(root) and not root.tasks.any(name => needy.has(name))
 }
 
-// The tasks of the idle problems. A needy task is in at most one problem that was never provided,
-// so not counting these as needy makes the idle problems' roots spare, and changes no other
-// problem.
-pub fn idle_tasks(roots: [Root], needy: Set<Text>, background: Set<Text>) -> List<Text> {
-  claim every name in result { background.has(name) }
+// The tasks of those of these problems that the chosen tasks can do without. Such a problem was
+// never provided, has only tasks that are in `among`, and wouldn't stop a chosen task once all the
+// problems that aren't like that were mended.
+pub fn unneeded_tasks(
+  problems: [List<Size>],
+  roots: [Root],
+  needy: Set<Text>,
+  among: Set<Text>,
+  mending: Mending,
+  is_chosen: fn(Task) -> Bool,
+) -> List<Text> {
+  claim every name in result { among.has(name) }
 
-  var idle = List<Text>()
-  for positions in gather(roots, needy) {
-    if not is_idle(positions, roots, needy, background) { continue }
-    for at in positions { idle.append(tasks_of(roots[at], needy)) }
+  var in_doubt = List<List<Text>>(), to_mend = List<Size>()
+  for positions in problems {
+    if is_idle(positions, roots, needy, among) {
+      in_doubt.push(positions.flat_map(at => tasks_of(roots[at], needy)))
+    } else {
+      to_mend.extend(positions)
+    }
   }
 
-  each_once(idle)
+  if in_doubt.is_empty() { return [] }
+  still_reached = mending.still_reached(is_chosen, to_mend)
+  in_doubt.retain(tasks => not tasks.any(name => still_reached.has(name)))
+  each_once(in_doubt.flatten())
 }
 
 // Whether the problem at these positions was never provided, and all its tasks are in `among`.

@@ -83,8 +83,8 @@ fn needs_every_root(size: Size) -> Snapshot {
   Snapshot { tasks: tasks + [waiter("test", messages)] }
 }
 
-// Each problem of the chain is idle, apart from the first.
-fn idle_chain(size: Size) -> Snapshot {
+// Each task of the chain is marked, apart from the first, which needs them all.
+fn marked_chain(size: Size) -> Snapshot {
   var snapshot = chain_of_problems(size)
   for edit task in snapshot.tasks {
     task.is_background = task.name != "test" and task.name != "t0"
@@ -103,6 +103,25 @@ fn idle_workers(size: Size, are_needed: Bool) -> Snapshot {
   Snapshot { tasks: workers + [waiter("client", [:message("reply")]), asker] }
 }
 
+// Each client could go on by way of an idle watcher, or a job that only a task beside the test
+// needs. So that task has the one problem, and the test is given just the watchers'.
+fn idle_watchers(size: Size) -> Snapshot {
+  var tasks = List<Task>(), ends = List<Condition>()
+  for n in 0..size {
+    reload = Condition.wake_up("reload {n}")
+    tasks.push(Task { name: "c{n}", state: :any_of([:message("jobs"), reload]) })
+    tasks.push(Task {
+      ..waiter("w{n}", [:message("{n}")]),
+      could_signal: [reload],
+      is_background: true,
+    })
+
+    ends.push(:end_of("c{n}"))
+  }
+
+  Snapshot { tasks: tasks + [waiter("other", [:message("jobs")]), waiter("test", ends)] }
+}
+
 // The best of two runs, since a busy machine can hold up either.
 fn time_of<E>(work: fn() -> Int fails E) -> Duration {
   var best = 1h
@@ -115,14 +134,15 @@ fn time_of<E>(work: fn() -> Int fails E) -> Duration {
   best
 }
 
-// The test is given every problem and `idle_count` idle ones, and `longest` is the length of its
-// chain to the last.
-fn run(shape: Str, snapshot: Snapshot, problem_count: Int, longest: Int, idle_count: Int = 0) {
+// The test is given as many problems as there are, unless `given` says otherwise, and `longest` is
+// the length of its chain to the last.
+fn run(shape: Str, snapshot: Snapshot, problem_count: Int, longest: Int, given: Int? = none) {
+  given_count = given else problem_count
   found = explain(snapshot)
   answer = found.why("test")
   is_right = found.problems().size == problem_count
-    and answer.problems.size == problem_count + idle_count
-    and answer.chain_to(answer.problems[problem_count + idle_count - 1])?.size == longest
+    and answer.problems.size == given_count
+    and answer.chain_to(answer.problems[given_count - 1])?.size == longest
     and found.summary().size < 20_000
     and answer.report().size < 20_000
   if not is_right { fail WrongAnswer { shape } }
@@ -150,6 +170,7 @@ fn main() {
   run("crowded lock", crowded_lock(size), 2, 1)
   run("needs every root", needs_every_root(size), 1, 0)
   run("idle workers", idle_workers(size, false), 1, 1)
-  run("needed workers", idle_workers(size, true), 1, 1, idle_count: size)
-  run("idle chain", idle_chain(size), 1, size, idle_count: size - 1)
+  run("needed workers", idle_workers(size, true), size + 1, 1)
+  run("marked chain", marked_chain(size), size, size)
+  run("idle watchers", idle_watchers(size / 2), 1, 2, given: size / 2)
 }
