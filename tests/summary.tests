@@ -1,8 +1,9 @@
 // How the problems read, in the summary and in one task's answer.
 
-import hungtest { Event, Snapshot, explain }
+import hungtest { Condition, Event, Snapshot, Task, explain }
 import ./hangs {
-  broadcast, dead_server, dead_server_with_watchdog, idle_workers, three_culprits, wait_group,
+  broadcast, dead_server, dead_server_with_watchdog, idle_workers, marking, three_culprits,
+  wait_group,
 }
 import ./helpers { awaits, diagnose, task }
 
@@ -180,5 +181,47 @@ test "a test is told only what stops it, as in README.md" {
       c2 waits for a message on reply2, which was abandoned by server
       How it stops test:
         test waits for the end of c1
+    """
+}
+
+test "idle workers that share a cancellation don't bury the test's own wait" {
+  cancellation = Condition.wake_up("cancel")
+  workers = List.filled_by(10, n => Task {
+    name: "idle{n}",
+    state: :any_of([:message("q{n}"), cancellation]),
+    is_background: true,
+  })
+
+  found = diagnose(workers + [task("test", :any_of([:message("reply"), cancellation]))])
+  expect found.problems().map(problem => problem.tasks)
+    == [workers.map(worker => worker.name) + ["test"]]
+
+  words = """
+    Never provided: test, idle0, idle1 and 8 more
+      test waits for a message on reply, which no task can provide
+      test, idle0, idle1 and 8 more wait for the wake-up cancel, which no task can provide
+      idle0 waits for a message on q0, which no task can provide
+      …and 9 more
+    """
+
+  expect found.summary(limit: 3) == "11 tasks are stuck, with 1 problem to fix.\n\n{words}"
+  expect found.why("test").report(limit: 3) == "test is stuck, with 1 problem to fix.\n\n{words}"
+}
+
+test "a deadlock's unmarked tasks come first too, but not among the blockers or in the report" {
+  tasks = [
+    task("a", awaits(:lock("x")), holds: ["y"]),
+    task("b", awaits(:lock("y")), holds: ["x"]),
+    task("c", awaits(:lock("y")), holds: ["x"]),
+  ]
+
+  found = diagnose(marking(["a", "b"], tasks))
+  expect found.report() == diagnose(tasks).report()
+  expect found.summary() == """
+    3 tasks are stuck, with 1 problem to fix.
+
+    Deadlock: c, a, b
+      c, b wait for the lock y, which depends on a
+      a waits for the lock x, which depends on b, c
     """
 }
