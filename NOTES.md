@@ -85,6 +85,9 @@ None.
   spare. One that isn't idle is in the answer of every task that reaches it.
 - If any problem is idle, the summary ends with "Idle in the background: a, b.", after any "…and 3 more
   to fix." That names the idle problems' tasks, sorted and once each, up to the limit.
+- In a problem's words, unmarked tasks come before marked ones, in the heading and among each line's
+  waiters, and the obstacles' lines that have an unmarked waiter come first. The limit applies after
+  that. Blockers, culprits, the values and the diagnosis's report keep their order.
 - The summary doesn't name the tasks that could still progress.
 - Two events that are alike in every field are one line under a problem, and two in the report.
 - Problems are in the order of their first roots. For one task, those with shorter chains come first.

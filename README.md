@@ -103,6 +103,9 @@ every unmarked task.
 - A deadlock, a missed wake-up, an impossible wait or a problem with a culprit is never idle.
 - Marks never change which tasks are stuck, the roots, the tasks behind them or the diagnosis's report.
 
+In the words for any problem, unmarked tasks and their waits come before marked ones, so that a crowd
+of workers can't push your test's own wait past the limit.
+
 **A background task that could cancel may be blamed for another bug.** A snapshot can't tell whether its
 cancellation was the intended way out. Say that a test awaits a reply from a dead server or a
 cancellation, and an idle signal handler lists that cancellation in `could_signal`. The one problem is
@@ -251,10 +254,11 @@ in tests/model.tests.
 - Which roots share a problem, which of those with no culprit are spare, and each problem's culprits,
   tasks and place in the order.
 - Which problems are idle. Marks change neither the roots, the tasks behind them, the report nor a
-  marked task's answer, and take only idle problems out of any other answer. An unmarked task is given
+  marked task's problems and chains, and take only idle problems out of any other answer. An unmarked task is given
   an idle problem only if mending its others wouldn't free it.
 - Which problems a task is given, and in what order. Each has a chain, which is the shortest, breaks
   ties as promised, and passes through an abandoned lock only from a task that's blamed for it.
+- Unmarked tasks and their waits come first in a problem's words.
 
 The wording of the report, the summary and a task's answer is tested on examples. test/large.stet runs
 snapshots of 100,000 tasks, and test/growth.stet checks that work isn't repeated for each root.

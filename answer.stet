@@ -16,6 +16,8 @@ pub type Answer {
   trail: Trail,
   // The tasks of the idle problems that the trail reaches, and that the task isn't given.
   left_out: Set<Text>,
+  // The stuck tasks that are marked, which come last in the words.
+  background: Set<Text>,
 }
   claim @trail.starts_at(@task)
 
@@ -35,7 +37,9 @@ pub fn Answer.chain_to(self, problem: Problem) -> List<Link>? {
 internal spec fn Answer.has(self, link: Link) -> Bool { @trail.has(link) }
 
 // The answer in words, with up to `limit` items of each list.
-pub fn Answer.report(self, limit: Limit = 10) -> Text { report.write_answer(self, @trail, limit) }
+pub fn Answer.report(self, limit: Limit = 10) -> Text {
+  report.write_answer(self, @trail, @background, limit)
+}
 
 // No task of the snapshot has the name that was asked about.
 pub data UnknownTask { name: Text }
@@ -45,7 +49,7 @@ UnknownTask is Shown {
 }
 
 internal fn Answer.not_stuck(task: Str, status: Status) -> Answer {
-  Answer { task, status, problems: [], trail: Trail(), left_out: Set() }
+  Answer { task, status, problems: [], trail: Trail(), left_out: Set(), background: Set() }
 }
 
 // The trail reaches each of the problems, which are in their usual order.
@@ -54,6 +58,7 @@ internal fn Answer.stuck(
   take problems: List<Problem>,
   take trail: Trail,
   take left_out: Set<Text>,
+  take background: Set<Text>,
 ) -> Answer {
   proved require trail.starts_at(task)
   claim result.task == task and result.status == :stuck and identical(result.trail, old trail)
@@ -67,5 +72,5 @@ internal fn Answer.stuck(
   ranked.sort_by_int(each => each.0)
   var nearest_first = List<Problem>()
   for (_, problem) in take ranked { nearest_first.push(problem) }
-  Answer { task, status: :stuck, problems: nearest_first, trail, left_out }
+  Answer { task, status: :stuck, problems: nearest_first, trail, left_out, background }
 }

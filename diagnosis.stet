@@ -60,7 +60,7 @@ pub type Diagnosis {
   // The tasks of the idle problems.
   idle: List<Text>,
   // The stuck tasks that are marked as background tasks.
-  background: List<Text>,
+  background: Set<Text>,
   // This is only kept if a problem is idle, since nothing else calls for it.
   mending: Mending?,
 }
@@ -111,7 +111,7 @@ pub fn Diagnosis.summary(self, limit: Limit = 10) -> Text {
   needy = Set.of(@needy)
   gathered = gather(@roots, needy)
   shown = gathered.first_items(limit).map(positions => Problem.of(positions, @roots, needy))
-  report.write_summary(self, shown, gathered.size, @idle, limit)
+  report.write_summary(self, shown, gathered.size, @idle, @background, limit)
 }
 
 // Says whether the task is stuck, and if so, which problems to fix to free it.
@@ -141,7 +141,8 @@ pub fn Diagnosis.why(self, task: Str) -> Answer fails UnknownTask {
 
   left_out = @idle_left_out(task, reached, needy)
   given = reached.filter(positions => not is_idle(positions, @roots, needy, left_out))
-  Answer.stuck(task, given.map(positions => Problem.of(positions, @roots, needy)), trail, left_out)
+  to_fix = given.map(positions => Problem.of(positions, @roots, needy))
+  Answer.stuck(task, to_fix, trail, left_out, @background)
 }
 
 // The tasks of the idle problems that this task reaches, and isn't given. Mending what it's given
@@ -178,7 +179,8 @@ internal fn Diagnosis.of(take sorted: Snapshot) -> Diagnosis {
   backlog = backlog_of(waits, groups)
   proof links_are_real(waits, hung.ready, groups, roots, stuck, backlog)
   proof links_reach_all(waits, groups, roots, stuck, backlog)
-  background = waits.names(waits.stuck_tasks().filter(task => waits.tasks[task].is_background))
+  marked = waits.stuck_tasks().filter(task => waits.tasks[task].is_background)
+  background = Set.of(waits.names(marked))
   all_needy = waits.names(needy_tasks(waits, history, providers))
   prove are_the_finished(finished, hung.tasks)
   steps = Steps.of(waits, groups)
@@ -240,7 +242,7 @@ fn needy_tasks(waits: Waits, history: History, providers: Map<Size, Providers>) 
 fn split_off_idle(
   take needy: List<Text>,
   roots: [Root],
-  background: [Text],
+  background: Set<Text>,
   mending: Mending,
 ) -> (List<Text>, List<Text>) {
   claim every name in result.1 { background.has(name) }
@@ -251,14 +253,7 @@ fn split_off_idle(
   if background.is_empty() { return (needy, []) }
   needy_set = Set.of(needy)
   all = gather(roots, needy_set)
-  idle = unneeded_tasks(
-    all,
-    roots,
-    needy_set,
-    Set.of(background),
-    mending,
-    task => not task.is_background,
-  )
+  idle = unneeded_tasks(all, roots, needy_set, background, mending, task => not task.is_background)
   idle_set = Set.of(idle)
   (needy.filter(name => not idle_set.has(name)), idle)
 }

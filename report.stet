@@ -38,12 +38,13 @@ pub fn write_summary(
   shown: [Problem],
   count: Size,
   idle: [Text],
+  background: Set<Text>,
   limit: Limit,
 ) -> Text {
   var lines: List<Text> = [headline(found, problems_to_fix(count))]
   for problem in shown {
     lines.push("")
-    lines.append(problem_lines(problem, limit))
+    lines.append(problem_lines(problem, background, limit))
   }
 
   lines.append(more_to_fix(count, limit))
@@ -54,13 +55,13 @@ pub fn write_summary(
   lines.join("\n")
 }
 
-pub fn write_answer(answer: Answer, trail: Trail, limit: Limit) -> Text {
+pub fn write_answer(answer: Answer, trail: Trail, background: Set<Text>, limit: Limit) -> Text {
   var lines: List<Text> = [status_line(answer)]
   for problem in answer.problems.first_items(limit) {
     route = trail.route_to(problem.tasks) else panic("the trail reaches each problem")
     shown = trail.links_to(route.first_items(limit))
     lines.push("")
-    lines.append(problem_lines(problem, limit))
+    lines.append(problem_lines(problem, background, limit))
     lines.append(link_lines("How it stops {answer.task}", shown, route.size))
   }
 
@@ -94,15 +95,27 @@ fn root_lines(root: Root, behind: [Link], limit: Limit) -> List<Text> {
   lines
 }
 
-fn problem_lines(problem: Problem, limit: Limit) -> List<Text> {
-  obstacles = problem.roots.flat_map(root => copy root.obstacles)
+// The unmarked tasks and their waits come first, so that background tasks can't use up the limit.
+fn problem_lines(problem: Problem, background: Set<Text>, limit: Limit) -> List<Text> {
+  tasks = unmarked_first(problem.tasks, background)
+  var obstacles = problem.roots.flat_map(root => copy root.obstacles)
+  obstacles.sort_by_int(obstacle => Int(obstacle.waiters.all(name => background.has(name))))
+  for edit obstacle in obstacles[..min(limit, obstacles.size)] {
+    obstacle.waiters = unmarked_first(obstacle.waiters, background)
+  }
+
   var signals = problem.roots.flat_map(root => copy root.signals)
   signals.sort_by(event => event.sort_key())
   signals.dedup()
 
-  var lines: List<Text> = ["{problem_title(problem, limit)}: {listed(problem.tasks, limit)}"]
+  var lines: List<Text> = ["{problem_title(problem, limit)}: {listed(tasks, limit)}"]
   lines.append(detail_lines(problem.roots[0].cause, obstacles, signals, limit))
   lines
+}
+
+fn unmarked_first(take names: List<Text>, background: Set<Text>) -> List<Text> {
+  names.sort_by_int(name => Int(background.has(name)))
+  names
 }
 
 fn problem_title(problem: Problem, limit: Limit) -> Text {

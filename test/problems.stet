@@ -103,6 +103,18 @@ fn idle_workers(size: Size, are_needed: Bool) -> Snapshot {
   Snapshot { tasks: workers + [waiter("client", [:message("reply")]), asker] }
 }
 
+// The test and every background worker await a queue of their own, or a cancellation that they
+// share.
+fn shared_cancellation(size: Size) -> Snapshot {
+  Snapshot {
+    tasks: List.filled_by(size, n => Task {
+      name: if n == 0 { "test" } else { "idle{n}" },
+      state: :any_of([:message("{n}"), :wake_up("cancel")]),
+      is_background: n > 0,
+    }),
+  }
+}
+
 // Each client could go on by way of an idle watcher, or a job that only a task beside the test
 // needs. So that task has the one problem, and the test is given just the watchers'.
 fn idle_watchers(size: Size) -> Snapshot {
@@ -172,5 +184,6 @@ fn main() {
   run("idle workers", idle_workers(size, false), 1, 1)
   run("needed workers", idle_workers(size, true), size + 1, 1)
   run("marked chain", marked_chain(size), size, size)
+  run("shared cancellation", shared_cancellation(size), 1, 0)
   run("idle watchers", idle_watchers(size / 2), 1, 2, given: size / 2)
 }

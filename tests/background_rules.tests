@@ -26,7 +26,9 @@ fn must_be_fixed(snapshot: Snapshot, problem: Problem) -> Bool {
     or problem.tasks.any(name => not model.named(snapshot, name).is_background)
 }
 
-test "marks never hide a problem that isn't idle, or change a marked task's answer" (seed: u64) {
+test "marks never hide a problem that isn't idle, or change what a marked task is given" (
+  seed: u64,
+) {
   for snapshot in marked_samples(seed) {
     found = explain(snapshot)
     plain = explain(without_marks(snapshot))
@@ -38,7 +40,9 @@ test "marks never hide a problem that isn't idle, or change a marked task's answ
       before = plain.why(task.name)
       expect answer.problems.filter(each => shown.has(each))
         == before.problems.filter(each => shown.has(each))
-      if task.is_background { expect answer == before }
+      if not task.is_background { continue }
+      expect answer.status == before.status and answer.problems == before.problems
+      for each in plain.problems() { expect answer.chain_to(each) == before.chain_to(each) }
     }
   }
 }
