@@ -1,6 +1,6 @@
 // What a diagnosis says about one task.
 
-import hungtest { Answer, Condition, Link, Snapshot, UnknownTask, explain }
+import hungtest { Answer, Condition, Link, Snapshot, Task, UnknownTask, explain }
 import ./hangs { broadcast, dead_server, dead_server_with_watchdog, wait_group }
 import ./helpers { awaits, diagnose, task }
 
@@ -91,4 +91,27 @@ test "a tie is broken at the first step that differs, by condition and then by b
   ])
 
   expect chains(found.why("test")) == [[step("test", :lock("x"), "b"), join("b", "r3")]]
+}
+
+fn joined_deadlock() -> List<Task> {
+  [
+    task("a", awaits(:lock("y")), holds: ["x"]),
+    task("b", awaits(:lock("x")), holds: ["y"]),
+    task("test", awaits(:end_of("a"))),
+  ]
+}
+
+test "a problem that has been fixed has no chain" {
+  deadlock = diagnose(joined_deadlock()).problems()[0]
+  fixed = [
+    task("a", awaits(:message("q"))),
+    task("b", :finished),
+    task("test", awaits(:end_of("a"))),
+  ]
+  expect diagnose(fixed).why("test").chain_to(deadlock) is none
+}
+
+test "an equal problem from another diagnosis has a chain" {
+  deadlock = diagnose(joined_deadlock()).problems()[0]
+  expect diagnose(joined_deadlock()).why("test").chain_to(deadlock) == [join("test", "a")]
 }
