@@ -26,6 +26,7 @@ Answer is Equal
 // The shortest chain of waits from the task to one of the problem's tasks. It's empty if the task
 // is one of them, and none for a problem that the task wasn't given.
 pub fn Answer.chain_to(self, problem: Problem) -> List<Link>? {
+  claim (result is not none) == @problems.has(problem)
   claim if result is some(links) {
     is_chain(links, @task, problem.tasks) and every link in links { @has(link) }
   }

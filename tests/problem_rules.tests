@@ -51,6 +51,21 @@ test "each task's status, problems and chains are the model's" (seed: u64) {
   }
 }
 
+test "a problem from another diagnosis has a chain just if the task is given it too" (seed: u64) {
+  for snapshot in samples_with_marks(seed) {
+    var earlier = copy snapshot
+    earlier.tasks[0].state = :running
+    earlier.history.clear()
+    problems = explain(earlier).problems() + [Problem { roots: [], culprits: [], tasks: ["t0"] }]
+    found = explain(snapshot)
+    for answer in snapshot.tasks.map(task => found.why(task.name)) {
+      for each in problems {
+        expect (answer.chain_to(each) is not none) == answer.problems.has(each)
+      }
+    }
+  }
+}
+
 test "the order of the snapshot never changes a task's answer" (seed: u64, order: u64) {
   for snapshot in samples_with_marks(seed) {
     found = explain(snapshot)
