@@ -96,7 +96,7 @@ None.
   to the lock's stuck holders. These chains continue through other roots' tasks.
 - A marked task is given idle problems like any others. An unmarked task is given one only if, with the
   rest of its problems mended, it would still be stuck, and its real waits would still lead to one of
-  that problem's tasks. A problem that's left out has no chain.
+  that problem's tasks.
 - Of two shortest chains, the one that's given is decided at the first step that differs: by condition,
   as obstacles are ordered, and then by the blocker's name.
 - Asking about a name that no task of the snapshot has is refused, even if the history has it.

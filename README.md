@@ -158,7 +158,7 @@ some conditions.
 |-|-|
 | `task`, `status` | The task's name, and whether it's `:finished`, `:could_progress` or `:stuck`. |
 | `problems` | What to fix to free it, if it's stuck. The nearest come first. |
-| `chain_to(problem)` | The shortest chain of waits from it to one of that problem's tasks. It's empty if the task is one, and none for a problem that it wasn't given. |
+| `chain_to(problem)` | The shortest chain of waits from it to one of that problem's tasks. It's empty if the task is one. It's none unless the problem equals one of `problems`, whichever diagnosis it came from. |
 | `report(limit = 10)` | All that in words. |
 
 | Cause | Its tasks |
@@ -222,7 +222,8 @@ On those terms:
   hide nothing but idle problems.
 - **One task's status.** `why` refuses a name just if no task has it. It says that a task has finished
   just if it has, and that it's stuck just if it's in `stuck`.
-- **One task's chains.** If `chain_to` gives a chain, it leads without a break from the task to one of
+- **One task's chains.** `chain_to` gives a chain just if the problem equals one of the answer's. That
+  such a chain can be found is checked on every call. It leads without a break from the task to one of
   the problem's tasks. In each link, a stuck task awaits a condition that's never met, and the blocker
   is a stuck task that holds it or could signal it, or whose end it is.
 - **Order.** Reordering the tasks, their conditions, holds or signals, `ready` or `history` doesn't
@@ -263,5 +264,5 @@ in tests/model.tests.
 The wording of the report, the summary and a task's answer is tested on examples. test/large.stet runs
 snapshots of 100,000 tasks, and test/growth.stet checks that work isn't repeated for each root.
 test/problems.stet checks that at that size the problems, the summary and a task's answer take about as
-long as explaining.
+long as explaining, and so does asking for each of an answer's chains, if they're short.
 Indexes and sums are checked at run time, and it isn't proved that a call never panics or always ends.

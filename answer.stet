@@ -13,26 +13,28 @@ pub type Answer {
   pub readonly status: Status,
   // What to fix to free the task, if it's stuck. Those with shorter chains come first.
   pub readonly problems: List<Problem>,
+  // The positions of the problems that have each label, so that finding one needs no search.
+  positions: Map<List<Text>, List<Size>>,
   trail: Trail,
-  // The tasks of the idle problems that the trail reaches, and that the task isn't given.
-  left_out: Set<Text>,
   // The stuck tasks that are marked, which come last in the words.
   background: Set<Text>,
 }
   claim @trail.starts_at(@task)
+  claim is_index(@positions, @problems)
 
 Answer is Equal
 
 // The shortest chain of waits from the task to one of the problem's tasks. It's empty if the task
-// is one of them, and none for a problem that the task wasn't given.
+// is one of them, and none unless the problem equals one that the task was given.
 pub fn Answer.chain_to(self, problem: Problem) -> List<Link>? {
   claim (result is not none) == @problems.has(problem)
   claim if result is some(links) {
     is_chain(links, @task, problem.tasks) and every link in links { @has(link) }
   }
 
-  if problem.is_idle(@left_out) { return none }
-  @trail.links_to(try @trail.route_to(problem.tasks))
+  alike = try @positions.get(label_of(problem))
+  if not alike.any(at => @problems[at] == problem) { return none }
+  @trail.links_to(@trail.route_to(problem.tasks) else panic("the trail reaches each problem"))
 }
 
 internal spec fn Answer.has(self, link: Link) -> Bool { @trail.has(link) }
@@ -50,7 +52,7 @@ UnknownTask is Shown {
 }
 
 internal fn Answer.not_stuck(task: Str, status: Status) -> Answer {
-  Answer { task, status, problems: [], trail: Trail(), left_out: Set(), background: Set() }
+  Answer { task, status, problems: [], positions: Map(), trail: Trail(), background: Set() }
 }
 
 // The trail reaches each of the problems, which are in their usual order.
@@ -58,7 +60,6 @@ internal fn Answer.stuck(
   task: Str,
   take problems: List<Problem>,
   take trail: Trail,
-  take left_out: Set<Text>,
   take background: Set<Text>,
 ) -> Answer {
   proved require trail.starts_at(task)
@@ -73,5 +74,25 @@ internal fn Answer.stuck(
   ranked.sort_by_int(each => each.0)
   var nearest_first = List<Problem>()
   for (_, problem) in take ranked { nearest_first.push(problem) }
-  Answer { task, status: :stuck, problems: nearest_first, trail, left_out, background }
+  positions = index_of(nearest_first)
+  Answer { task, status: :stuck, problems: nearest_first, positions, trail, background }
+}
+
+// Few problems of one diagnosis can share this. No two have a culprit in common, and those with
+// none have the same tasks only if their causes differ.
+fn label_of(problem: Problem) -> [Text] {
+  if problem.culprits.is_empty() { problem.tasks } else { problem.culprits }
+}
+
+fn index_of(problems: [Problem]) -> Map<List<Text>, List<Size>> {
+  claim is_index(result, problems)
+
+  List.filled_by(problems.size, at => Size(at)).group_by(at => copy label_of(problems[at]))
+}
+
+// Whether each problem's position is listed under its label.
+spec fn is_index(positions: Map<List<Text>, List<Size>>, problems: [Problem]) -> Bool {
+  every at, problem in problems {
+    positions.get(label_of(problem)) is some(alike) and alike.has(at)
+  }
 }

@@ -142,7 +142,7 @@ pub fn Diagnosis.why(self, task: Str) -> Answer fails UnknownTask {
   left_out = @idle_left_out(task, reached, needy)
   given = reached.filter(positions => not is_idle(positions, @roots, needy, left_out))
   to_fix = given.map(positions => Problem.of(positions, @roots, needy))
-  Answer.stuck(task, to_fix, trail, left_out, @background)
+  Answer.stuck(task, to_fix, trail, @background)
 }
 
 // The tasks of the idle problems that this task reaches, and isn't given. Mending what it's given

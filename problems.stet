@@ -115,11 +115,6 @@ pub fn is_idle(positions: [Size], roots: [Root], needy: Set<Text>, among: Set<Te
   })
 }
 
-// The same, for a problem that has been built.
-internal fn Problem.is_idle(self, among: Set<Text>) -> Bool {
-  @tasks.all(name => among.has(name)) and @roots.all(root => is_never_provided(root))
-}
-
 fn is_never_provided(root: Root) -> Bool {
   root.cause.is_abandonment() and root.obstacles.all(obstacle => obstacle.abandoned_by.is_empty())
 }

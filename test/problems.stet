@@ -83,6 +83,14 @@ fn needs_every_root(size: Size) -> Snapshot {
   Snapshot { tasks: tasks + [waiter("test", messages)] }
 }
 
+// Each task missed a wake-up of its own, and the test missed them all, so it's in every problem.
+fn in_every_problem(size: Size) -> Snapshot {
+  wake_ups: List<Condition> = List.filled_by(size, n => :wake_up("{n}"))
+  tasks = List.filled_by(size, n => waiter("w{n}", [wake_ups[n]]))
+  history = wake_ups.map(condition => Event { at: 1, task: "main", action: :broadcast, condition })
+  Snapshot { tasks: tasks + [waiter("test", wake_ups)], history }
+}
+
 // Each task of the chain is marked, apart from the first, which needs them all.
 fn marked_chain(size: Size) -> Snapshot {
   var snapshot = chain_of_problems(size)
@@ -160,11 +168,18 @@ fn run(shape: Str, snapshot: Snapshot, problem_count: Int, longest: Int, given: 
   if not is_right { fail WrongAnswer { shape } }
 
   explaining = time_of(() => explain(snapshot).roots.size)
-  times = [
+  var times: List<(Str, Duration)> = [
     ("problems", time_of(() => found.problems().size)),
     ("summary", time_of(() => found.summary().size)),
     ("why", time_of(() => found.why("test").report().size)),
   ]
+
+  // Long chains add up to a square, so only short ones are all asked for.
+  if longest <= 2 {
+    times.push(
+      ("chains", time_of(() => answer.problems.count(each => answer.chain_to(each) is not none)))
+    )
+  }
 
   shown = times.map(((name, taken)) => "{name} {taken.ms()} ms").join(", ")
   Console.print("{shape}: explain {explaining.ms()} ms, {shown}")
@@ -181,6 +196,7 @@ fn main() {
   run("row of culprits", row_of_culprits(size), 1, 1)
   run("crowded lock", crowded_lock(size), 2, 1)
   run("needs every root", needs_every_root(size), 1, 0)
+  run("in every problem", in_every_problem(size), size, 0)
   run("idle workers", idle_workers(size, false), 1, 1)
   run("needed workers", idle_workers(size, true), size + 1, 1)
   run("marked chain", marked_chain(size), size, size)
