@@ -257,3 +257,32 @@ pub fn shuffled(take snapshot: Snapshot, seed: u64) -> Snapshot {
 
   snapshot
 }
+
+// The same snapshot, with this at the start of every name, which keeps the names in order.
+pub fn with_prefix(take snapshot: Snapshot, prefix: Str) -> Snapshot {
+  for edit task in snapshot.tasks {
+    task.name.insert(0, prefix)
+    for edit name in task.holds { name.insert(0, prefix) }
+    for edit condition in task.could_signal { add_prefix(edit condition, prefix) }
+    match edit task.state {
+      :running | :finished => {}
+      :all_of(list) | :any_of(list) | :at_least(_, list) => for edit condition in list {
+        add_prefix(edit condition, prefix)
+      }
+    }
+  }
+
+  for edit condition in snapshot.ready { add_prefix(edit condition, prefix) }
+  for edit event in snapshot.history {
+    event.task.insert(0, prefix)
+    add_prefix(edit event.condition, prefix)
+  }
+
+  snapshot
+}
+
+fn add_prefix(edit condition: Condition, prefix: Str) {
+  match edit condition {
+    :lock(name) | :permit(name) | :message(name) | :room(name) | :wake_up(name) | :end_of(name) => name.insert(0, prefix)
+  }
+}

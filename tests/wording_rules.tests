@@ -1,8 +1,9 @@
 // What the words must always say, on random snapshots.
 
 import hungtest { Problem, Snapshot, explain }
+import random
 import ./model
-import ./samples { samples_with_marks }
+import ./samples { flawed_samples, samples_with_marks, with_prefix }
 
 fn is_marked(snapshot: Snapshot, name: Str) -> Bool { model.named(snapshot, name).is_background }
 
@@ -45,4 +46,46 @@ test "a marked task never pushes an unmarked one, or its wait, out of a problem'
       }
     }
   }
+}
+
+// All that the package can say of a snapshot, once each of its names starts with the prefix.
+fn all_words(plain: Snapshot, prefix: Str) -> List<Text> {
+  snapshot = with_prefix(plain, prefix)
+  found = explain(snapshot) catch flaw { return ["{flaw}"] }
+  var words: List<Text> = [found.report(), found.summary()]
+  for root in found.roots { words.append(root.obstacles.map(each => "{each.condition}")) }
+  for name in snapshot.tasks.map(task => task.name) + ["{prefix}nobody"] {
+    words.push(found.why(name).report() catch unknown { "{unknown}" })
+  }
+
+  words
+}
+
+fn spelling(c: Char) -> Text {
+  code = Int(c)
+  digits = "0123456789abcdef".char_list()
+  if code > 0x9f or 0x20 <= code < 0x7f { return "{c}" }
+  "\\x{digits[code / 16]}{digits[code % 16]}"
+}
+
+// No sample has a § of its own, so it shows where the words have a name.
+fn expect_spelled_out(snapshot: Snapshot, prefix: [Char]) {
+  shown = prefix.map(c => spelling(c)).join("")
+  expect all_words(snapshot, prefix.map(c => "{c}").join(""))
+    == all_words(snapshot, "§").map(words => words.replace("§", shown))
+}
+
+test "wherever a name is in the words, just its control characters are spelled out" (
+  seed: u64,
+  other: Char,
+) {
+  var rng = random.new(seed)
+  for snapshot in samples_with_marks(seed) + flawed_samples(seed) {
+    expect_spelled_out(snapshot, List.filled_by(3, _ => Char(u8(rng.below(256)))) + [other])
+  }
+}
+
+test "that's so for each character up to U+2FFF" {
+  characters = List.filled_by(0x3000, code => Char.of(u32(code)) else panic("it's no surrogate"))
+  expect_spelled_out(samples_with_marks(0)[0], characters)
 }
