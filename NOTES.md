@@ -25,6 +25,7 @@ None.
     whoever its tasks are.
 14. Mending the summary's problems frees every unmarked task, so it never says "0 problems to fix"
     while one is stuck.
+15. A name never puts a control character into the package's words, refusals included.
 
 ## Other rules
 - A task that can go on is taken to let go of all that it holds, and to signal all that it could, as

@@ -175,6 +175,10 @@ problem if they share a culprit, which is a finished task that abandoned them, s
 problem however many clients it had. Those with no culprit are "never provided". They're one problem
 if one task needs them, and spare if none does or their problem is idle. NOTES.md has the exact rules.
 
+Wherever a name is put into words, refusals included, each control character (U+0000 to U+001F, and
+U+007F to U+009F) is shown as `\x` and two lowercase hex digits, so a line break is `\x0a`. Every other
+character stays as it is, even a backslash. The values keep the real names, and are sorted by them.
+
 Explaining 100,000 tasks takes about 0.2 s, and a million about 3 s. Two shapes are quadratic.
 Thousands of deadlocks that are nested in one larger cycle take 2 s at 10,000 tasks. And each root
 has its own copy of the signals and the tasks' names for a condition that several roots await, so
@@ -260,6 +264,7 @@ in tests/model.tests.
 - Which problems a task is given, and in what order. Each has a chain, which is the shortest, breaks
   ties as promised, and passes through an abandoned lock only from a task that's blamed for it.
 - Unmarked tasks and their waits come first in a problem's words.
+- All the words spell out a name's control characters, and change nothing else in it.
 
 The wording of the report, the summary and a task's answer is tested on examples. test/large.stet runs
 snapshots of 100,000 tasks, and test/growth.stet checks that work isn't repeated for each root.

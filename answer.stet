@@ -1,6 +1,7 @@
 // What a diagnosis says about one task.
 
 import ./backlog { Link }
+import ./escaping { escaped }
 import ./problems { Problem }
 import ./promise { is_chain }
 import ./report { Limit }
@@ -48,7 +49,7 @@ pub fn Answer.report(self, limit: Limit = 10) -> Text {
 pub data UnknownTask { name: Text }
 
 UnknownTask is Shown {
-  fn text(self) -> Text { "no task in the snapshot is named {@name}" }
+  fn text(self) -> Text { "no task in the snapshot is named {escaped(@name)}" }
 }
 
 internal fn Answer.not_stuck(task: Str, status: Status) -> Answer {

@@ -4,6 +4,7 @@ import ./answer { Answer }
 import ./backlog { Link }
 import ./causes { Cause }
 import ./diagnosis { Diagnosis, Obstacle, Root }
+import ./escaping { escaped }
 import ./problems { Problem }
 import ./snapshot { Event }
 import ./steps { Trail }
@@ -29,7 +30,7 @@ pub fn write(found: Diagnosis, limit: Limit) -> Text {
     }
   }
 
-  lines.join("\n")
+  text_of(lines)
 }
 
 // `shown` has the first problems, of `count` in all, and `idle` has the idle problems' tasks.
@@ -52,7 +53,7 @@ pub fn write_summary(
     lines.extend(["", "Idle in the background: {listed(idle, limit)}."])
   }
 
-  lines.join("\n")
+  text_of(lines)
 }
 
 pub fn write_answer(answer: Answer, trail: Trail, background: Set<Text>, limit: Limit) -> Text {
@@ -66,8 +67,11 @@ pub fn write_answer(answer: Answer, trail: Trail, background: Set<Text>, limit: 
   }
 
   lines.append(more_to_fix(answer.problems.size, limit))
-  lines.join("\n")
+  text_of(lines)
 }
+
+// Every line goes through here, so no name in one can forge another.
+fn text_of(lines: [Text]) -> Text { lines.map(line => escaped(line)).join("\n") }
 
 fn status_line(answer: Answer) -> Text {
   match answer.status {

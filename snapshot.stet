@@ -2,6 +2,7 @@
 
 part proofs/snapshot
 
+import ./escaping { escaped }
 import ./promise {
   are_reorderings, are_same_tasks, is_same_task, are_valid, awaits_known_tasks, conditions_of,
   has_flaw, has_only_signals, names_known_tasks,
@@ -30,14 +31,14 @@ internal fn Condition.sort_key(self) -> (Int, Str) {
 
 Condition is Shown {
   fn text(self) -> Text {
-    match self {
+    escaped(match self {
       :lock(name) => "the lock {name}"
       :permit(name) => "a permit from {name}"
       :message(name) => "a message on {name}"
       :room(name) => "room on {name}"
       :wake_up(name) => "the wake-up {name}"
       :end_of(name) => "the end of {name}"
-    }
+    })
   }
 }
 
@@ -111,11 +112,11 @@ pub type BadSnapshot =
 
 BadSnapshot is Shown {
   fn text(self) -> Text {
-    match self {
+    escaped(match self {
       :duplicate_task(name) => "more than one task is named {name}"
       :unknown_task(name) => "a task awaits the end of {name}, which isn't in the snapshot"
       :cannot_be_signaled(condition) => "{condition} can't be listed in could_signal"
-    }
+    })
   }
 }
 

@@ -283,6 +283,7 @@ pub fn with_prefix(take snapshot: Snapshot, prefix: Str) -> Snapshot {
 
 fn add_prefix(edit condition: Condition, prefix: Str) {
   match edit condition {
-    :lock(name) | :permit(name) | :message(name) | :room(name) | :wake_up(name) | :end_of(name) => name.insert(0, prefix)
+    :lock(name) | :permit(name) | :message(name) | :room(name) | :wake_up(name) | :end_of(name) =>
+      name.insert(0, prefix)
   }
 }
