@@ -95,6 +95,8 @@ pub fn unneeded_tasks(
 
   var in_doubt = List<List<Text>>(), to_mend = List<Size>()
   for positions in problems {
+    invariant every tasks in in_doubt { tasks.all(name => among.has(name)) }
+
     if is_idle(positions, roots, needy, among) {
       in_doubt.push(positions.flat_map(at => tasks_of(roots[at], needy)))
     } else {
