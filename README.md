@@ -91,11 +91,11 @@ Deadlock: a, b
 Idle in the background: worker.
 ```
 A problem is *idle* if it's headed "Never provided", all its tasks are marked, and no unmarked task
-needs it. One does if it would still be stuck on it once all the problems that can't be idle were fixed.
-So a worker that holds your test's lock is an ordinary problem, and fixing the summary's problems frees
-every unmarked task.
-- It's left out of `problems()` and the summary, and its roots are spare. The summary's last line names
-  its tasks, which still count as stuck.
+needs it. Suppose that all the problems that can't be idle were fixed. If an unmarked task would still be
+stuck, it needs each problem that its waits would then lead to. So a worker that holds your test's lock
+is an ordinary problem, and fixing the summary's problems frees every unmarked task.
+- An idle problem is left out of `problems()` and the summary, and its roots are spare. The summary's
+  last line names its tasks, which still count as stuck.
 - It's left out of a task's answer too, unless that task is marked, or would still be stuck on it once
   its own other problems were fixed. Fixing an abandoned condition provides it to every task that
   awaits it, though a lock still needs its unfinished holders. A missed wake-up goes just to the tasks
@@ -108,9 +108,9 @@ of workers can't push your test's own wait past the limit.
 
 **A background task that could cancel may be blamed for another bug.** A snapshot can't tell whether its
 cancellation was the intended way out. Say that a test awaits a reply from a dead server or a
-cancellation, and an idle signal handler lists that cancellation in `could_signal`. The one problem is
-then "Never provided: handler", and the server isn't named. A cycle of locks can be hidden in the same
-way. To get round it, don't list that signal.
+cancellation, and a marked handler, which awaits a message that nobody sends, lists that cancellation in
+`could_signal`. The one problem is then "Never provided: handler", and the server isn't named. A cycle
+of locks can be hidden in the same way. To get round it, don't list that signal.
 
 ## What you supply
 Each task has a name, the locks and permits that it `holds`, what it `could_signal` if it got to run,
@@ -259,8 +259,8 @@ in tests/model.tests.
 - Which roots share a problem, which of those with no culprit are spare, and each problem's culprits,
   tasks and place in the order.
 - Which problems are idle. Marks change neither the roots, the tasks behind them, the report nor a
-  marked task's problems and chains, and take only idle problems out of any other answer. An unmarked task is given
-  an idle problem only if mending its others wouldn't free it.
+  marked task's problems and chains, and take only idle problems out of any other answer. An unmarked
+  task is given an idle problem only if mending its others wouldn't free it.
 - Which problems a task is given, and in what order. Each has a chain, which is the shortest, breaks
   ties as promised, and passes through an abandoned lock only from a task that's blamed for it.
 - Unmarked tasks and their waits come first in a problem's words.
