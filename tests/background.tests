@@ -1,6 +1,6 @@
 // What marking a task as a background task does.
 
-import hungtest { Condition, Snapshot, State, Task, explain }
+import hungtest { Action, Condition, Event, Snapshot, State, Task, explain }
 import ./hangs {
   background_workers, broadcast, cancel, dead_server_with_watchdog, deadlock_beside_workers,
   marking, workers_and_watcher,
@@ -268,4 +268,26 @@ test "mending an abandoned condition frees every task that awaits it from an idl
 
   // The producer's problem isn't among w2's own, so w2 still needs the watcher's.
   expect given(found, "w2") == [["watcher"]]
+}
+
+test "marked workers that feed each other are a deadlock" {
+  jobs = Condition.message("jobs")
+  workers = [1, 2].map(n => task("w{n}", awaits(jobs), could_signal: [jobs]))
+  expect diagnose(marking(["w1", "w2"], workers)).summary() == """
+    2 tasks are stuck, with 1 problem to fix.
+
+    Deadlock: w1, w2
+      w1, w2 wait for a message on jobs, which depends on w1, w2
+    """
+}
+
+test "a marked worker is idle even if the history has a message for it that nobody received" {
+  tasks = marking(["w"], [task("w", awaits(:message("jobs")))])
+  action = each(Action.signaled, Action.broadcast)
+  history = [Event { at: 1, task: "p", action, condition: :message("jobs") }]
+  expect explain(Snapshot { tasks, history }).summary() == """
+    1 task is stuck, with 0 problems to fix.
+
+    Idle in the background: w.
+    """
 }

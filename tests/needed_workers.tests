@@ -96,7 +96,20 @@ test "a worker that shares an abandoned lock is a problem, though no real wait l
     task("test", awaits(:lock("wg"))),
   ]
 
-  expect parties(diagnose(marking(["w"], tasks))) == [([], ["w"]), (["f"], ["test"])]
+  found = diagnose(marking(["w"], tasks))
+  expect parties(found) == [([], ["w"]), (["f"], ["test"])]
+  expect found.spare_roots().is_empty() and not found.summary().contains("Idle")
+  expect found.why("test").report() == """
+    test is stuck, with 2 problems to fix.
+
+    Abandoned by f: test
+      test waits for the lock wg, which depends on w and was abandoned by f
+
+    Never provided: w
+      w waits for a message on q, which no task can provide
+      How it stops test:
+        test waits for the lock wg, which depends on w
+    """
 }
 
 test "a handler that could cancel is blamed in place of a dead server, unless it doesn't list that" {
@@ -113,4 +126,22 @@ test "a handler that could cancel is blamed in place of a dead server, unless it
   silent = diagnose(tasks + [handler])
   expect parties(silent) == [(["server"], ["test"])]
   expect silent.summary().ends_with("\n\nIdle in the background: handler.")
+}
+
+test "a test needs the worker that its own worker awaits, and not a third" {
+  tasks = [
+    task("w1", :all_of([:message("q1"), :end_of("w2")])),
+    task("w2", awaits(:message("q2"))),
+    task("w3", awaits(:message("q3"))),
+    task("test", awaits(:end_of("w1"))),
+  ]
+
+  found = diagnose(marking(["w1", "w2", "w3"], tasks))
+  answer = found.why("test")
+  expect parties(found) == [([], ["w1"]), ([], ["w2"])] and answer.problems == found.problems()
+  expect answer.chain_to(answer.problems[0])?.size == 1
+  expect answer.chain_to(answer.problems[1])?.size == 2
+  expect found.summary().lines().filter(line => line.starts_with("Never provided"))
+    == ["Never provided: w1", "Never provided: w2"]
+  expect found.summary().ends_with("\n\nIdle in the background: w3.")
 }

@@ -78,6 +78,23 @@ test "a report that's cut short says how much it left out, and shows every cause
     """
 }
 
+test "a wait is impossible only if it lists too few conditions, counting each repeat" {
+  found = diagnose([
+    task("s", :running, could_signal: [:message("m")]),
+    task("twice", :at_least(2, [:message("m"), :message("m")])),
+    task("once", :at_least(2, [:message("m")])),
+    task("none", :all_of([])),
+  ])
+
+  expect found.report(limit: 1) == """
+    1 task is stuck, with 1 root cause.
+    Could still progress: none and 2 more.
+
+    Impossible wait: once
+      It needs more conditions than it awaits.
+    """
+}
+
 test "a refusal names what's wrong" {
   expect "{BadSnapshot.duplicate_task("a")}" == "more than one task is named a"
   expect "{BadSnapshot.unknown_task("a")}"

@@ -225,3 +225,51 @@ test "a deadlock's unmarked tasks come first too, but not among the blockers or 
       a waits for the lock x, which depends on b, c
     """
 }
+
+test "a limit of one keeps the unmarked task's wait in the summary, and the first root in the report" {
+  tasks = [
+    task("server", :finished, could_signal: [:message("r1"), :message("r2")]),
+    task("a", awaits(:message("r1"))),
+    task("z", awaits(:message("r2"))),
+  ]
+
+  found = diagnose(marking(["server", "a"], tasks))
+  expect found.report(limit: 1) == """
+    2 tasks are stuck, with 2 root causes.
+
+    Abandoned channel: a
+      a waits for a message on r1, which was abandoned by server
+
+    …and 1 more of this kind.
+    """
+
+  expect found.summary(limit: 1) == """
+    2 tasks are stuck, with 1 problem to fix.
+
+    Abandoned by server: z and 1 more
+      z waits for a message on r2, which was abandoned by server
+      …and 1 more
+    """
+}
+
+test "signals of one time are ordered by task and action, and only the report repeats one" {
+  signal = Event { at: -1, task: "p", action: :signaled, condition: :message("m") }
+  history = [Event { ..signal, task: "q" }, Event { ..signal, action: :broadcast }, signal, signal]
+  found = explain(Snapshot { tasks: [task("w", awaits(:message("m")))], history })
+  expect found.report().ends_with("""
+
+      Earlier signals:
+        at -1, p signaled a message on m
+        at -1, p signaled a message on m
+        at -1, p broadcast a message on m
+        at -1, q signaled a message on m
+    """)
+
+  expect found.summary().ends_with("""
+
+      Earlier signals:
+        at -1, p signaled a message on m
+        at -1, p broadcast a message on m
+        at -1, q signaled a message on m
+    """)
+}
