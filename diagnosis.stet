@@ -10,8 +10,9 @@ import ./causes {
 }
 import ./gates { is_settled, open_count }
 import ./history { History }
+import ./idle { Idle }
 import ./mending { Mending }
-import ./problems { Problem, gather, is_idle, is_spare, tasks_of, times_among, unneeded_tasks }
+import ./problems { Outline, Problem, gather, times_spare }
 import ./promise {
   are_reorderings, are_valid, has_evidence, is_evident, is_stuck_by_itself, shows_missed, is_blamed,
   is_called_missed, is_listed, is_missed_for_good, is_real_wait, name_every_miss, lead_to,
@@ -55,14 +56,11 @@ pub type Diagnosis {
   finished: List<Text>,
   backlog: Backlog,
   steps: Steps,
-  // The stuck tasks that need their abandoned roots that have no culprit, unless they're idle.
-  needy: List<Text>,
-  // The tasks of the idle problems.
-  idle: List<Text>,
+  // The stuck tasks that need their abandoned roots that have no culprit.
+  needy: Set<Text>,
   // The stuck tasks that are marked as background tasks.
   background: Set<Text>,
-  // This is only kept if a problem is idle, since nothing else calls for it.
-  mending: Mending?,
+  idle: Idle,
 }
   claim chains_reach_all(@backlog, @roots, @stuck)
 
@@ -83,35 +81,35 @@ pub fn Diagnosis.report(self, limit: Limit = 10) -> Text { report.write(self, li
 // order of their first roots.
 pub fn Diagnosis.problems(self) -> List<Problem> {
   claim every root: Root {
-    times_listed(root, result)
-      == if is_spare(root, Set.of(@needy)) { 0 } else { @roots.count_of(root) }
+    times_listed(root, result) + times_spare(root, @roots, @needy, @idle.roots)
+      == @roots.count_of(root)
   }
 
-  needy = Set.of(@needy)
-  gathered = gather(@roots, needy)
-  found = gathered.map(positions => Problem.of(positions, @roots, needy))
+  outlines = @outlines()
+  found = outlines.map(outline => outline.problem())
   prove every root: Root {
     every at, problem in found {
-      problem.roots.count_of(root) == times_among(root, gathered[at], @roots)
+      problem.roots.count_of(root) == outlines[at].times_listed(root)
     }
   }
 
   found
 }
 
+// The same problems as `problems` gives, without a copy of their roots.
+fn Diagnosis.outlines(self) -> List<Outline> { gather(@roots, @needy, @idle.roots) }
+
 // The roots that are in no problem, since they have no culprit and only idle tasks need them, if
 // any.
 pub fn Diagnosis.spare_roots(self) -> List<Root> {
-  needy = Set.of(@needy)
-  @roots.filter(root => is_spare(root, needy))
+  problems.spare_roots(@roots, @needy, @idle.roots)
 }
 
 // The problems in words, with up to `limit` items of each list.
 pub fn Diagnosis.summary(self, limit: Limit = 10) -> Text {
-  needy = Set.of(@needy)
-  gathered = gather(@roots, needy)
-  shown = gathered.first_items(limit).map(positions => Problem.of(positions, @roots, needy))
-  report.write_summary(self, shown, gathered.size, @idle, @background, limit)
+  outlines = @outlines()
+  shown = outlines.first_items(limit).map(outline => outline.problem())
+  report.write_summary(self, shown, outlines.size, @idle.tasks, @background, limit)
 }
 
 // Says whether the task is stuck, and if so, which problems to fix to free it.
@@ -134,23 +132,12 @@ pub fn Diagnosis.why(self, task: Str) -> Answer fails UnknownTask {
   if @could_progress.has(task) { return Answer.not_stuck(task, :could_progress) }
   start = @stuck.find(task) else fail UnknownTask { name: task }
   trail = @steps.follow(@stuck, start)
-  needy = Set.of(@needy + @idle)
-  reached = gather(@roots, needy).filter(positions => {
-    positions.any(at => trail.distance_to(tasks_of(@roots[at], needy)) is not none)
-  })
 
-  left_out = @idle_left_out(task, reached, needy)
-  given = reached.filter(positions => not is_idle(positions, @roots, needy, left_out))
-  to_fix = given.map(positions => Problem.of(positions, @roots, needy))
-  Answer.stuck(task, to_fix, trail, @background)
-}
-
-// The tasks of the idle problems that this task reaches, and isn't given. Mending what it's given
-// has to free it, so it keeps those that would still stop it once the others were mended.
-fn Diagnosis.idle_left_out(self, task: Str, reached: [List<Size>], needy: Set<Text>) -> Set<Text> {
-  if @background.has(task) { return Set() }
-  some(mending) = @mending else return Set()
-  Set.of(unneeded_tasks(reached, @roots, needy, Set.of(@idle), mending, each => each.name == task))
+  // The idle problems are gathered too, since the task may be given some.
+  var reached = gather(@roots, @needy, idle_roots: Set())
+  reached.retain(outline => outline.any_task(name => trail.reaches(name)))
+  given = @idle.given_to(task, @background, reached).map(outline => outline.problem())
+  Answer.stuck(task, given, trail, @background)
 }
 
 internal fn Diagnosis.of(take sorted: Snapshot) -> Diagnosis {
@@ -181,25 +168,13 @@ internal fn Diagnosis.of(take sorted: Snapshot) -> Diagnosis {
   proof links_reach_all(waits, groups, roots, stuck, backlog)
   marked = waits.stuck_tasks().filter(task => waits.tasks[task].is_background)
   background = Set.of(waits.names(marked))
-  all_needy = waits.names(needy_tasks(waits, history, providers))
+  needy = Set.of(waits.names(needy_tasks(waits, history, providers)))
   prove are_the_finished(finished, hung.tasks)
   steps = Steps.of(waits, groups)
   proof steps_are_waits(steps, waits, hung.ready, waits.stuck_tasks(), stuck)
-  mending = Mending(waits, groups)
-  (needy, idle) = split_off_idle(all_needy, roots, background, mending)
-  prove every name in idle { stuck.has(name) and is_marked(name, hung.tasks) }
-  Diagnosis {
-    roots,
-    stuck,
-    could_progress,
-    finished,
-    backlog,
-    steps,
-    needy,
-    mending: if idle.is_empty() { none } else { mending },
-    idle,
-    background,
-  }
+  idle = Idle.of(roots, needy, background, Mending(waits, groups))
+  prove every name in idle.tasks { stuck.has(name) and is_marked(name, hung.tasks) }
+  Diagnosis { roots, stuck, could_progress, finished, backlog, steps, needy, background, idle }
 }
 
 // The tasks that have a part in meeting a condition, and will never play it.
@@ -234,28 +209,6 @@ fn needy_tasks(waits: Waits, history: History, providers: Map<Size, Providers>) 
 
     others < gate.needed
   })
-}
-
-// The needy tasks that aren't idle, and those that are. A needy task is in at most one problem that
-// was never provided, so not counting the idle ones as needy makes their problems' roots spare, and
-// changes no other problem.
-fn split_off_idle(
-  take needy: List<Text>,
-  roots: [Root],
-  background: Set<Text>,
-  mending: Mending,
-) -> (List<Text>, List<Text>) {
-  claim every name in result.1 { background.has(name) }
-  claim every name: Text {
-    result.0.has(name) == ((old needy).has(name) and not result.1.has(name))
-  }
-
-  if background.is_empty() { return (needy, []) }
-  needy_set = Set.of(needy)
-  all = gather(roots, needy_set)
-  idle = unneeded_tasks(all, roots, needy_set, background, mending, task => not task.is_background)
-  idle_set = Set.of(idle)
-  (needy.filter(name => not idle_set.has(name)), idle)
 }
 
 fn describe_root(

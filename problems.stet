@@ -1,11 +1,12 @@
 // Gathers the roots of a hang into problems, so that one bug is one thing to fix.
+//
+// An abandoned root that has no culprit was never provided. A task is needy if it can't do without
+// its roots of that kind, and `needy` always has all such tasks, whether or not they're idle.
 
 part proofs/problems
 
 import graph { UnionFind }
 import ./diagnosis { Root }
-import ./mending { Mending }
-import ./snapshot { Task }
 
 // One thing to fix, which may have caused many roots.
 pub data Problem {
@@ -16,20 +17,26 @@ pub data Problem {
   tasks: List<Text>,
 }
 
-// Returns the positions of each problem's roots. A root can be large, so none is copied until its
-// problem is wanted. `needy` has the tasks that need their abandoned roots that have no culprit.
-pub fn gather(roots: [Root], needy: Set<Text>) -> List<List<Size>> {
-  claim every positions in result {
-    every at in positions { at < roots.size }
-  }
+// A problem that only points to its roots. A root can be large, so none is copied until its problem
+// is wanted.
+pub type Outline {
+  // Where its roots are in `all_roots`.
+  pub readonly positions: List<Size>,
+  all_roots: [Root],
+  needy: read Set<Text>,
+}
 
+// The problems, in the order of their first roots, apart from those whose roots are at the
+// positions in `idle_roots`.
+pub fn gather(roots: [Root], needy: Set<Text>, idle_roots: Set<Size>) -> List<Outline> {
+  from roots, needy
   claim every root: Root {
-    result.sum(positions => times_among(root, positions, roots))
-      == if is_spare(root, needy) { 0 } else { roots.count_of(root) }
+    result.sum(outline => outline.times_listed(root)) + times_spare(root, roots, needy, idle_roots)
+      == roots.count_of(root)
   }
 
-  labels = join_roots(roots, needy)
-  wanted = List.filled_by(roots.size, at => Size(at)).filter(at => not is_spare(roots[at], needy))
+  wanted = positions_of(roots).filter(at => not is_spare(roots[at], needy, idle_roots.has(at)))
+  labels = join_roots(roots, wanted, needy)
   groups = wanted.group_by(at => labels[at])
   prove every at in wanted { at < labels.size }
   prove every at in wanted { groups.has(labels[at]) }
@@ -41,20 +48,36 @@ pub fn gather(roots: [Root], needy: Set<Text>) -> List<List<Size>> {
     groups_keep_count(root, wanted, labels, groups, roots)
   }
 
-  prove every root: Root {
-    times_among(root, wanted, roots) == if is_spare(root, needy) { 0 } else { roots.count_of(root) }
+  groups.map((_, positions) => Outline { positions, all_roots: roots, needy })
+}
+
+// The roots that `gather` leaves out.
+pub fn spare_roots(roots: [Root], needy: Set<Text>, idle_roots: Set<Size>) -> List<Root> {
+  claim every root: Root {
+    result.count_of(root) == times_spare(root, roots, needy, idle_roots)
   }
 
-  groups.values()
+  claim every root in result { is_never_provided(root) }
+
+  positions_of(roots)
+    .filter(at => is_spare(roots[at], needy, idle_roots.has(at)))
+    .map(at => roots[at])
+}
+
+fn positions_of(roots: [Root]) -> List<Size> { List.filled_by(roots.size, at => Size(at)) }
+
+fn is_spare(root: Root, needy: Set<Text>, is_idle: Bool) -> Bool {
+  is_never_provided(root) and (is_idle or not root.tasks.any(name => needy.has(name)))
 }
 
 // Gives roots the same label if they share a culprit or one task needs them, directly or through
 // others. A culprit has finished and a needy task hasn't, so one map can hold both.
-fn join_roots(roots: [Root], needy: Set<Text>) -> List<Size> {
+fn join_roots(roots: [Root], wanted: [Size], needy: Set<Text>) -> List<Size> {
   claim result.size == roots.size
 
   var joined = UnionFind(), first_roots = Map<Text, Size>()
-  for at, root in roots {
+  for at in wanted {
+    root = roots[at]
     if not root.cause.is_abandonment() { continue }
     ties = if is_never_provided(root) { tasks_of(root, needy) } else { culprits_of(root) }
     for name in ties { _ = joined.union(first_roots.get_or_insert(name, at), at) }
@@ -63,58 +86,27 @@ fn join_roots(roots: [Root], needy: Set<Text>) -> List<Size> {
   joined.labels(roots.size)
 }
 
-// The problem whose roots are at these positions.
-pub fn Problem.of(positions: [Size], roots: [Root], needy: Set<Text>) -> Problem {
-  claim every root: Root {
-    result.roots.count_of(root) == times_among(root, positions, roots)
-  }
+pub fn Outline.problem(self) -> Problem {
+  claim every root: Root { result.roots.count_of(root) == @times_listed(root) }
 
   Problem {
-    roots: positions.map(at => roots[at]),
-    culprits: each_once(positions.flat_map(at => culprits_of(roots[at]))),
-    tasks: each_once(positions.flat_map(at => tasks_of(roots[at], needy))),
+    roots: @positions.map(at => @all_roots[at]),
+    culprits: each_once(@positions.flat_map(at => culprits_of(@all_roots[at]))),
+    tasks: each_once(@tasks()),
   }
 }
 
-pub fn is_spare(root: Root, needy: Set<Text>) -> Bool {
-  is_never_provided(root) and not root.tasks.any(name => needy.has(name))
+// The problem's tasks, root by root, so one may come more than once.
+pub fn Outline.tasks(self) -> List<Text> {
+  @positions.flat_map(at => tasks_of(@all_roots[at], @needy))
 }
 
-// The tasks of those of these problems that the chosen tasks can do without. Such a problem was
-// never provided, has only tasks that are in `among`, and wouldn't stop a chosen task once all the
-// problems that aren't like that were mended.
-pub fn unneeded_tasks(
-  problems: [List<Size>],
-  roots: [Root],
-  needy: Set<Text>,
-  among: Set<Text>,
-  mending: Mending,
-  is_chosen: fn(Task) -> Bool,
-) -> List<Text> {
-  claim every name in result { among.has(name) }
-
-  var in_doubt = List<List<Text>>(), to_mend = List<Size>()
-  for positions in problems {
-    invariant every tasks in in_doubt { tasks.all(name => among.has(name)) }
-
-    if is_idle(positions, roots, needy, among) {
-      in_doubt.push(positions.flat_map(at => tasks_of(roots[at], needy)))
-    } else {
-      to_mend.extend(positions)
-    }
-  }
-
-  if in_doubt.is_empty() { return [] }
-  still_reached = mending.still_reached(is_chosen, to_mend)
-  in_doubt.retain(tasks => not tasks.any(name => still_reached.has(name)))
-  each_once(in_doubt.flatten())
+pub fn Outline.any_task(self, is_wanted: fn(Str) -> Bool) -> Bool {
+  @positions.any(at => tasks_of(@all_roots[at], @needy).any(name => is_wanted(name)))
 }
 
-// Whether the problem at these positions was never provided, and all its tasks are in `among`.
-pub fn is_idle(positions: [Size], roots: [Root], needy: Set<Text>, among: Set<Text>) -> Bool {
-  positions.all(at => {
-    is_never_provided(roots[at]) and tasks_of(roots[at], needy).all(name => among.has(name))
-  })
+pub fn Outline.is_never_provided(self) -> Bool {
+  @positions.all(at => is_never_provided(@all_roots[at]))
 }
 
 fn is_never_provided(root: Root) -> Bool {
@@ -127,11 +119,11 @@ fn culprits_of(root: Root) -> List<Text> {
 }
 
 // The root's tasks that count as its problem's.
-pub fn tasks_of(root: Root, needy: Set<Text>) -> List<Text> {
+fn tasks_of(root: Root, needy: Set<Text>) -> List<Text> {
   if is_never_provided(root) { root.tasks.filter(name => needy.has(name)) } else { root.tasks }
 }
 
-fn each_once(take names: List<Text>) -> List<Text> {
+pub fn each_once(take names: List<Text>) -> List<Text> {
   names.sort()
   names.dedup()
   names

@@ -131,6 +131,8 @@ pub fn Steps.follow(self, stuck: [Text], start: Size) -> Trail {
   Trail { stops, stops_by_task }
 }
 
+pub fn Trail.reaches(self, task: Str) -> Bool { @stops_by_task.has(task) }
+
 // How many steps lead to the nearest of these tasks, if any is reached.
 pub fn Trail.distance_to(self, tasks: [Text]) -> Size? { @stops[try @nearest(tasks)].distance }
 

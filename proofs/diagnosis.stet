@@ -7,7 +7,7 @@ internal spec fn Diagnosis.is_true_of(self, hung: Snapshot) -> Bool {
   are_the_stuck(@stuck, hung.tasks, hung.ready)
     and are_the_others(@could_progress, @stuck, hung.tasks)
     and are_the_finished(@finished, hung.tasks)
-    and (every name in @idle { @stuck.has(name) and is_marked(name, hung.tasks) })
+    and (every name in @idle.tasks { @stuck.has(name) and is_marked(name, hung.tasks) })
     and leave_nothing_stuck(@roots, hung.tasks, hung.ready)
     and name_every_miss(@roots, hung, @stuck)
     and are_real_links(@backlog, @roots, @stuck, hung.tasks, hung.ready)
@@ -19,7 +19,7 @@ internal spec fn Diagnosis.is_true_of(self, hung: Snapshot) -> Bool {
     }
 }
 
-internal spec fn Diagnosis.calls_idle(self, name: Str) -> Bool { @idle.has(name) }
+internal spec fn Diagnosis.calls_idle(self, name: Str) -> Bool { @idle.tasks.has(name) }
 
 spec fn are_the_stuck(stuck: [Text], tasks: [Task], ready: [Condition]) -> Bool {
   stay_stuck(stuck, tasks, ready) and every names: List<Text> {

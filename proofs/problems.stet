@@ -3,8 +3,18 @@
 part of problems
 
 // How many of these positions hold the root.
-pub spec fn times_among(root: Root, positions: [Size], roots: [Root]) -> Int {
+spec fn times_among(root: Root, positions: [Size], roots: [Root]) -> Int {
   positions.count(at => at < roots.size and roots[at] == root)
+}
+
+pub spec fn Outline.times_listed(self, root: Root) -> Int {
+  times_among(root, @positions, @all_roots)
+}
+
+// How many of the spare positions hold the root.
+pub spec fn times_spare(root: Root, roots: [Root], needy: Set<Text>, idle_roots: Set<Size>) -> Int {
+  range_list(0, roots.size)
+    .count(at => roots[at] == root and is_spare(root, needy, idle_roots.has(Size(at))))
 }
 
 proof fn groups_keep_count(
