@@ -3,8 +3,14 @@
 // Each of many roots can have the same crowd behind it, so a list for every root could be quadratic
 // in size. This keeps the waits once, and follows them for the root that's asked about.
 
-import ./promise { is_listed, lead_to }
-import ./snapshot { Condition }
+part proofs/backlog
+
+import ./causes { Group, break_every_hold }
+import ./gates { open_count }
+import ./promise { is_blamed, is_listed, is_real_wait, lead_to }
+import ./roots { Root, are_named }
+import ./snapshot { Condition, Task }
+import ./waits { Waits, are_shut }
 
 // One step in a chain of waits: `task` awaits `condition`, which `blocker` has a part in meeting.
 pub data Link { task: Text, condition: Condition, blocker: Text }
@@ -27,18 +33,51 @@ pub spec fn Backlog.has(self, link: Link) -> Bool {
   }
 }
 
-pub fn Backlog.new() -> Backlog {
+pub fn Backlog.of(waits: Waits, groups: [Group]) -> Backlog {
+  claim are_links(result, waits, groups)
+
+  blamed = Set.of(groups.flat_map(group => copy group.members))
+  bystanders = waits.stuck_tasks().filter(task => not blamed.has(task))
+  var backlog = Backlog()
+  prove every task: Size { bystanders.has(task) == is_bystander(task, waits, groups) }
+  queues = waits.waiters_among(bystanders)
+  for condition, waiters in queues {
+    invariant every link: Link {
+      backlog.has(link) == any done in 0..waits.gates.size {
+        not _rest.has(done) and is_link(link, done, waits, groups)
+      }
+    }
+
+    // A condition that nobody's progress would meet leads to no root.
+    if not waits.is_live(condition) { continue }
+    blockers = waits.names(waits.blockers(condition))
+    names = waits.names(waiters)
+    prove every task: Size {
+      waiters.has(task)
+        == (is_bystander(task, waits, groups) and waits.is_unmet_wait(task, condition))
+    }
+
+    prove every task in waiters { names.has(waits.tasks[task].name) }
+    prove every link: Link {
+      is_link(link, condition, waits, groups)
+        == (link.condition == waits.condition(condition)
+          and names.has(link.task)
+          and blockers.has(link.blocker))
+    }
+
+    backlog.add(waits.condition(condition), names, blockers)
+  }
+
+  backlog
+}
+
+fn Backlog.new() -> Backlog {
   claim every link: Link { not result.has(link) }
 
   Backlog {}
 }
 
-pub fn Backlog.add(
-  edit self,
-  take condition: Condition,
-  take waiters: List<Text>,
-  blockers: [Text],
-) {
+fn Backlog.add(edit self, take condition: Condition, take waiters: List<Text>, blockers: [Text]) {
   claim every link: Link {
     @has(link)
       == ((old self).has(link)

@@ -1,50 +1,27 @@
 // What the owner of a hung test gets back. Lists of names are sorted.
 
-part proofs/chains, proofs/diagnosis
+part proofs/diagnosis
 
 import ./answer { Answer, UnknownTask }
-import ./backlog { Backlog, Link }
-import ./causes {
-  Cause, Group, break_every_hold, have_every_miss, hold_themselves, is_sound, find_groups,
-  has_missed,
+import ./backlog {
+  Backlog, Link, are_real_links, chains_reach_all, is_closed, links_are_real, links_reach_all,
 }
-import ./gates { is_settled, open_count }
+import ./causes { find_groups }
 import ./history { History }
 import ./idle { Idle }
 import ./mending { Mending }
-import ./problems { Outline, Problem, gather, times_spare }
+import ./problems { Outline, Problem, gather, needy_tasks, times_spare }
 import ./promise {
-  are_reorderings, are_valid, has_evidence, is_evident, is_stuck_by_itself, shows_missed, is_blamed,
-  is_called_missed, is_listed, is_missed_for_good, is_real_wait, name_every_miss, lead_to,
-  leave_nothing_stuck, might_run, stay_stuck, times_listed, has_finished, is_wait_on_stuck,
-  is_marked,
+  are_reorderings, are_valid, has_evidence, has_finished, is_blamed, is_listed, is_marked,
+  is_real_wait, is_stuck_by_itself, is_wait_on_stuck, lead_to, leave_nothing_stuck, might_run,
+  name_every_miss, stay_stuck, times_listed,
 }
 import ./proofs/reordering { same_evidence, same_named_misses, same_real_waits, same_stuck_tasks }
 import ./report { Limit }
-import ./snapshot { Condition, Event, Snapshot, Task, is_in_order }
+import ./roots { Root, describe_root, providers_for, roots_are_true }
+import ./snapshot { Condition, Snapshot, Task, is_in_order }
 import ./steps { Steps, steps_are_waits }
 import ./waits { Waits, are_shut }
-
-// A condition that will never be met, and the tasks on each side of it.
-pub data Obstacle {
-  condition: Condition,
-  // The tasks in the root group that await it.
-  waiters: List<Text>,
-  // The stuck tasks that hold it or could signal it, or whose end it is.
-  blockers: List<Text>,
-  // The finished tasks that hold it or could have signaled it.
-  abandoned_by: List<Text>,
-}
-
-// One cause of a hang, and the tasks that it stops directly. A task with two causes is in two
-// groups.
-pub data Root {
-  cause: Cause,
-  tasks: List<Text>,
-  obstacles: List<Obstacle>,
-  // The history's signals and broadcasts of the obstacles' conditions, oldest first.
-  signals: List<Event>,
-}
 
 pub type Diagnosis {
   // These are in order of their causes, and then of their tasks.
@@ -153,117 +130,18 @@ internal fn Diagnosis.of(take sorted: Snapshot) -> Diagnosis {
   stuck = waits.names(waits.stuck_tasks())
   could_progress = waits.names(waits.progressing_tasks())
   finished = waits.names(waits.finished_tasks())
-  proof shut_tasks_are_stuck(waits, hung.ready, stuck, could_progress)
-  proof roots_leave_nothing(waits, hung.ready, groups, roots)
-  prove every at, root in roots {
-    is_stuck_by_itself(root, hung.tasks, hung.ready, stuck) and has_evidence(root, hung)
-  } by {
-    root_is_stuck_by_itself(root, groups[at], waits, history, hung.ready, stuck)
-    root_has_evidence(root, groups[at], waits, history, hung)
-  }
+  backlog = Backlog.of(waits, groups)
+  steps = Steps.of(waits, groups)
+  needy = needy_tasks(waits, history, providers)
+  background = Set.of(waits.names(waits.stuck_background_tasks()))
 
-  proof roots_name_every_miss(roots, groups, waits, history, hung, stuck)
-  backlog = backlog_of(waits, groups)
+  // Each part was worked out from the gates. These show that it's true of the snapshot.
+  proof shut_tasks_are_stuck(waits, hung.ready, stuck, could_progress)
+  proof roots_are_true(roots, groups, waits, history, hung, stuck)
   proof links_are_real(waits, hung.ready, groups, roots, stuck, backlog)
   proof links_reach_all(waits, groups, roots, stuck, backlog)
-  marked = waits.stuck_tasks().filter(task => waits.tasks[task].is_background)
-  background = Set.of(waits.names(marked))
-  needy = Set.of(waits.names(needy_tasks(waits, history, providers)))
-  prove are_the_finished(finished, hung.tasks)
-  steps = Steps.of(waits, groups)
   proof steps_are_waits(steps, waits, hung.ready, waits.stuck_tasks(), stuck)
+
   idle = Idle.of(roots, needy, background, Mending(waits, groups))
-  prove every name in idle.tasks { stuck.has(name) and is_marked(name, hung.tasks) }
   Diagnosis { roots, stuck, could_progress, finished, backlog, steps, needy, background, idle }
-}
-
-// The tasks that have a part in meeting a condition, and will never play it.
-data Providers { stuck: List<Size>, finished: List<Size> }
-
-// Many groups can await one condition, so its providers are gone through just once.
-fn providers_for(waits: Waits, groups: [Group]) -> Map<Size, Providers> {
-  var providers = Map<Size, Providers>()
-  for group in groups {
-    for condition, _ in group.waiters {
-      if providers.has(condition) { continue }
-      providers[condition] = Providers {
-        stuck: waits.blockers(condition),
-        finished: waits.finished_providers(condition),
-      }
-    }
-  }
-
-  providers
-}
-
-// The tasks that would still lack conditions if they got all that they missed, all that a finished
-// task abandoned, and all that the unfinished tasks could give.
-fn needy_tasks(waits: Waits, history: History, providers: Map<Size, Providers>) -> List<Size> {
-  waits.stuck_tasks().filter(task => {
-    gate = waits.gates[task]
-    others = gate.inputs.count(condition => {
-      waits.is_live(condition)
-        or has_missed(waits, history, task, condition)
-        or (providers.get(condition) is some(found) and not found.finished.is_empty())
-    })
-
-    others < gate.needed
-  })
-}
-
-fn describe_root(
-  waits: Waits,
-  history: History,
-  providers: Map<Size, Providers>,
-  group: Group,
-) -> Root {
-  claim describes(result, group, waits) and has_obstacles(result, group, waits)
-
-  obstacles = group.waiters.entry_list().sorted_by(entry => entry.key).map(entry => Obstacle {
-    condition: waits.condition(entry.key),
-    waiters: waits.names(entry.value),
-    blockers: waits.names(providers[entry.key].stuck),
-    abandoned_by: waits.names(providers[entry.key].finished),
-  })
-
-  signals = history.signals_of(obstacles.map(obstacle => obstacle.condition))
-  Root { cause: group.cause, tasks: waits.names(group.members), obstacles, signals }
-}
-
-fn backlog_of(waits: Waits, groups: [Group]) -> Backlog {
-  claim are_links(result, waits, groups)
-
-  blamed = Set.of(groups.flat_map(group => copy group.members))
-  bystanders = waits.stuck_tasks().filter(task => not blamed.has(task))
-  var backlog = Backlog()
-  prove every task: Size { bystanders.has(task) == is_bystander(task, waits, groups) }
-  queues = waits.waiters_among(bystanders)
-  for condition, waiters in queues {
-    invariant every link: Link {
-      backlog.has(link) == any done in 0..waits.gates.size {
-        not _rest.has(done) and is_link(link, done, waits, groups)
-      }
-    }
-
-    // A condition that nobody's progress would meet leads to no root.
-    if not waits.is_live(condition) { continue }
-    blockers = waits.names(waits.blockers(condition))
-    names = waits.names(waiters)
-    prove every task: Size {
-      waiters.has(task)
-        == (is_bystander(task, waits, groups) and waits.is_unmet_wait(task, condition))
-    }
-
-    prove every task in waiters { names.has(waits.tasks[task].name) }
-    prove every link: Link {
-      is_link(link, condition, waits, groups)
-        == (link.condition == waits.condition(condition)
-          and names.has(link.task)
-          and blockers.has(link.blocker))
-    }
-
-    backlog.add(waits.condition(condition), names, blockers)
-  }
-
-  backlog
 }

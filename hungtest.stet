@@ -14,6 +14,7 @@ import ./promise {
 }
 import ./proofs/reordering { same_validity }
 import ./report
+import ./roots
 import ./snapshot
 
 pub type Snapshot = snapshot.Snapshot
@@ -25,9 +26,9 @@ pub type Action = snapshot.Action
 pub type BadSnapshot = snapshot.BadSnapshot
 
 pub type Diagnosis = diagnosis.Diagnosis
-pub type Root = diagnosis.Root
+pub type Root = roots.Root
 pub type Cause = causes.Cause
-pub type Obstacle = diagnosis.Obstacle
+pub type Obstacle = roots.Obstacle
 pub type Problem = problems.Problem
 pub type Link = backlog.Link
 pub type Limit = report.Limit

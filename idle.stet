@@ -1,8 +1,8 @@
 // Decides which problems are idle, and which of those a task is given all the same.
 
-import ./diagnosis { Root }
 import ./mending { Mending }
 import ./problems { Outline, each_once, gather }
+import ./roots { Root }
 
 // The idle problems of a diagnosis.
 pub type Idle {

@@ -6,7 +6,10 @@
 part proofs/problems
 
 import graph { UnionFind }
-import ./diagnosis { Root }
+import ./causes { has_missed }
+import ./history { History }
+import ./roots { Providers, Root }
+import ./waits { Waits }
 
 // One thing to fix, which may have caused many roots.
 pub data Problem {
@@ -24,6 +27,28 @@ pub type Outline {
   pub readonly positions: List<Size>,
   all_roots: [Root],
   needy: read Set<Text>,
+}
+
+// The tasks that would still lack conditions if they got all that they missed, all that a finished
+// task abandoned, and all that the unfinished tasks could give.
+//
+// `providers` has just the roots' obstacles, which is enough. If the unfinished tasks could give a
+// task all that it needs, it isn't needy whatever else is counted. If they couldn't, then each
+// condition that they can't give is an obstacle of one of its roots.
+pub fn needy_tasks(waits: Waits, history: History, providers: Map<Size, Providers>) -> Set<Text> {
+  var needy = Set<Text>()
+  for task in waits.stuck_tasks() {
+    gate = waits.gates[task]
+    others = gate.inputs.count(condition => {
+      waits.is_live(condition)
+        or has_missed(waits, history, task, condition)
+        or (providers.get(condition) is some(found) and not found.finished.is_empty())
+    })
+
+    if others < gate.needed { needy.add(waits.tasks[task].name) }
+  }
+
+  needy
 }
 
 // The problems, in the order of their first roots, apart from those whose roots are at the

@@ -2,8 +2,8 @@
 // for claims, and call none of the code that they judge.
 
 import ./backlog { Link }
-import ./diagnosis { Root }
 import ./problems { Problem }
+import ./roots { Root }
 import ./snapshot { BadSnapshot, Condition, Event, Snapshot, Task }
 
 // Whether these are tasks that can never go on: none of them could be the first to, even if every

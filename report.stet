@@ -3,9 +3,10 @@
 import ./answer { Answer }
 import ./backlog { Link }
 import ./causes { Cause }
-import ./diagnosis { Diagnosis, Obstacle, Root }
+import ./diagnosis { Diagnosis }
 import ./escaping { escaped }
 import ./problems { Problem }
+import ./roots { Obstacle, Root }
 import ./snapshot { Event }
 import ./steps { Trail }
 

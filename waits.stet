@@ -211,6 +211,10 @@ pub fn Waits.finished_tasks(self) -> List<Size> {
   @tasks_where(task => @tasks[task].state is :finished)
 }
 
+pub fn Waits.stuck_background_tasks(self) -> List<Size> {
+  @tasks_where(task => not @is_open[task] and @tasks[task].is_background)
+}
+
 fn Waits.tasks_where(self, is_wanted: fn(Size) -> Bool) -> List<Size> {
   List.filled_by(@tasks.size, task => Size(task)).filter(is_wanted)
 }

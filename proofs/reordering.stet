@@ -1,13 +1,13 @@
 // Why nothing that promise.stet defines depends on the order of a snapshot's lists.
 
 import ../backlog { Link }
-import ../diagnosis { Root }
 import ../promise {
   has_evidence, is_evident, shows_missed, awaits, provides, is_real_wait, are_reorderings,
   are_same_tasks, are_valid, can_be_handed_over, conditions_of, has_part_in, is_same_task,
   lacks_conditions, might_be_met, might_run, is_missed_for_good, name_every_miss, stay_stuck,
   is_wait_on_stuck,
 }
+import ../roots { Root }
 import ../snapshot { Condition, Event, Snapshot, Task }
 
 proof fn same_task_chain(a: Task, b: Task, c: Task) {

@@ -3,9 +3,9 @@
 // Setting the tasks that the chains reach going would help no other task, or it would have a link
 // too. So the others would keep each other stuck, which can't be unless one is in a root group.
 
-part of diagnosis
+part of backlog
 
-spec fn are_real_links(
+pub spec fn are_real_links(
   backlog: Backlog,
   roots: [Root],
   stuck: [Text],
@@ -20,7 +20,7 @@ spec fn are_real_links(
 }
 
 // Whether following the links from the roots' tasks reaches every stuck task.
-spec fn chains_reach_all(backlog: Backlog, roots: [Root], stuck: [Text]) -> Bool {
+pub spec fn chains_reach_all(backlog: Backlog, roots: [Root], stuck: [Text]) -> Bool {
   every names: List<Text> {
     if is_closed(names, backlog, roots, stuck) {
       every name in stuck { names.has(name) }
@@ -29,7 +29,7 @@ spec fn chains_reach_all(backlog: Backlog, roots: [Root], stuck: [Text]) -> Bool
 }
 
 // Whether the names include each stuck task that's in a root, or that has a link to one of them.
-spec fn is_closed(names: [Text], backlog: Backlog, roots: [Root], stuck: [Text]) -> Bool {
+pub spec fn is_closed(names: [Text], backlog: Backlog, roots: [Root], stuck: [Text]) -> Bool {
   (every name in stuck {
     if is_blamed(name, roots) { names.has(name) }
   })
@@ -68,7 +68,7 @@ spec fn are_links(backlog: Backlog, waits: Waits, groups: [Group]) -> Bool {
   }
 }
 
-proof fn links_are_real(
+pub proof fn links_are_real(
   waits: Waits,
   ready: [Condition],
   groups: [Group],
@@ -146,7 +146,7 @@ proof fn unhelped_stays_shut(
   }
 }
 
-proof fn links_reach_all(
+pub proof fn links_reach_all(
   waits: Waits,
   groups: [Group],
   roots: [Root],
@@ -173,26 +173,4 @@ proof fn links_reach_all(
       every task in group.members { flags[task] }
     }
   }
-}
-
-// Whether these are chains from the root, and no task that has a link to one of theirs is left out.
-internal spec fn Diagnosis.are_behind(self, links: [Link], root: Root) -> Bool {
-  lead_to(links, root.tasks) and (every link in links { @backlog.has(link) }) and every link: Link {
-    if @backlog.has(link) and (root.tasks.has(link.blocker) or is_listed(link.blocker, links)) {
-      is_listed(link.task, links)
-    }
-  }
-}
-
-internal proof fn all_are_listed(found: Diagnosis, chains: [List<Link>]) {
-  require chains.size == found.roots.size
-  require every at, root in found.roots { found.are_behind(chains[at], root) }
-  claim every name in found.stuck {
-    is_blamed(name, found.roots) or any links in chains { is_listed(name, links) }
-  }
-
-  spec names = found.stuck.filter(
-    name => is_blamed(name, found.roots) or any links in chains { is_listed(name, links) }
-  )
-  prove is_closed(names, found.backlog, found.roots, found.stuck)
 }
