@@ -14,14 +14,14 @@ pub type Answer {
   pub readonly status: Status,
   // What to fix to free the task, if it's stuck. Those with shorter chains come first.
   pub readonly problems: List<Problem>,
-  // The positions of the problems that have each label, so that finding one needs no search.
-  positions: Map<List<Text>, List<Size>>,
+  // Each label's problems, by their indexes in `problems`, so that finding one needs no search.
+  by_label: Map<List<Text>, List<Size>>,
   trail: Trail,
   // The stuck tasks that are marked, which come last in the words.
-  background: Set<Text>,
+  internal readonly background: Set<Text>,
 }
   claim @trail.starts_at(@task)
-  claim is_index(@positions, @problems)
+  claim is_index(@by_label, @problems)
 
 Answer is Equal
 
@@ -33,17 +33,21 @@ pub fn Answer.chain_to(self, problem: Problem) -> List<Link>? {
     is_chain(links, @task, problem.tasks) and every link in links { @has(link) }
   }
 
-  alike = try @positions.get(label_of(problem))
+  alike = try @by_label.get(label_of(problem))
   if not alike.any(at => @problems[at] == problem) { return none }
-  @trail.links_to(@trail.route_to(problem.tasks) else panic("the trail reaches each problem"))
+  @trail.links_to(@trail.route_to(problem.tasks))
+}
+
+// The first links of the chain to one of the answer's problems, and how many it has in all.
+internal fn Answer.start_of_chain(self, problem: Problem, limit: Limit) -> (List<Link>, Size) {
+  route = @trail.route_to(problem.tasks)
+  (@trail.links_to(route.first_items(limit)), route.size)
 }
 
 internal spec fn Answer.has(self, link: Link) -> Bool { @trail.has(link) }
 
 // The answer in words, with up to `limit` items of each list.
-pub fn Answer.report(self, limit: Limit = 10) -> Text {
-  report.write_answer(self, @trail, @background, limit)
-}
+pub fn Answer.report(self, limit: Limit = 10) -> Text { report.write_answer(self, limit) }
 
 // No task of the snapshot has the name that was asked about.
 pub data UnknownTask { name: Text }
@@ -53,7 +57,7 @@ UnknownTask is Shown {
 }
 
 internal fn Answer.not_stuck(task: Str, status: Status) -> Answer {
-  Answer { task, status, problems: [], positions: Map(), trail: Trail(), background: Set() }
+  Answer { task, status, problems: [], by_label: Map(), trail: Trail(), background: Set() }
 }
 
 // The trail reaches each of the problems, which are in their usual order.
@@ -67,20 +71,17 @@ internal fn Answer.stuck(
   claim result.task == task and result.status == :stuck and identical(result.trail, old trail)
 
   var ranked = List<(Size, Problem)>()
-  for problem in take problems {
-    distance = trail.distance_to(problem.tasks) else panic("the trail reaches each problem")
-    ranked.push((distance, problem))
-  }
-
+  for problem in take problems { ranked.push((trail.distance_to(problem.tasks), problem)) }
   ranked.sort_by_int(each => each.0)
   var nearest_first = List<Problem>()
   for (_, problem) in take ranked { nearest_first.push(problem) }
-  positions = index_of(nearest_first)
-  Answer { task, status: :stuck, problems: nearest_first, positions, trail, background }
+  by_label = index_of(nearest_first)
+  Answer { task, status: :stuck, problems: nearest_first, by_label, trail, background }
 }
 
-// Few problems of one diagnosis can share this. No two have a culprit in common, and those with
-// none have the same tasks only if their causes differ.
+// A problem's label is the key that an answer looks it up by: its culprits, or its tasks if it has
+// none. Few problems of one diagnosis can share a label. No two have a culprit in common, and those
+// with none have the same tasks only if their causes differ.
 fn label_of(problem: Problem) -> [Text] {
   if problem.culprits.is_empty() { problem.tasks } else { problem.culprits }
 }
@@ -91,9 +92,9 @@ fn index_of(problems: [Problem]) -> Map<List<Text>, List<Size>> {
   List.filled_by(problems.size, at => Size(at)).group_by(at => copy label_of(problems[at]))
 }
 
-// Whether each problem's position is listed under its label.
-spec fn is_index(positions: Map<List<Text>, List<Size>>, problems: [Problem]) -> Bool {
+// Whether each problem's index is listed under its label.
+spec fn is_index(by_label: Map<List<Text>, List<Size>>, problems: [Problem]) -> Bool {
   every at, problem in problems {
-    positions.get(label_of(problem)) is some(alike) and alike.has(at)
+    by_label.get(label_of(problem)) is some(alike) and alike.has(at)
   }
 }

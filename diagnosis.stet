@@ -36,8 +36,8 @@ pub type Diagnosis {
   // The stuck tasks that need their abandoned roots that have no culprit.
   needy: Set<Text>,
   // The stuck tasks that are marked as background tasks.
-  background: Set<Text>,
-  idle: Idle,
+  internal readonly background: Set<Text>,
+  internal readonly idle: Idle,
 }
   claim chains_reach_all(@backlog, @roots, @stuck)
 
@@ -74,7 +74,7 @@ pub fn Diagnosis.problems(self) -> List<Problem> {
 }
 
 // The same problems as `problems` gives, without a copy of their roots.
-fn Diagnosis.outlines(self) -> List<Outline> { gather(@roots, @needy, @idle.roots) }
+internal fn Diagnosis.outlines(self) -> List<Outline> { gather(@roots, @needy, @idle.roots) }
 
 // The roots that are in no problem, since they have no culprit and only idle tasks need them, if
 // any.
@@ -83,11 +83,7 @@ pub fn Diagnosis.spare_roots(self) -> List<Root> {
 }
 
 // The problems in words, with up to `limit` items of each list.
-pub fn Diagnosis.summary(self, limit: Limit = 10) -> Text {
-  outlines = @outlines()
-  shown = outlines.first_items(limit).map(outline => outline.problem())
-  report.write_summary(self, shown, outlines.size, @idle.tasks, @background, limit)
-}
+pub fn Diagnosis.summary(self, limit: Limit = 10) -> Text { report.write_summary(self, limit) }
 
 // Says whether the task is stuck, and if so, which problems to fix to free it.
 pub fn Diagnosis.why(self, task: Str) -> Answer fails UnknownTask {

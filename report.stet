@@ -8,7 +8,6 @@ import ./escaping { escaped }
 import ./problems { Problem }
 import ./roots { Obstacle, Root }
 import ./snapshot { Event }
-import ./steps { Trail }
 
 // How many items of each list a report shows. It says how many it has left out.
 pub type Limit = Int where it >= 1
@@ -34,37 +33,29 @@ pub fn write(found: Diagnosis, limit: Limit) -> Text {
   text_of(lines)
 }
 
-// `shown` has the first problems, of `count` in all, and `idle` has the idle problems' tasks.
-pub fn write_summary(
-  found: Diagnosis,
-  shown: [Problem],
-  count: Size,
-  idle: [Text],
-  background: Set<Text>,
-  limit: Limit,
-) -> Text {
-  var lines: List<Text> = [headline(found, problems_to_fix(count))]
-  for problem in shown {
+pub fn write_summary(found: Diagnosis, limit: Limit) -> Text {
+  outlines = found.outlines()
+  var lines: List<Text> = [headline(found, problems_to_fix(outlines.size))]
+  for outline in outlines.first_items(limit) {
     lines.push("")
-    lines.append(problem_lines(problem, background, limit))
+    lines.append(problem_lines(outline.problem(), found.background, limit))
   }
 
-  lines.append(more_to_fix(count, limit))
-  if not idle.is_empty() {
-    lines.extend(["", "Idle in the background: {listed(idle, limit)}."])
+  lines.append(more_to_fix(outlines.size, limit))
+  if not found.idle.tasks.is_empty() {
+    lines.extend(["", "Idle in the background: {listed(found.idle.tasks, limit)}."])
   }
 
   text_of(lines)
 }
 
-pub fn write_answer(answer: Answer, trail: Trail, background: Set<Text>, limit: Limit) -> Text {
+pub fn write_answer(answer: Answer, limit: Limit) -> Text {
   var lines: List<Text> = [status_line(answer)]
   for problem in answer.problems.first_items(limit) {
-    route = trail.route_to(problem.tasks) else panic("the trail reaches each problem")
-    shown = trail.links_to(route.first_items(limit))
+    (shown, length) = answer.start_of_chain(problem, limit)
     lines.push("")
-    lines.append(problem_lines(problem, background, limit))
-    lines.append(link_lines("How it stops {answer.task}", shown, route.size))
+    lines.append(problem_lines(problem, answer.background, limit))
+    lines.append(link_lines("How it stops {answer.task}", shown, length))
   }
 
   lines.append(more_to_fix(answer.problems.size, limit))
@@ -103,19 +94,31 @@ fn root_lines(root: Root, behind: [Link], limit: Limit) -> List<Text> {
 // The unmarked tasks and their waits come first, so that background tasks can't use up the limit.
 fn problem_lines(problem: Problem, background: Set<Text>, limit: Limit) -> List<Text> {
   tasks = unmarked_first(problem.tasks, background)
+  obstacles = ordered_obstacles(problem, background, limit)
+  var lines: List<Text> = ["{problem_title(problem, limit)}: {listed(tasks, limit)}"]
+  lines.append(detail_lines(problem.roots[0].cause, obstacles, merged_signals(problem), limit))
+  lines
+}
+
+// All the problem's obstacles, starting with those that have an unmarked waiter.
+fn ordered_obstacles(problem: Problem, background: Set<Text>, limit: Limit) -> List<Obstacle> {
   var obstacles = problem.roots.flat_map(root => copy root.obstacles)
   obstacles.sort_by_int(obstacle => Int(obstacle.waiters.all(name => background.has(name))))
+
+  // Those past the limit are only counted, so sorting their waiters would be wasted work.
   for edit obstacle in obstacles[..min(limit, obstacles.size)] {
     obstacle.waiters = unmarked_first(obstacle.waiters, background)
   }
 
+  obstacles
+}
+
+// The signals of all the problem's roots, oldest first and once each.
+fn merged_signals(problem: Problem) -> List<Event> {
   var signals = problem.roots.flat_map(root => copy root.signals)
   signals.sort_by(event => event.sort_key())
   signals.dedup()
-
-  var lines: List<Text> = ["{problem_title(problem, limit)}: {listed(tasks, limit)}"]
-  lines.append(detail_lines(problem.roots[0].cause, obstacles, signals, limit))
-  lines
+  signals
 }
 
 fn unmarked_first(take names: List<Text>, background: Set<Text>) -> List<Text> {

@@ -133,14 +133,15 @@ pub fn Steps.follow(self, stuck: [Text], start: Size) -> Trail {
 
 pub fn Trail.reaches(self, task: Str) -> Bool { @stops_by_task.has(task) }
 
-// How many steps lead to the nearest of these tasks, if any is reached.
-pub fn Trail.distance_to(self, tasks: [Text]) -> Size? { @stops[try @nearest(tasks)].distance }
+// How many steps lead to the nearest of these tasks. The trail has to reach one.
+pub fn Trail.distance_to(self, tasks: [Text]) -> Size { @stops[@nearest(tasks)].distance }
 
-// The stops along the best chain to one of these tasks, after the start, if any is reached.
-pub fn Trail.route_to(self, tasks: [Text]) -> List<Size>? {
-  claim if result is some(route) { @is_route(route, tasks) }
+// The stops along the best chain to one of these tasks, after the start. The trail has to reach
+// one.
+pub fn Trail.route_to(self, tasks: [Text]) -> List<Size> {
+  claim @is_route(result, tasks)
 
-  var route = List<Size>(), at = try @nearest(tasks)
+  var route = List<Size>(), at = @nearest(tasks)
   spec end = at
   while @stops[at].last_step is some(step) {
     invariant at < @stops.size and (if route.is_empty() { at == end } else { route[0] == end })
@@ -167,9 +168,9 @@ pub fn Trail.links_to(self, route: [Size]) -> List<Link> {
   })
 }
 
-fn Trail.nearest(self, tasks: [Text]) -> Size? {
-  claim if result is some(at) { at < @stops.size and tasks.has(@stops[at].task) }
+fn Trail.nearest(self, tasks: [Text]) -> Size {
+  claim result < @stops.size and tasks.has(@stops[result].task)
 
   stops: List<Size> = tasks.filter_map(task => @stops_by_task.get(task))
-  stops.min()
+  stops.min() else panic("an answer has only the problems that its trail reaches")
 }
