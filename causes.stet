@@ -95,27 +95,30 @@ pub fn find_groups(waits: Waits, history: History) -> List<Group> {
     }
   }
 
-  // A cycle that the missed wake-ups would have broken is their symptom, and not a deadlock.
+  // A cycle that the missed wake-ups would have broken is their symptom, and not a deadlock. The
+  // search uses an empty history, so that no wake-up counts as delivered. Otherwise it wouldn't
+  // find such a cycle at all, and the misses that caused it could go unblamed.
   if_delivered = without_dead_ends(waits, history)
-  nothing = History([])
-  as_they_are = without_dead_ends(waits, nothing)
+  no_history = History([])
+  as_they_are = without_dead_ends(waits, no_history)
   knots = find_knots(as_they_are)
   for at, knot in knots {
     invariant are_sound(groups, faults, waits, history)
     invariant every other in knots[..at] { is_explained(other, as_they_are, waits, groups, faults) }
 
-    proof knot_holds(knot, as_they_are, waits, nothing)
+    proof knot_holds(knot, as_they_are, waits, no_history)
     isolated = isolate(if_delivered, knot)
     is_open = release(isolated)
     if is_open.has(false) {
       tasks = knot.filter(gate => waits.is_task(gate))
       prove every task in 0..waits.tasks.size { tasks.has(task) == knot.has(task) }
       groups.push(group_with_all_waits(waits, :deadlock, tasks))
-      proof deadlock_is_explained(knot, as_they_are, waits, nothing, groups, faults)
+      proof deadlock_is_explained(knot, as_they_are, waits, no_history, groups, faults)
     } else {
       faults.append(missed_in(waits, history, knot))
       proof missed_is_explained(
-        knot, as_they_are, if_delivered, isolated, is_open, waits, nothing, history, groups, faults,
+        knot, as_they_are, if_delivered, isolated, is_open, waits, no_history, history, groups,
+        faults,
       )
     }
   }
@@ -138,7 +141,7 @@ pub fn find_groups(waits: Waits, history: History) -> List<Group> {
       any task in 0..waits.tasks.size { not flags[task] and is_blamed(task, ungrouped, faults) }
     }
   } by {
-    some_task_is_blamed(flags, knots, as_they_are, waits, nothing, ungrouped, faults)
+    some_task_is_blamed(flags, knots, as_they_are, waits, no_history, ungrouped, faults)
   }
 
   groups

@@ -120,7 +120,7 @@ BadSnapshot is Shown {
   }
 }
 
-// If there are several faults, the one that's reported doesn't depend on the snapshot's order.
+// If there are several flaws, the one that's reported doesn't depend on the snapshot's order.
 internal fn Snapshot.validate(self) fails BadSnapshot {
   claim succeeds == are_valid(@tasks)
   claim if fails flaw { is_first_flaw(@tasks, flaw) }

@@ -136,8 +136,8 @@ proof fn hopeless_gates_are_shut(waits: Waits) {
   prove is_settled(waits.gates, flags)
 }
 
-proof fn nothing_is_given(gate: Gate, task: Size, waits: Waits, nothing: History) {
-  require is_spared(gate, task, waits, nothing), shows_nothing(nothing)
+proof fn nothing_is_given(gate: Gate, task: Size, waits: Waits, no_history: History) {
+  require is_spared(gate, task, waits, no_history), shows_nothing(no_history)
   claim if is_stranded(waits, task) {
     gate.inputs == waits.gates[task].inputs and gate.needed == gate.inputs.size
   } else {
@@ -150,11 +150,11 @@ proof fn deadlock_is_explained(
   knot: [Size],
   gates: [Gate],
   waits: Waits,
-  nothing: History,
+  no_history: History,
   groups: [Group],
   faults: [Fault],
 ) {
-  require are_spared(gates, waits, nothing)
+  require are_spared(gates, waits, no_history)
   require every task in knot { task >= waits.tasks.size or is_in_group(task, groups) }
   claim is_explained(knot, gates, waits, groups, faults)
 }
@@ -167,17 +167,17 @@ proof fn stays_held(
   knot: [Size],
   flags: [Bool],
   waits: Waits,
-  nothing: History,
+  no_history: History,
   history: History,
 ) {
-  require is_spared(before, task, waits, nothing),
-    shows_nothing(nothing),
+  require is_spared(before, task, waits, no_history),
+    shows_nothing(no_history),
     is_spared(after, task, waits, history)
   require are_among_shut(flags, waits), not has_lost_one(task, knot, waits, history)
   require is_held(before, shut_among(before.inputs, knot, flags))
   claim is_held(after, shut_among(after.inputs, knot, flags))
 
-  nothing_is_given(before, task, waits, nothing)
+  nothing_is_given(before, task, waits, no_history)
   hopeless_gates_are_shut(waits)
   spec inputs = waits.gates[task].inputs
   spec given = inputs.count(condition => shows(waits, history, task, condition))
@@ -202,13 +202,13 @@ proof fn missed_is_explained(
   isolated: [Gate],
   is_open: [Bool],
   waits: Waits,
-  nothing: History,
+  no_history: History,
   history: History,
   groups: [Group],
   faults: [Fault],
 ) {
-  require are_spared(gates, waits, nothing),
-    shows_nothing(nothing),
+  require are_spared(gates, waits, no_history),
+    shows_nothing(no_history),
     are_spared(delivered, waits, history)
   require is_isolation(isolated, delivered, knot), knot.size <= 1 << 48
   require is_open.size == knot.size, is_least(isolated, is_open), not is_open.has(false)
@@ -233,7 +233,7 @@ proof fn missed_is_explained(
           is_held(delivered[task], shut_among(delivered[task].inputs, knot, flags))
         }
       } by {
-        stays_held(gates[task], delivered[task], task, knot, flags, waits, nothing, history)
+        stays_held(gates[task], delivered[task], task, knot, flags, waits, no_history, history)
       }
 
       isolation_keeps_trap(isolated, delivered, knot, flags)
@@ -262,12 +262,12 @@ proof fn shut_gate_is_held(
   flags: [Bool],
   gates: [Gate],
   waits: Waits,
-  nothing: History,
+  no_history: History,
 ) {
   require is_settled(waits.gates, flags),
     are_among_shut(flags, waits),
-    are_spared(gates, waits, nothing),
-    shows_nothing(nothing)
+    are_spared(gates, waits, no_history),
+    shows_nothing(no_history)
   require is_shut(number, without_hopeless(flags, waits)), not is_stranded(waits, number)
   claim is_held(
     gates[number],
@@ -275,7 +275,7 @@ proof fn shut_gate_is_held(
   )
 
   spec inputs = gates[number].inputs
-  if number < waits.tasks.size { nothing_is_given(gates[number], number, waits, nothing) }
+  if number < waits.tasks.size { nothing_is_given(gates[number], number, waits, no_history) }
   prove open_count(inputs, flags) <= open_count(waits.gates[number].inputs, flags)
   prove inputs.count(input => is_shut(input, without_hopeless(flags, waits)))
     == inputs.size - open_count(inputs, flags)
@@ -286,12 +286,12 @@ proof fn some_task_is_blamed(
   knots: [List<Size>],
   gates: [Gate],
   waits: Waits,
-  nothing: History,
+  no_history: History,
   groups: [Group],
   faults: [Fault],
 ) {
   require is_settled(waits.gates, flags), any task in 0..waits.tasks.size { not flags[task] }
-  require are_spared(gates, waits, nothing), shows_nothing(nothing)
+  require are_spared(gates, waits, no_history), shows_nothing(no_history)
   require every task in 0..waits.tasks.size {
     if not waits.is_open[task] and is_stranded(waits, task) { is_blamed(task, groups, faults) }
   }
@@ -312,7 +312,7 @@ proof fn some_task_is_blamed(
         is_held(gate, gate.inputs.count(input => is_shut(input, trap)))
       }
     } by {
-      shut_gate_is_held(number, flags, gates, waits, nothing)
+      shut_gate_is_held(number, flags, gates, waits, no_history)
     }
 
     prove is_trap(gates, trap) and are_among_shut(trap, waits)
@@ -380,9 +380,9 @@ proof fn stranded_tasks_hold(members: [Size], waits: Waits) {
   members_hold(members, waits)
 }
 
-proof fn knot_holds(knot: [Size], gates: [Gate], waits: Waits, nothing: History) {
-  require are_spared(gates, waits, nothing),
-    shows_nothing(nothing),
+proof fn knot_holds(knot: [Size], gates: [Gate], waits: Waits, no_history: History) {
+  require are_spared(gates, waits, no_history),
+    shows_nothing(no_history),
     stay_shut(gates, knot),
     not knot.is_empty()
   claim hold_themselves(knot, waits) and every number in knot { not waits.is_open[number] }

@@ -285,7 +285,7 @@ pub fn distances(
   found
 }
 
-// The fault that a snapshot is refused for. They're tried by kind, and then by name.
+// The flaw that a snapshot is refused for. They're tried by kind, and then by name.
 pub fn first_flaw(snapshot: Snapshot) -> BadSnapshot? {
   names = snapshot.tasks.map(task => task.name).sorted()
   for name in names {

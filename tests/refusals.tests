@@ -1,15 +1,15 @@
-// Which fault is reported, on random snapshots that may have several.
+// Which flaw is reported, on random snapshots that may have several.
 
 import hungtest { BadSnapshot, Snapshot, explain }
 import ./model
 import ./samples { flawed_samples, shuffled }
 
 fn refusal(snapshot: Snapshot) -> BadSnapshot? {
-  _ = explain(snapshot) catch problem { return problem }
+  _ = explain(snapshot) catch flaw { return flaw }
   none
 }
 
-test "a flawed snapshot is refused for the first of its faults, in any order" (
+test "a flawed snapshot is refused for the first of its flaws, in any order" (
   seed: u64,
   order: u64,
 ) {
