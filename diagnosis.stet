@@ -129,7 +129,7 @@ internal fn Diagnosis.of(take sorted: Snapshot) -> Diagnosis {
   backlog = Backlog.of(waits, groups)
   steps = Steps.of(waits, groups)
   needy = needy_tasks(waits, history, providers)
-  background = Set.of(waits.names(waits.stuck_background_tasks()))
+  background = waits.name_set(waits.stuck_background_tasks())
 
   // Each part was worked out from the gates. These show that it's true of the snapshot.
   proof shut_tasks_are_stuck(waits, hung.ready, stuck, could_progress)

@@ -36,8 +36,7 @@ pub type Outline {
 // task all that it needs, it isn't needy whatever else is counted. If they couldn't, then each
 // condition that they can't give is an obstacle of one of its roots.
 pub fn needy_tasks(waits: Waits, history: History, providers: Map<Size, Providers>) -> Set<Text> {
-  var needy = Set<Text>()
-  for task in waits.stuck_tasks() {
+  needy = waits.stuck_tasks().filter(task => {
     gate = waits.gates[task]
     others = gate.inputs.count(condition => {
       waits.is_live(condition)
@@ -45,10 +44,10 @@ pub fn needy_tasks(waits: Waits, history: History, providers: Map<Size, Provider
         or (providers.get(condition) is some(found) and not found.finished.is_empty())
     })
 
-    if others < gate.needed { needy.add(waits.tasks[task].name) }
-  }
+    others < gate.needed
+  })
 
-  needy
+  waits.name_set(needy)
 }
 
 // The problems, in the order of their first roots, apart from those whose roots are at the

@@ -191,6 +191,13 @@ pub fn Waits.names(self, tasks: [Size]) -> List<Text> {
   tasks.map(task => @tasks[task].name)
 }
 
+pub fn Waits.name_set(self, tasks: [Size]) -> Set<Text> {
+  var names = Set<Text>()
+  names.reserve(tasks.size)
+  for task in tasks { names.add(@tasks[task].name) }
+  names
+}
+
 pub fn Waits.stuck_tasks(self) -> List<Size> {
   claim every task in result {
     task < @tasks.size and task < @is_open.size and not @is_open[task]
