@@ -133,6 +133,8 @@ internal fn Diagnosis.of(take sorted: Snapshot) -> Diagnosis {
 
   // Each part was worked out from the gates. These show that it's true of the snapshot.
   proof shut_tasks_are_stuck(waits, hung.ready, stuck, could_progress)
+  prove are_the_finished(finished, hung.tasks)
+  prove every name in background { stuck.has(name) and is_marked(name, hung.tasks) }
   proof roots_are_true(roots, groups, waits, history, hung, stuck)
   proof links_are_real(waits, hung.ready, groups, roots, stuck, backlog)
   proof links_reach_all(waits, groups, roots, stuck, backlog)

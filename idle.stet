@@ -29,6 +29,8 @@ pub fn Idle.of(
   if background.is_empty() { return Idle {} }
   var idle = List<Outline>(), to_mend = List<Size>()
   for problem in take gather(roots, needy, idle_roots: Set()) {
+    invariant every each in idle { each.has_only(background) }
+
     if may_be_idle(problem, background) {
       idle.push(problem)
     } else {
@@ -40,6 +42,7 @@ pub fn Idle.of(
   needed = mending.still_reached(task => not task.is_background, to_mend)
   idle.retain(problem => not problem.any_task(name => needed.has(name)))
   if idle.is_empty() { return Idle {} }
+  prove every problem in idle { problem.tasks().all(name => background.has(name)) }
   Idle {
     roots: Set.of(idle.flat_map(problem => copy problem.positions)),
     tasks: each_once(idle.flat_map(problem => problem.tasks())),
@@ -48,7 +51,7 @@ pub fn Idle.of(
 }
 
 fn may_be_idle(problem: Outline, background: Set<Text>) -> Bool {
-  problem.is_never_provided() and not problem.any_task(name => not background.has(name))
+  problem.is_never_provided() and problem.has_only(background)
 }
 
 // Those of the problems that a task reaches which it's given. A marked task is given them all. Any

@@ -72,6 +72,11 @@ pub fn gather(roots: [Root], needy: Set<Text>, idle_roots: Set<Size>) -> List<Ou
     groups_keep_count(root, wanted, labels, groups, roots)
   }
 
+  prove every root: Root {
+    times_among(root, wanted, roots) + times_spare(root, roots, needy, idle_roots)
+      == roots.count_of(root)
+  }
+
   groups.map((_, positions) => Outline { positions, all_roots: roots, needy })
 }
 
@@ -129,6 +134,10 @@ pub fn Outline.any_task(self, is_wanted: fn(Str) -> Bool) -> Bool {
   @positions.any(at => tasks_of(@all_roots[at], @needy).any(name => is_wanted(name)))
 }
 
+pub fn Outline.has_only(self, names: Set<Text>) -> Bool {
+  @positions.all(at => tasks_of(@all_roots[at], @needy).all(name => names.has(name)))
+}
+
 pub fn Outline.is_never_provided(self) -> Bool {
   @positions.all(at => is_never_provided(@all_roots[at]))
 }
@@ -148,6 +157,8 @@ fn tasks_of(root: Root, needy: Set<Text>) -> List<Text> {
 }
 
 pub fn each_once(take names: List<Text>) -> List<Text> {
+  claim every name in result { (old names).has(name) }
+
   names.sort()
   names.dedup()
   names

@@ -192,6 +192,10 @@ pub fn Waits.names(self, tasks: [Size]) -> List<Text> {
 }
 
 pub fn Waits.name_set(self, tasks: [Size]) -> Set<Text> {
+  claim every name in result {
+    any task in tasks { task < @tasks.size and @tasks[task].name == name }
+  }
+
   var names = Set<Text>()
   names.reserve(tasks.size)
   for task in tasks { names.add(@tasks[task].name) }
