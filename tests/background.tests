@@ -2,14 +2,10 @@
 
 import hungtest { Action, Condition, Event, Snapshot, State, Task, explain }
 import ./hangs {
-  background_workers, broadcast, cancel, dead_server_with_watchdog, deadlock_beside_workers,
-  marking, workers_and_watcher,
+  background_workers, broadcast, cancel, dead_server_with_watchdog, deadlock,
+  deadlock_beside_workers, marking, workers_and_watcher,
 }
-import ./helpers { awaits, diagnose, given, parties, task }
-
-fn unmarked(tasks: [Task]) -> List<Task> {
-  tasks.map(each => Task { ..each, is_background: false })
-}
+import ./helpers { awaits, diagnose, given, parties, task, without_marks }
 
 fn with_finished_producer() -> List<Task> {
   producer = task("producer", :finished, could_signal: [:message("q0")])
@@ -43,7 +39,7 @@ test "idle workers are no problem, and their roots are spare" {
 }
 
 test "workers that aren't marked are problems" {
-  found = diagnose(unmarked(deadlock_beside_workers()))
+  found = explain(without_marks(Snapshot { tasks: deadlock_beside_workers() }))
   expect found.problems().size == 4 and found.spare_roots().is_empty()
 }
 
@@ -138,12 +134,13 @@ test "a summary names just the idle problems' tasks, sorted and once each" {
 }
 
 test "marks change no summary if nothing is idle" {
+  plain = without_marks(Snapshot { tasks: deadlock_beside_workers() })
   snapshot = each(Snapshot { tasks: worker_and_reader() }, late_and_odd(), Snapshot {
-    tasks: marking(["a", "b", "test"], unmarked(deadlock_beside_workers())),
+    tasks: marking(["a", "b", "test"], plain.tasks),
   })
 
   summary = explain(snapshot).summary()
-  expect summary == explain(Snapshot { ..snapshot, tasks: unmarked(snapshot.tasks) }).summary()
+  expect summary == explain(without_marks(snapshot)).summary()
   expect not summary.contains("Idle")
   expect diagnose(worker_and_reader()).summary().contains("\n\nNever provided: reader, worker\n")
 }
@@ -165,7 +162,8 @@ test "an idle problem is left out of an answer, and has no chain, unless the tas
 
   marked = diagnose(marking(["main"], tasks))
   expect given(marked, "main") == [["a", "b"], ["idle0"]]
-  expect marked.why("main").report() == diagnose(unmarked(tasks)).why("main").report()
+  expect marked.why("main").report()
+    == explain(without_marks(Snapshot { tasks })).why("main").report()
 }
 
 test "a problem that has the same tasks as one that's left out still has its chain" {
@@ -234,13 +232,8 @@ test "letting go of an abandoned lock doesn't free a task from its idle holder" 
 }
 
 test "a worker is idle beside a deadlock, as in README.md" {
-  tasks = [
-    task("a", awaits(:lock("y")), holds: ["x"]),
-    task("b", awaits(:lock("x")), holds: ["y"]),
-    Task { name: "worker", state: awaits(:message("jobs")), is_background: true },
-  ]
-
-  expect diagnose(tasks).summary() == """
+  worker = Task { name: "worker", state: awaits(:message("jobs")), is_background: true }
+  expect diagnose(deadlock() + [worker]).summary() == """
     3 tasks are stuck, with 1 problem to fix.
 
     Deadlock: a, b

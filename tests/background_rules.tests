@@ -1,8 +1,9 @@
 // What marks must never do, on random snapshots. Each is compared with the same one without marks.
 
 import hungtest { Problem, Snapshot, explain }
+import ./helpers { without_marks }
 import ./model
-import ./samples { samples_with_marks, without_marks }
+import ./samples { samples_with_marks }
 
 fn marked_samples(seed: u64) -> List<Snapshot> {
   samples_with_marks(seed).filter(snapshot => snapshot.tasks.any(task => task.is_background))
@@ -23,7 +24,7 @@ test "marks never change who is stuck, the roots, the tasks behind them or the r
 fn must_be_fixed(snapshot: Snapshot, problem: Problem) -> Bool {
   problem.roots[0].cause is :deadlock | :missed_wake_up | :impossible_wait
     or not problem.culprits.is_empty()
-    or problem.tasks.any(name => not model.named(snapshot, name).is_background)
+    or problem.tasks.any(name => not model.is_marked(snapshot, name))
 }
 
 test "marks never hide a problem that isn't idle, or change what a marked task is given" (
@@ -54,7 +55,7 @@ test "a worker is a problem only if mending the others would leave an unmarked t
     shown = explain(snapshot).problems()
     others = shown.filter(each => must_be_fixed(snapshot, each))
     left = model.stuck_despite(model.after_mending(snapshot, others), [])
-    expect left.any(name => not model.named(snapshot, name).is_background) == (others != shown)
+    expect left.any(name => not model.is_marked(snapshot, name)) == (others != shown)
   }
 }
 

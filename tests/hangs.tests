@@ -68,14 +68,15 @@ pub fn background_workers() -> List<Task> {
   [0, 1, 2].map(n => Task { name: "idle{n}", state: awaits(:message("q{n}")), is_background: true })
 }
 
-// The test awaits one of two deadlocked tasks, beside the background workers.
-pub fn deadlock_beside_workers() -> List<Task> {
-  background_workers() + [
-    task("a", awaits(:lock("y")), holds: ["x"]),
-    task("b", awaits(:lock("x")), holds: ["y"]),
-    task("test", awaits(:end_of("a"))),
-  ]
+// a and b took two locks in opposite orders.
+pub fn deadlock() -> List<Task> {
+  [task("a", awaits(:lock("y")), holds: ["x"]), task("b", awaits(:lock("x")), holds: ["y"])]
 }
+
+// The test awaits one of the two deadlocked tasks.
+pub fn joined_deadlock() -> List<Task> { deadlock() + [task("test", awaits(:end_of("a")))] }
+
+pub fn deadlock_beside_workers() -> List<Task> { background_workers() + joined_deadlock() }
 
 // Each awaits a job, or its own signal to quit.
 pub fn idle_workers() -> List<Task> {

@@ -13,6 +13,11 @@ pub fn awaits(take condition: Condition) -> State { :all_of([condition]) }
 
 pub fn diagnose(take tasks: List<Task>) -> Diagnosis { explain(Snapshot { tasks }) }
 
+pub fn without_marks(take snapshot: Snapshot) -> Snapshot {
+  for edit task in snapshot.tasks { task.is_background = false }
+  snapshot
+}
+
 pub fn groups(found: Diagnosis) -> List<(Cause, List<Text>)> {
   found.roots.map(root => (root.cause, root.tasks))
 }

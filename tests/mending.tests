@@ -1,8 +1,9 @@
 // What happens when the owner acts on a diagnosis. This knows nothing of how roots are chosen.
 
 import hungtest { explain }
+import ./helpers { without_marks }
 import ./model
-import ./samples { samples, samples_with_marks, without_marks }
+import ./samples { samples, samples_with_marks }
 
 test "mending just what the roots name leaves nothing stuck" (seed: u64) {
   for snapshot in samples(seed) {
@@ -16,9 +17,9 @@ test "mending the summary's problems frees every unmarked task" (seed: u64) {
   for snapshot in samples_with_marks(seed) {
     found = explain(snapshot)
     left = model.stuck_despite(model.after_mending(snapshot, found.problems()), [])
-    expect left.all(name => model.named(snapshot, name).is_background)
+    expect left.all(name => model.is_marked(snapshot, name))
     if found.summary().contains("with 0 problems to fix") {
-      expect found.stuck.all(name => model.named(snapshot, name).is_background)
+      expect found.stuck.all(name => model.is_marked(snapshot, name))
     }
   }
 }

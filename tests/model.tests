@@ -60,6 +60,8 @@ pub fn named(snapshot: Snapshot, name: Str) -> Task {
   snapshot.tasks.first_where(task => task.name == name) else panic("no task is named {name}")
 }
 
+pub fn is_marked(snapshot: Snapshot, name: Str) -> Bool { named(snapshot, name).is_background }
+
 // Whether the condition would go unmet even if every unfinished task could run.
 pub fn is_abandoned(snapshot: Snapshot, condition: Condition) -> Bool {
   not can_be_met(snapshot, condition, unfinished(snapshot))
@@ -447,7 +449,7 @@ pub fn given(name: Str, all: [Problem], all_steps: [Link]) -> List<(Problem, Lis
 
 fn may_be_idle(snapshot: Snapshot, problem: Problem) -> Bool {
   problem.roots.all(root => has_no_culprit(snapshot, root))
-    and problem.tasks.all(name => named(snapshot, name).is_background)
+    and problem.tasks.all(name => is_marked(snapshot, name))
 }
 
 // The stuck tasks that this one is, or that its real waits lead to.
@@ -461,7 +463,7 @@ pub fn idle_problems(snapshot: Snapshot, all: [Problem]) -> List<Problem> {
   idle = all.filter(problem => may_be_idle(snapshot, problem))
   if idle.is_empty() { return [] }
   mended = after_mending(snapshot, all.filter(problem => not idle.has(problem)))
-  unmarked = stuck_despite(mended, []).filter(name => not named(snapshot, name).is_background)
+  unmarked = stuck_despite(mended, []).filter(name => not is_marked(snapshot, name))
   ahead = unmarked.flat_map(name => stuck_ahead(mended, name))
   idle.filter(problem => not problem.tasks.any(task => ahead.has(task)))
 }
@@ -474,7 +476,7 @@ pub fn left_out(
   all_idle: [Problem],
 ) -> List<Problem> {
   idle = reached.filter(problem => all_idle.has(problem))
-  if idle.is_empty() or named(snapshot, name).is_background { return [] }
+  if idle.is_empty() or is_marked(snapshot, name) { return [] }
   mended = after_mending(snapshot, reached.filter(problem => not idle.has(problem)))
   ahead = stuck_ahead(mended, name)
   idle.filter(problem => not problem.tasks.any(task => ahead.has(task)))

@@ -1,7 +1,7 @@
 // A background task's problem isn't idle if an unmarked task can't go on without it.
 
 import hungtest { Event, Snapshot, State, Task, explain }
-import ./hangs { cancel, marking, workers_and_watcher }
+import ./hangs { cancel, deadlock, marking, workers_and_watcher }
 import ./helpers { awaits, diagnose, given, parties, task }
 
 fn worker_with_lock() -> List<Task> {
@@ -40,14 +40,8 @@ test "a worker that only stops marked tasks is idle" {
 }
 
 fn worker_and_deadlock(take test_state: State) -> List<Task> {
-  tasks = [
-    task("worker", awaits(:message("jobs"))),
-    task("a", awaits(:lock("y")), holds: ["x"]),
-    task("b", awaits(:lock("x")), holds: ["y"]),
-    task("test", test_state),
-  ]
-
-  marking(["worker"], tasks)
+  tasks = [task("worker", awaits(:message("jobs"))), task("test", test_state)]
+  marking(["worker"], tasks + deadlock())
 }
 
 test "a worker is idle just if mending the other problems would free the test" {

@@ -5,14 +5,9 @@ import ./hangs {
   broadcast, cancel, dead_server, dead_server_with_watchdog, idle_workers, three_culprits,
   wait_group,
 }
-import ./helpers { awaits, diagnose, task }
+import ./helpers { awaits, diagnose, parties, task }
 
 const jobs: Condition = :message("jobs")
-
-// The culprits and the tasks of each problem.
-fn parties(found: Diagnosis) -> List<(List<Text>, List<Text>)> {
-  found.problems().map(problem => (problem.culprits, problem.tasks))
-}
 
 fn first_causes(found: Diagnosis) -> List<Cause> {
   found.problems().map(problem => problem.roots[0].cause)

@@ -132,11 +132,6 @@ fn sample_with_joiners(edit rng: Rng) -> Snapshot {
   Snapshot { tasks }
 }
 
-pub fn without_marks(take snapshot: Snapshot) -> Snapshot {
-  for edit task in snapshot.tasks { task.is_background = false }
-  snapshot
-}
-
 // Each has up to four edits of the kinds that get a snapshot refused.
 pub fn flawed_samples(seed: u64) -> List<Snapshot> {
   var rng = random.new(seed)

@@ -1,7 +1,7 @@
 // What a diagnosis says about one task.
 
 import hungtest { Answer, Condition, Link, Snapshot, Task, UnknownTask, explain }
-import ./hangs { broadcast, dead_server, dead_server_with_watchdog, wait_group }
+import ./hangs { broadcast, dead_server, dead_server_with_watchdog, joined_deadlock, wait_group }
 import ./helpers { awaits, diagnose, task }
 
 fn step(waiter: Str, take condition: Condition, blocker: Str) -> Link {
@@ -91,14 +91,6 @@ test "a tie is broken at the first step that differs, by condition and then by b
   ])
 
   expect chains(found.why("test")) == [[step("test", :lock("x"), "b"), join("b", "r3")]]
-}
-
-fn joined_deadlock() -> List<Task> {
-  [
-    task("a", awaits(:lock("y")), holds: ["x"]),
-    task("b", awaits(:lock("x")), holds: ["y"]),
-    task("test", awaits(:end_of("a"))),
-  ]
 }
 
 test "a problem that has been fixed has no chain" {

@@ -5,12 +5,10 @@ import random
 import ./model
 import ./samples { flawed_samples, samples_with_marks, with_prefix }
 
-fn is_marked(snapshot: Snapshot, name: Str) -> Bool { model.named(snapshot, name).is_background }
-
 // The names as a problem's words should list them.
 fn roll_call(snapshot: Snapshot, names: [Text], limit: Size) -> Text {
-  ordered = names.filter(name => not is_marked(snapshot, name))
-    + names.filter(name => is_marked(snapshot, name))
+  ordered = names.filter(name => not model.is_marked(snapshot, name))
+    + names.filter(name => model.is_marked(snapshot, name))
   rest = if names.size > limit { " and {names.size - limit} more" } else { "" }
   "{ordered.first_items(limit).join(", ")}{rest}"
 }
@@ -23,8 +21,8 @@ fn expect_unmarked_first(snapshot: Snapshot, words: Str, problems: [Problem], li
     expect lines[0].ends_with(": {roll_call(snapshot, problem.tasks, limit)}")
 
     all = problem.roots.flat_map(root => copy root.obstacles)
-    ordered = all.filter(each => each.waiters.any(name => not is_marked(snapshot, name)))
-      + all.filter(each => each.waiters.all(name => is_marked(snapshot, name)))
+    ordered = all.filter(each => each.waiters.any(name => not model.is_marked(snapshot, name)))
+      + all.filter(each => each.waiters.all(name => model.is_marked(snapshot, name)))
     for place, obstacle in ordered.first_items(limit) {
       waiters = roll_call(snapshot, obstacle.waiters, limit)
       verb = if obstacle.waiters.size == 1 { "waits" } else { "wait" }
