@@ -1,9 +1,10 @@
-// What marking a task as a background task does.
+// What marking a task as a background task does. needed_workers.tests has the cases in which an
+// unmarked task waits for one.
 
-import hungtest { Action, Condition, Event, Snapshot, State, Task, explain }
+import hungtest { Action, Condition, Event, Snapshot, Task, explain }
 import ./hangs {
   background_workers, broadcast, cancel, dead_server_with_watchdog, deadlock,
-  deadlock_beside_workers, marking, workers_and_watcher,
+  deadlock_beside_workers, marking,
 }
 import ./helpers { awaits, diagnose, given, parties, task, without_marks }
 
@@ -145,90 +146,9 @@ test "marks change no summary if nothing is idle" {
   expect diagnose(worker_and_reader()).summary().contains("\n\nNever provided: reader, worker\n")
 }
 
-// The deadlock and the workers, and a task called main that's in this state.
-fn with_main(take state: State) -> List<Task> { deadlock_beside_workers() + [task("main", state)] }
-
 test "a test is given just the deadlock, even if its tasks are marked" {
   expect given(diagnose(deadlock_beside_workers()), "test") == [["a", "b"]]
   expect given(diagnose(marking(["a", "b"], deadlock_beside_workers())), "test") == [["a", "b"]]
-}
-
-test "an idle problem is left out of an answer, and has no chain, unless the task is marked" {
-  tasks = with_main(:any_of([:end_of("a"), :end_of("idle0")]))
-  found = diagnose(tasks)
-  expect given(found, "main") == [["a", "b"]]
-  expect found.why("main").report().starts_with("main is stuck, with 1 problem to fix.")
-  expect found.why("main").chain_to(found.why("idle0").problems[0]) is none
-
-  marked = diagnose(marking(["main"], tasks))
-  expect given(marked, "main") == [["a", "b"], ["idle0"]]
-  expect marked.why("main").report()
-    == explain(without_marks(Snapshot { tasks })).why("main").report()
-}
-
-test "a problem that has the same tasks as one that's left out still has its chain" {
-  tasks = [
-    task("w", :all_of([:lock("z"), :message("q")])),
-    task("f", :finished, holds: ["z"]),
-    task("main", :any_of([:end_of("a"), :end_of("w")])),
-  ]
-
-  found = diagnose(marking(["w"], deadlock_beside_workers() + tasks))
-  [idle, abandoned] = found.why("w").problems else panic("there are two problems")
-  answer = found.why("main")
-  expect answer.problems == [found.problems()[0], abandoned] and idle.tasks == abandoned.tasks
-  expect answer.chain_to(abandoned)?.size == 1 and answer.chain_to(idle) is none
-}
-
-test "a task that can't go on without a worker is given that worker's problem" {
-  found = diagnose(background_workers() + [task("test", awaits(:end_of("idle0")))])
-  expect parties(found) == [([], ["idle0"])]
-  expect found.why("test").report() == """
-    test is stuck, with 1 problem to fix.
-
-    Never provided: idle0
-      idle0 waits for a message on q0, which no task can provide
-      How it stops test:
-        test waits for the end of idle0
-    """
-
-  both = diagnose(with_main(:all_of([:end_of("a"), :end_of("idle0")])))
-  expect given(both, "main") == [["a", "b"], ["idle0"]]
-}
-
-test "it's given just the idle problems that would still stop it once the others were mended" {
-  either = task("either", :any_of([:end_of("a"), :end_of("idle1")]))
-  found = diagnose(with_main(:all_of([:end_of("either"), :end_of("idle0")])) + [either])
-  expect given(found, "main") == [["idle0"], ["a", "b"]]
-}
-
-test "an idle problem is left out if mending a miss, a lock or a channel would free the task" {
-  cause = each(
-    task("other", awaits(:wake_up("start"))),
-    task("other", awaits(:lock("held"))),
-    task("other", awaits(:message("reply"))),
-    task("other", awaits(:message("never sent"))),
-    task("other", :any_of([])),
-  )
-
-  tasks = [
-    cause,
-    task("f", :finished, holds: ["held"], could_signal: [:message("reply")]),
-    task("main", :any_of([:end_of("other"), :end_of("idle0")])),
-  ]
-
-  found = explain(Snapshot { tasks: background_workers() + tasks, history: [broadcast("start")] })
-  expect given(found, "main") == [["other"]]
-}
-
-test "letting go of an abandoned lock doesn't free a task from its idle holder" {
-  tasks = [
-    task("w", awaits(:message("q")), holds: ["wg"]),
-    task("f", :finished, holds: ["wg"]),
-    task("test", awaits(:lock("wg"))),
-  ]
-
-  expect given(diagnose(marking(["w"], tasks)), "test") == [["test"], ["w"]]
 }
 
 test "a worker is idle beside a deadlock, as in README.md" {
@@ -242,25 +162,6 @@ test "a worker is idle beside a deadlock, as in README.md" {
 
     Idle in the background: worker.
     """
-}
-
-test "mending an abandoned condition frees every task that awaits it from an idle worker" {
-  job: Condition = each(:message("jobs"), :wake_up("jobs"), :permit("jobs"), :room("jobs"))
-  found = diagnose(workers_and_watcher(job) + [task("producer", :finished, could_signal: [job])])
-  expect found.why("test").report() == """
-    test is stuck, with 1 problem to fix.
-
-    Abandoned by producer: w1
-      w1 waits for {job}, which was abandoned by producer
-      How it stops test:
-        test waits for the end of w1
-    """
-
-  expect parties(found) == [(["producer"], ["w1"])]
-  expect found.summary().ends_with("\n\nIdle in the background: watcher.")
-
-  // The producer's problem isn't among w2's own, so w2 still needs the watcher's.
-  expect given(found, "w2") == [["watcher"]]
 }
 
 test "marked workers that feed each other are a deadlock" {

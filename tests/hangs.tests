@@ -82,16 +82,3 @@ pub fn deadlock_beside_workers() -> List<Task> { background_workers() + joined_d
 pub fn idle_workers() -> List<Task> {
   [1, 2].map(n => task("w{n}", :any_of([:message("jobs"), :wake_up("quit{n}")])))
 }
-
-// The test needs both workers. w2 can do without the job, by way of a watcher that's marked.
-pub fn workers_and_watcher(job: Condition) -> List<Task> {
-  marking(
-    ["watcher"],
-    [
-      task("w1", awaits(job)),
-      task("w2", :any_of([job, :wake_up("reload")])),
-      task("watcher", awaits(:message("changes")), could_signal: [:wake_up("reload")]),
-      task("test", :all_of([:end_of("w1"), :end_of("w2")])),
-    ],
-  )
-}
