@@ -2,24 +2,13 @@
 // compares two times, so the machine's speed doesn't matter.
 
 import hungtest { Condition, Event, Snapshot, Task, explain }
+import ./common { TooSlow, time_of }
 
-data TooSlow { check: Text }
+const runs = 3
 
 // Each pair is deadlocked, and so is a root of its own, but they all await one more condition.
 fn pairs_awaiting(size: Size, shared: Condition) -> List<Task> {
   List.filled_by(size, n => Task { name: "t{n}", state: :all_of([:end_of("t{n ^ 1}"), shared]) })
-}
-
-// The best of three runs, since a busy machine can hold up any one.
-fn time_of<E>(work: fn() -> Int fails E) -> Duration {
-  var best = 1h
-  for _ in 0..3 {
-    start = Clock.monotonic()
-    if work() == 0 { panic("each run has some output") }
-    best = min(best, Clock.monotonic() - start)
-  }
-
-  best
 }
 
 fn expect_within(check: Str, taken: Duration, allowed: Duration) {
@@ -41,8 +30,12 @@ fn check_report() {
   }
 
   found = explain(snapshot)
-  explaining = time_of(() => explain(snapshot).roots.size)
-  expect_within("a short report of many roots", time_of(() => found.report().size), explaining / 10)
+  explaining = time_of(runs, () => explain(snapshot).roots.size)
+  expect_within(
+    "a short report of many roots",
+    time_of(runs, () => found.report().size),
+    explaining / 10,
+  )
 }
 
 const crowd_size = 30_000
@@ -80,8 +73,8 @@ fn check_crowds() {
     apart = crowded(kind, "apart")
     expect_within(
       "crowds around {condition}",
-      time_of(() => explain(near).roots.size),
-      time_of(() => explain(apart).roots.size) * 3,
+      time_of(runs, () => explain(near).roots.size),
+      time_of(runs, () => explain(apart).roots.size) * 3,
     )
   }
 }

@@ -2,17 +2,12 @@
 // An argument sets the number of tasks in each.
 
 import hungtest { Cause, Condition, Event, Snapshot, Task, explain }
-
-data WrongAnswer { shape: Text }
-
-fn waiter(name: Str, take condition: Condition) -> Task {
-  Task { name, state: :all_of([condition]) }
-}
+import ./common { WrongAnswer, waiter }
 
 // Each task awaits the end of the one before, and the first awaits the given condition.
 fn chain(size: Size, first: Condition) -> Snapshot {
   tasks =
-    List.filled_by(size, n => waiter("t{n}", if n == 0 { first } else { :end_of("t{n - 1}") }))
+    List.filled_by(size, n => waiter("t{n}", [if n == 0 { first } else { :end_of("t{n - 1}") }]))
   Snapshot { tasks }
 }
 
@@ -29,9 +24,9 @@ fn deadlocked_pairs(size: Size) -> Snapshot {
 // Half of the tasks have an abandoned channel each, and the other half are behind all of those.
 fn shared_crowd(size: Size) -> Snapshot {
   tasks = List.filled_by(size, n => if n % 2 == 0 {
-    Task { ..waiter("t{n}", :message("reply {n}")), holds: ["group"] }
+    Task { ..waiter("t{n}", [:message("reply {n}")]), holds: ["group"] }
   } else {
-    waiter("t{n}", :lock("group"))
+    waiter("t{n}", [:lock("group")])
   })
 
   Snapshot { tasks }
@@ -41,7 +36,7 @@ fn shared_crowd(size: Size) -> Snapshot {
 fn sleeping_pool(size: Size) -> Snapshot {
   go = Condition.wake_up("go")
   Snapshot {
-    tasks: List.filled_by(size, n => Task { ..waiter("t{n}", go), could_signal: [go] }),
+    tasks: List.filled_by(size, n => Task { ..waiter("t{n}", [go]), could_signal: [go] }),
     history: List.filled_by(size, n => Event {
       at: n,
       task: "t{n}",
@@ -73,7 +68,7 @@ fn shared_cancel(size: Size) -> Snapshot {
 fn missed_cancel(size: Size) -> Snapshot {
   start = Condition.wake_up("start")
   cancel = Condition.wake_up("cancel")
-  var tasks: List<Task> = [Task { ..waiter("t0", start), could_signal: [:message("jobs")] }]
+  var tasks: List<Task> = [Task { ..waiter("t0", [start]), could_signal: [:message("jobs")] }]
   var history: List<Event> = [Event { at: 0, task: "main", action: :signaled, condition: start }]
   for n in 1..size {
     tasks.push(Task { name: "t{n}", state: :any_of([:message("jobs"), cancel]) })

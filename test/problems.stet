@@ -2,13 +2,9 @@
 // take about as long as explaining does. An argument sets the number of tasks in each.
 
 import hungtest { Condition, Event, Snapshot, Task, explain }
+import ./common { TooSlow, WrongAnswer, time_of, waiter }
 
-data WrongAnswer { shape: Text }
-data TooSlow { shape: Text, answer: Text }
-
-fn waiter(name: Str, take conditions: List<Condition>) -> Task {
-  Task { name, state: :all_of(conditions) }
-}
+const runs = 2
 
 fn joined(take tasks: List<Task>) -> Snapshot {
   waiting = tasks.filter(task => task.state != :finished)
@@ -142,18 +138,6 @@ fn idle_watchers(size: Size) -> Snapshot {
   Snapshot { tasks: tasks + [waiter("other", [:message("jobs")]), waiter("test", ends)] }
 }
 
-// The best of two runs, since a busy machine can hold up either.
-fn time_of<E>(work: fn() -> Int fails E) -> Duration {
-  var best = 1h
-  for _ in 0..2 {
-    start = Clock.monotonic()
-    if work() == 0 { panic("each run has some output") }
-    best = min(best, Clock.monotonic() - start)
-  }
-
-  best
-}
-
 // The test is given as many problems as there are, unless `given` says otherwise, and `longest` is
 // the length of its chain to the last.
 fn run(shape: Str, snapshot: Snapshot, problem_count: Int, longest: Int, given: Int? = none) {
@@ -167,24 +151,27 @@ fn run(shape: Str, snapshot: Snapshot, problem_count: Int, longest: Int, given: 
     and answer.report().size < 20_000
   if not is_right { fail WrongAnswer { shape } }
 
-  explaining = time_of(() => explain(snapshot).roots.size)
+  explaining = time_of(runs, () => explain(snapshot).roots.size)
   var times: List<(Str, Duration)> = [
-    ("problems", time_of(() => found.problems().size)),
-    ("summary", time_of(() => found.summary().size)),
-    ("why", time_of(() => found.why("test").report().size)),
+    ("problems", time_of(runs, () => found.problems().size)),
+    ("summary", time_of(runs, () => found.summary().size)),
+    ("why", time_of(runs, () => found.why("test").report().size)),
   ]
 
   // Long chains add up to a square, so only short ones are all asked for.
   if longest <= 2 {
     times.push(
-      ("chains", time_of(() => answer.problems.count(each => answer.chain_to(each) is not none)))
+      (
+        "chains",
+        time_of(runs, () => answer.problems.count(each => answer.chain_to(each) is not none)),
+      )
     )
   }
 
   shown = times.map(((name, taken)) => "{name} {taken.ms()} ms").join(", ")
   Console.print("{shape}: explain {explaining.ms()} ms, {shown}")
   for (name, taken) in times {
-    if taken > explaining * 4 { fail TooSlow { shape, answer: name } }
+    if taken > explaining * 4 { fail TooSlow { check: "{shape}: {name}" } }
   }
 }
 
