@@ -99,7 +99,7 @@ fn marked_chain(size: Size) -> Snapshot {
 
 // The test awaits every background worker, and each of those its own queue. If it can do without
 // them it's given just its own reply's problem, and otherwise all of theirs.
-fn idle_workers(size: Size, are_needed: Bool) -> Snapshot {
+fn background_workers(size: Size, are_needed: Bool) -> Snapshot {
   workers =
     List.filled_by(size, n => Task { ..waiter("w{n}", [:message("{n}")]), is_background: true })
   ends: List<Condition> = workers.map(worker => :end_of(worker.name)) + [:end_of("client")]
@@ -184,8 +184,8 @@ fn main() {
   run("crowded lock", crowded_lock(size), 2, 1)
   run("needs every root", needs_every_root(size), 1, 0)
   run("in every problem", in_every_problem(size), size, 0)
-  run("idle workers", idle_workers(size, false), 1, 1)
-  run("needed workers", idle_workers(size, true), size + 1, 1)
+  run("idle workers", background_workers(size, are_needed: false), 1, 1)
+  run("needed workers", background_workers(size, are_needed: true), size + 1, 1)
   run("marked chain", marked_chain(size), size, size)
   run("shared cancellation", shared_cancellation(size), 1, 0)
   run("idle watchers", idle_watchers(size / 2), 1, 2, given: size / 2)

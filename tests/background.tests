@@ -3,7 +3,7 @@
 
 import hungtest { Action, Condition, Event, Snapshot, Task, explain }
 import ./hangs {
-  background_workers, broadcast, cancel, dead_server_with_watchdog, deadlock,
+  background_workers, broadcast, cancel_message, dead_server_with_watchdog, deadlock,
   deadlock_beside_workers, marking,
 }
 import ./helpers { awaits, diagnose, given, parties, task, without_marks }
@@ -70,7 +70,7 @@ test "a problem isn't idle if an unmarked task needs any of its roots" {
 test "a problem is idle even if unmarked tasks await its root, so long as they don't need it" {
   found = diagnose(marked_watchdog())
   expect parties(found) == [(["server"], ["c1", "c2"])]
-  expect found.spare_roots().map(root => root.obstacles[0].condition) == [cancel]
+  expect found.spare_roots().map(root => root.obstacles[0].condition) == [cancel_message]
 }
 
 test "a marked task is given its idle problem" {
@@ -146,7 +146,7 @@ test "marks change no summary if nothing is idle" {
   expect diagnose(worker_and_reader()).summary().contains("\n\nNever provided: reader, worker\n")
 }
 
-test "a test is given just the deadlock, even if its tasks are marked" {
+test "a test beside idle workers is given just its deadlock, even if that has marked tasks" {
   expect given(diagnose(deadlock_beside_workers()), "test") == [["a", "b"]]
   expect given(diagnose(marking(["a", "b"], deadlock_beside_workers())), "test") == [["a", "b"]]
 }

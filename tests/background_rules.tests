@@ -54,7 +54,7 @@ test "a worker is a problem only if mending the others would leave an unmarked t
   for snapshot in marked_samples(seed) {
     shown = explain(snapshot).problems()
     others = shown.filter(each => must_be_fixed(snapshot, each))
-    left = model.stuck_despite(model.after_mending(snapshot, others), [])
+    left = model.stuck_despite(model.mended_for_all_tasks(snapshot, others), [])
     expect left.any(name => not model.is_marked(snapshot, name)) == (others != shown)
   }
 }
@@ -65,7 +65,7 @@ test "an unmarked task is given an idle problem only if its others wouldn't free
     for task in snapshot.tasks.filter(task => not task.is_background) {
       problems = found.why(task.name).problems
       to_fix = problems.filter(each => found.problems().has(each))
-      mended = model.after_mending(snapshot, to_fix)
+      mended = model.mended_for_all_tasks(snapshot, to_fix)
       expect model.stuck_despite(mended, []).has(task.name) == (to_fix != problems)
     }
   }

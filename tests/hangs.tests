@@ -3,7 +3,7 @@
 import hungtest { Condition, Event, Snapshot, State, Task }
 import ./helpers { awaits, task }
 
-pub const cancel: Condition = :message("cancel")
+pub const cancel_message: Condition = :message("cancel")
 
 pub fn broadcast(name: Str) -> Event {
   Event { at: 1, task: "main", action: :broadcast, condition: :wake_up(name) }
@@ -13,7 +13,11 @@ pub fn broadcast(name: Str) -> Event {
 pub fn dead_server(clients_need_both: Bool = false) -> Snapshot {
   replies: List<Condition> = [:message("reply1"), :message("reply2")]
   states: List<State> = replies.map(reply => {
-    if clients_need_both { :all_of([reply, cancel]) } else { :any_of([reply, cancel]) }
+    if clients_need_both {
+      :all_of([reply, cancel_message])
+    } else {
+      :any_of([reply, cancel_message])
+    }
   })
 
   tasks = [
@@ -27,7 +31,7 @@ pub fn dead_server(clients_need_both: Bool = false) -> Snapshot {
 }
 
 pub fn dead_server_with_watchdog() -> Snapshot {
-  Snapshot { tasks: dead_server().tasks + [task("watchdog", awaits(cancel))] }
+  Snapshot { tasks: dead_server().tasks + [task("watchdog", awaits(cancel_message))] }
 }
 
 // The test awaits a wait group that one task has abandoned, and that a deadlocked task is in.
@@ -37,7 +41,7 @@ pub fn wait_group() -> Snapshot {
     task("b", awaits(:lock("x")), holds: ["y"]),
     task("f", :finished, holds: ["wg"]),
     task("test", awaits(:lock("wg"))),
-    task("idle", awaits(:message("q"))),
+    task("listener", awaits(:message("q"))),
     task("spin", :running),
   ]
 
@@ -78,7 +82,7 @@ pub fn joined_deadlock() -> List<Task> { deadlock() + [task("test", awaits(:end_
 
 pub fn deadlock_beside_workers() -> List<Task> { background_workers() + joined_deadlock() }
 
-// Each awaits a job, or its own signal to quit.
-pub fn idle_workers() -> List<Task> {
+// Two unmarked workers, each of which awaits a job or its own signal to quit.
+pub fn workers_awaiting_jobs() -> List<Task> {
   [1, 2].map(n => task("w{n}", :any_of([:message("jobs"), :wake_up("quit{n}")])))
 }

@@ -63,7 +63,7 @@ test "a task's own receipt answers every signal up to its time, and no later one
   expect cause_after(twice + [event(2, "worker", :received, go)]) == :missed_wake_up
 }
 
-test "it's a task's last receipt of that same wake-up that counts" {
+test "only a task's last receipt of the wake-up that it awaits counts" {
   history = [
     event(1, "worker", :received, go),
     event(2, "main", :signaled, go),

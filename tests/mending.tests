@@ -8,7 +8,7 @@ import ./samples { samples, samples_with_marks }
 test "mending just what the roots name leaves nothing stuck" (seed: u64) {
   for snapshot in samples(seed) {
     var mended = copy snapshot
-    for root in explain(snapshot).roots { model.mend(edit mended, root) }
+    for root in explain(snapshot).roots { model.mend_for_own_tasks(edit mended, root) }
     expect model.stuck_despite(mended, []).is_empty()
   }
 }
@@ -16,7 +16,7 @@ test "mending just what the roots name leaves nothing stuck" (seed: u64) {
 test "mending the summary's problems frees every unmarked task" (seed: u64) {
   for snapshot in samples_with_marks(seed) {
     found = explain(snapshot)
-    left = model.stuck_despite(model.after_mending(snapshot, found.problems()), [])
+    left = model.stuck_despite(model.mended_for_all_tasks(snapshot, found.problems()), [])
     expect left.all(name => model.is_marked(snapshot, name))
     if found.summary().contains("with 0 problems to fix") {
       expect found.stuck.all(name => model.is_marked(snapshot, name))
@@ -28,19 +28,19 @@ test "mending just the problems given for a stuck task frees it" (seed: u64) {
   for snapshot in samples_with_marks(seed) {
     found = explain(snapshot)
     for name in found.stuck {
-      mended = model.after_mending(snapshot, found.why(name).problems)
+      mended = model.mended_for_all_tasks(snapshot, found.why(name).problems)
       expect not model.stuck_despite(mended, []).has(name)
     }
   }
 }
 
-test "with no marks, that's so even if only the roots' own tasks get what they lack" (seed: u64) {
+test "with no marks, mending a task's problems for just their own tasks frees it" (seed: u64) {
   for snapshot in samples_with_marks(seed).map(each => without_marks(each)) {
     found = explain(snapshot)
     for name in found.stuck {
       var mended = copy snapshot
       for problem in found.why(name).problems {
-        for root in problem.roots { model.mend(edit mended, root) }
+        for root in problem.roots { model.mend_for_own_tasks(edit mended, root) }
       }
 
       expect not model.stuck_despite(mended, []).has(name)

@@ -137,7 +137,7 @@ pub fn cycles_by_trying_every_set(snapshot: Snapshot) -> List<List<Text>> {
   found.filter(set => not found.any(other => other != set and set.all(n => other.has(n)))).sorted()
 }
 
-// The same sets, by a way that's quick enough for a large snapshot.
+// The largest sets of deadlocked tasks, by a way that's quick enough for a large snapshot.
 pub fn cycles(snapshot: Snapshot) -> List<List<Text>> {
   var found = List<List<Text>>()
   stuck = stuck_despite(snapshot, [])
@@ -462,7 +462,7 @@ fn stuck_ahead(snapshot: Snapshot, name: Str) -> List<Text> {
 pub fn idle_problems(snapshot: Snapshot, all: [Problem]) -> List<Problem> {
   idle = all.filter(problem => may_be_idle(snapshot, problem))
   if idle.is_empty() { return [] }
-  mended = after_mending(snapshot, all.filter(problem => not idle.has(problem)))
+  mended = mended_for_all_tasks(snapshot, all.filter(problem => not idle.has(problem)))
   unmarked = stuck_despite(mended, []).filter(name => not is_marked(snapshot, name))
   ahead = unmarked.flat_map(name => stuck_ahead(mended, name))
   idle.filter(problem => not problem.tasks.any(task => ahead.has(task)))
@@ -477,16 +477,17 @@ pub fn left_out(
 ) -> List<Problem> {
   idle = reached.filter(problem => all_idle.has(problem))
   if idle.is_empty() or is_marked(snapshot, name) { return [] }
-  mended = after_mending(snapshot, reached.filter(problem => not idle.has(problem)))
+  mended = mended_for_all_tasks(snapshot, reached.filter(problem => not idle.has(problem)))
   ahead = stuck_ahead(mended, name)
   idle.filter(problem => not problem.tasks.any(task => ahead.has(task)))
 }
 
-// Mending a problem does all that `mend` does for its roots, and provides what was abandoned to
-// every other task too. A lock still needs its unfinished holders.
-pub fn after_mending(take snapshot: Snapshot, mended: [Problem]) -> Snapshot {
+// Mending as NOTES.md defines it for a problem. It does all that `mend_for_own_tasks` does for the
+// roots, and provides what was abandoned to every other task too. A lock still needs its unfinished
+// holders.
+pub fn mended_for_all_tasks(take snapshot: Snapshot, mended: [Problem]) -> Snapshot {
   for root in mended.flat_map(problem => copy problem.roots) {
-    mend(edit snapshot, root)
+    mend_for_own_tasks(edit snapshot, root)
     if not is_abandoned_root(root) { continue }
     for obstacle in root.obstacles {
       if obstacle.condition is not :lock(_) { snapshot.ready.push(obstacle.condition) }
@@ -496,9 +497,10 @@ pub fn after_mending(take snapshot: Snapshot, mended: [Problem]) -> Snapshot {
   snapshot
 }
 
-// A deadlock or an impossible wait has no one remedy, so its tasks are set going. The tasks of any
-// other root get only what was abandoned or missed, and keep the rest of their waits.
-pub fn mend(edit snapshot: Snapshot, root: Root) {
+// The narrower mending, of one root. A deadlock or an impossible wait has no one remedy, so its
+// tasks are set going. The tasks of any other root get only what was abandoned or missed, and keep
+// the rest of their waits.
+pub fn mend_for_own_tasks(edit snapshot: Snapshot, root: Root) {
   for edit task in snapshot.tasks {
     if root.cause is :deadlock | :impossible_wait {
       // It still makes the sends and receives that it was waiting to, since others may need them.

@@ -17,14 +17,14 @@ test "a line break and an escape code are spelled out, and the values keep them"
   ]
 }
 
-test "a refusal spells them out too" {
+test "a refusal spells out a line break in a name" {
   twins = [task(forgery, :running), task(forgery, :running)]
   expect explain(Snapshot { tasks: twins }) fails :duplicate_task(forgery)
   expect "{BadSnapshot.duplicate_task(forgery)}" == `more than one task is named a\x0aDeadlock: z`
   expect "{UnknownTask { name: forgery }}" == `no task in the snapshot is named a\x0aDeadlock: z`
 }
 
-test "a backslash and an accent stay as they are" {
+test "a backslash and an accent in a name stay as they are" {
   expect diagnose([task(`é\n`, :finished)]).why(`é\n`).report() == `é\n has finished.`
 }
 

@@ -1,7 +1,9 @@
 // When a task that waits for a background worker needs it, and when it can do without.
 
 import hungtest { Condition, Event, Snapshot, State, Task, explain }
-import ./hangs { background_workers, broadcast, cancel, deadlock, deadlock_beside_workers, marking }
+import ./hangs {
+  background_workers, broadcast, cancel_message, deadlock, deadlock_beside_workers, marking,
+}
 import ./helpers { awaits, diagnose, given, parties, task, without_marks }
 
 fn worker_with_lock() -> List<Task> {
@@ -108,7 +110,7 @@ test "a task that can't go on without a worker is given that worker's problem" {
   expect given(both, "main") == [["a", "b"], ["idle0"]]
 }
 
-test "it's given just the idle problems that would still stop it once the others were mended" {
+test "a task is given just the workers that would still stop it once its other problems were mended" {
   either = task("either", :any_of([:end_of("a"), :end_of("idle1")]))
   found = diagnose(with_main(:all_of([:end_of("either"), :end_of("idle0")])) + [either])
   expect given(found, "main") == [["idle0"], ["a", "b"]]
@@ -212,12 +214,12 @@ test "a worker that shares an abandoned lock is a problem, though no real wait l
 
 test "a handler that could cancel is blamed in place of a dead server, unless it doesn't list that" {
   tasks = [
-    task("test", :any_of([:message("reply"), cancel])),
+    task("test", :any_of([:message("reply"), cancel_message])),
     task("server", :finished, could_signal: [:message("reply")]),
   ]
 
   handler = Task { name: "handler", state: awaits(:message("signals")), is_background: true }
-  listing = diagnose(tasks + [Task { ..handler, could_signal: [cancel] }])
+  listing = diagnose(tasks + [Task { ..handler, could_signal: [cancel_message] }])
   expect parties(listing) == [([], ["handler"])]
   expect listing.summary().contains("\n\nNever provided: handler\n")
 

@@ -2,8 +2,8 @@
 
 import hungtest { Cause, Condition, Diagnosis, Root, Snapshot, explain }
 import ./hangs {
-  broadcast, cancel, dead_server, dead_server_with_watchdog, idle_workers, three_culprits,
-  wait_group,
+  broadcast, cancel_message, dead_server, dead_server_with_watchdog, workers_awaiting_jobs,
+  three_culprits, wait_group,
 }
 import ./helpers { awaits, diagnose, parties, task }
 
@@ -27,12 +27,12 @@ test "a dead server is one problem, and its clients' unused cancellation is spar
   expect found.roots.size == 3
   expect parties(found) == [(["server"], ["c1", "c2"])]
   expect conditions(found.problems()[0].roots) == [:message("reply1"), :message("reply2")]
-  expect conditions(found.spare_roots()) == [cancel]
+  expect conditions(found.spare_roots()) == [cancel_message]
 }
 
 test "problems are in the order of their first roots, and a deadlock has no culprit" {
   found = explain(wait_group())
-  expect parties(found) == [([], ["a", "b"]), ([], ["idle"]), (["f"], ["test"])]
+  expect parties(found) == [([], ["a", "b"]), ([], ["listener"]), (["f"], ["test"])]
   expect first_causes(found) == [:deadlock, :abandoned_channel, :abandoned_lock]
 }
 
@@ -55,20 +55,23 @@ test "roots of any kind that share a culprit are one problem, even through other
 }
 
 test "roots that one task needs are one problem, even through other roots" {
-  found = diagnose(idle_workers())
+  found = diagnose(workers_awaiting_jobs())
   expect parties(found) == [([], ["w1", "w2"])]
   expect found.roots.size == 3 and found.problems()[0].roots == found.roots
 }
 
 test "a task doesn't need an alternative to what a finished task abandoned" {
-  found = diagnose(idle_workers() + [task("producer", :finished, could_signal: [jobs])])
+  found = diagnose(workers_awaiting_jobs() + [task("producer", :finished, could_signal: [jobs])])
   expect parties(found) == [(["producer"], ["w1", "w2"])]
   expect conditions(found.spare_roots()) == [:wake_up("quit1"), :wake_up("quit2")]
 }
 
 test "a task doesn't need an alternative to what it missed" {
-  found =
-    explain(Snapshot { tasks: idle_workers(), history: [broadcast("quit1"), broadcast("quit2")] })
+  found = explain(Snapshot {
+    tasks: workers_awaiting_jobs(),
+    history: [broadcast("quit1"), broadcast("quit2")],
+  })
+
   expect parties(found) == [([], ["w1"]), ([], ["w2"])]
   expect first_causes(found) == [:missed_wake_up, :missed_wake_up]
   expect conditions(found.spare_roots()) == [jobs]
@@ -98,7 +101,10 @@ test "a task's other conditions count if they could be met, and as often as it l
 }
 
 test "a root has a culprit if any of its obstacles has" {
-  found = diagnose([task("f", :finished, could_signal: [jobs]), task("a", :all_of([jobs, cancel]))])
+  found = diagnose([
+    task("f", :finished, could_signal: [jobs]),
+    task("a", :all_of([jobs, cancel_message])),
+  ])
   expect parties(found) == [(["f"], ["a"])]
-  expect conditions(found.problems()[0].roots) == [cancel, jobs]
+  expect conditions(found.problems()[0].roots) == [cancel_message, jobs]
 }

@@ -219,7 +219,7 @@ fn has_missed_alternative(snapshot: Snapshot) -> Bool {
   )
 }
 
-test "the samples have all that the tests above are about" {
+test "the samples have all that the tests of roots and their chains are about" {
   snapshots =
     List.filled_by(30, seed => samples(u64(seed))).flat_map(some_samples => copy some_samples)
   diagnoses = snapshots.map(snapshot => explain(snapshot))

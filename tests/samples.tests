@@ -21,7 +21,7 @@ pub fn small_samples(seed: u64) -> List<Snapshot> {
   List.filled_by(40, _ => sample(edit rng, 1 + rng.below(6)))
 }
 
-// The same, and some in which many tasks have finished, so that their roots have culprits.
+// All of `samples`, and some in which many tasks have finished, so that their roots have culprits.
 pub fn samples_with_culprits(seed: u64) -> List<Snapshot> {
   var rng = random.new(seed)
   var snapshots = List.filled_by(16, _ => sample_with_cancellations(edit rng, 6 + rng.below(14)))
@@ -34,8 +34,9 @@ pub fn samples_with_culprits(seed: u64) -> List<Snapshot> {
   samples(seed) + snapshots
 }
 
-// The same, and some with background tasks. Many of those await a queue that nobody could signal,
-// and many other tasks await their ends, so that answers often reach an idle problem.
+// All of `samples_with_culprits`, and some with background tasks. Many of those await a queue that
+// nobody could signal, and many other tasks await their ends, so that answers often reach an idle
+// problem.
 pub fn samples_with_marks(seed: u64) -> List<Snapshot> {
   var rng = random.new(seed)
   var marked = samples_with_culprits(seed).filter(_ => rng.below(3) == 0)

@@ -2,7 +2,7 @@
 
 import hungtest { Condition, Event, Snapshot, Task, explain }
 import ./hangs {
-  broadcast, dead_server, dead_server_with_watchdog, idle_workers, marking, three_culprits,
+  broadcast, dead_server, dead_server_with_watchdog, workers_awaiting_jobs, marking, three_culprits,
   wait_group,
 }
 import ./helpers { awaits, diagnose, task }
@@ -28,12 +28,12 @@ test "a summary leaves out the spare roots, and the tasks behind a problem" {
 
 test "a heading names the culprits, or says that there are none" {
   expect headings(wait_group())
-    == ["Deadlock: a, b", "Never provided: idle", "Abandoned by f: test"]
+    == ["Deadlock: a, b", "Never provided: listener", "Abandoned by f: test"]
   expect headings(three_culprits()) == ["Abandoned by f, g: a, b, c", "Abandoned by h: d"]
   expect headings(dead_server(clients_need_both: true))
     == ["Abandoned by server: c1, c2", "Never provided: c1, c2"]
 
-  workers = idle_workers()
+  workers = workers_awaiting_jobs()
   producer = task("producer", :finished, could_signal: [:message("jobs")])
   expect headings(Snapshot { tasks: workers }) == ["Never provided: w1, w2"]
   expect headings(Snapshot { tasks: workers + [producer] }) == ["Abandoned by producer: w1, w2"]
@@ -146,7 +146,7 @@ test "a stuck task's answer adds each chain, unless it's empty" {
     """
 }
 
-test "a chain follows the signals, and the limit keeps its first steps" {
+test "an answer shows a chain after the signals, and the limit keeps its first steps" {
   tasks = [
     task("test", awaits(:end_of("a"))),
     task("a", awaits(:lock("x"))),
@@ -172,7 +172,7 @@ test "a chain follows the signals, and the limit keeps its first steps" {
 }
 
 test "a test is told only what stops it, as in README.md" {
-  found = diagnose(dead_server().tasks + [task("idle", awaits(:message("jobs")))])
+  found = diagnose(dead_server().tasks + [task("listener", awaits(:message("jobs")))])
   expect found.why("test").report() == """
     test is stuck, with 1 problem to fix.
 
@@ -184,7 +184,7 @@ test "a test is told only what stops it, as in README.md" {
     """
 }
 
-test "idle workers that share a cancellation don't bury the test's own wait" {
+test "marked workers that share a cancellation don't bury the test's own wait" {
   cancellation = Condition.wake_up("cancel")
   workers = List.filled_by(10, n => Task {
     name: "idle{n}",
@@ -208,7 +208,7 @@ test "idle workers that share a cancellation don't bury the test's own wait" {
   expect found.why("test").report(limit: 3) == "test is stuck, with 1 problem to fix.\n\n{words}"
 }
 
-test "a deadlock's unmarked tasks come first too, but not among the blockers or in the report" {
+test "a deadlock's unmarked tasks come first in the summary, but not among the blockers or in the report" {
   tasks = [
     task("a", awaits(:lock("x")), holds: ["y"]),
     task("b", awaits(:lock("y")), holds: ["x"]),

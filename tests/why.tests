@@ -37,16 +37,16 @@ test "a task is given a problem once, however many of its tasks it waits for" {
 
 test "a task that's blamed for an abandoned lock steps to its stuck holders, nearest first" {
   found = explain(wait_group())
-  [deadlock, idle, abandoned] = found.problems() else panic("there are three problems")
+  [deadlock, never_provided, abandoned] = found.problems() else panic("there are three problems")
   answer = found.why("test")
   expect answer.problems == [abandoned, deadlock]
   expect chains(answer) == [[], [step("test", :lock("wg"), "a")]]
-  expect answer.chain_to(idle) is none
+  expect answer.chain_to(never_provided) is none
 }
 
 test "a task that can do without an abandoned lock doesn't step to its holders" {
-  tasks = wait_group().tasks + [task("other", :any_of([:lock("wg"), :end_of("idle")]))]
-  expect chains(diagnose(tasks).why("other")) == [[join("other", "idle")]]
+  tasks = wait_group().tasks + [task("other", :any_of([:lock("wg"), :end_of("listener")]))]
+  expect chains(diagnose(tasks).why("other")) == [[join("other", "listener")]]
 }
 
 test "a task isn't given a root that only another task needs" {

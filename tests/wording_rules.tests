@@ -83,7 +83,7 @@ test "wherever a name is in the words, just its control characters are spelled o
   }
 }
 
-test "that's so for each character up to U+2FFF" {
+test "of all the characters up to U+2FFF, the words spell out just the control characters" {
   characters = List.filled_by(0x3000, code => Char.of(u32(code)) else panic("it's no surrogate"))
   expect_spelled_out(samples_with_marks(0)[0], characters)
 }
