@@ -26,6 +26,7 @@ None.
 ## Other rules
 ### The snapshot
 - A condition that a wait lists twice counts twice.
+- Any task may be marked as a background task, in any state, and none is by default.
 - The history never changes which tasks are stuck, and may name tasks that aren't in the snapshot.
   `why` still refuses such a name.
 - A snapshot with several flaws is refused for a shared name first, then an unknown task, and then a
@@ -75,8 +76,8 @@ None.
 - A stuck task reaches each problem that has it, or a task that its steps lead to, among its tasks. A
   step is a real wait on a stuck task, or a wait for an abandoned lock that the task is blamed for,
   which leads to the lock's stuck holders. These chains continue through other roots' tasks.
-- It's given each problem that it reaches, apart from some idle ones. Those with shorter chains come
-  first.
+- It's given each problem that it reaches, apart from some idle ones. Those whose chains are as long
+  keep the problems' order.
 - Of two shortest chains, the one that's given is decided at the first step that differs: by condition,
   as obstacles are ordered, and then by the blocker's name.
 
@@ -99,5 +100,8 @@ None.
   that. Blockers, culprits, the values and the diagnosis's report keep their order.
 - If any problem is idle, the summary ends with "Idle in the background: a, b.", after any "…and 3 more
   to fix." That names the idle problems' tasks, sorted and once each, up to the limit.
+- A control character (U+0000 to U+001F, and U+007F to U+009F) is shown as `\x` and two lowercase hex
+  digits. Every other character stays as it is, even a backslash. The values keep the real names, and
+  are sorted by them.
 - The summary doesn't name the tasks that could still progress.
 - Two events that are alike in every field are one line under a problem, and two in the report.

@@ -151,7 +151,7 @@ test "a test beside idle workers is given just its deadlock, even if that has ma
   expect given(diagnose(marking(["a", "b"], deadlock_beside_workers())), "test") == [["a", "b"]]
 }
 
-test "a worker is idle beside a deadlock, as in README.md" {
+test "a worker is idle beside a deadlock" {
   worker = Task { name: "worker", state: awaits(:message("jobs")), is_background: true }
   expect diagnose(deadlock() + [worker]).summary() == """
     3 tasks are stuck, with 1 problem to fix.
