@@ -54,6 +54,10 @@ pub fn needy_tasks(waits: Waits, history: History, providers: Map<Size, Provider
 // positions in `idle_roots`.
 pub fn gather(roots: [Root], needy: Set<Text>, idle_roots: Set<Size>) -> List<Outline> {
   from roots, needy
+  claim every outline in result {
+    every at in outline.positions { at < roots.size }
+  }
+
   claim every root: Root {
     result.sum(outline => outline.times_listed(root)) + times_spare(root, roots, needy, idle_roots)
       == roots.count_of(root)
